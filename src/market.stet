@@ -1,0 +1,109 @@
+// Who is selling what to whom, and what waits for what. A Market holds no text, so nothing that's
+// worked out from one can give away a name or an address.
+import ./calendar { Closures, Day, Span }
+
+pub type SaleId = Size   // a position in Market.sales
+pub type PartyId = Size  // a position in Market.parties
+
+// A person or a household that moves as one.
+pub data Party {
+  available: List<Span>,
+  must_sell: List<SaleId> = [],  // These have to close before, or with, any of its purchases.
+  same_day: Bool = false,        // It can't be between homes, so they wait for its purchases too.
+}
+
+pub table StepKind | title: Str {
+  buyer            | "Find a buyer"
+  mortgage         | "Mortgage"
+  valuation        | "Valuation"
+  survey           | "Survey"
+  inspection       | "Inspection"
+  searches         | "Searches"
+  enquiries        | "Enquiries"
+  repairs          | "Repairs"
+  deposit          | "Deposit"
+  contract         | "Contract"
+  other            | "Other step"
+}
+
+// Something that has to be finished before a sale can close.
+pub data Step { kind: StepKind, due: Day? = none }
+
+// The sale of one property, which is also its buyers' purchase.
+pub data Sale { sellers: List<PartyId>, buyers: List<PartyId>, steps: List<Step> = [] }
+
+pub data Market { parties: List<Party>, sales: List<Sale>, closures: Closures = Closures {} }
+  where parties.all(party => party.must_sell.all(sale => sale < sales.size)),
+    sales.all(sale => sale.sellers.all(party => party < parties.size)),
+    sales.all(sale => sale.buyers.all(party => party < parties.size))
+
+// `later` can't close before `earlier`, though it may close on the same day.
+pub data Wait { earlier: SaleId, later: SaleId }
+
+// Whether `buyer` is buying `purchase`, and can't without selling `sale`.
+pub spec fn needs(market: Market, buyer: Int, purchase: Int, sale: Int) -> Bool {
+  0 <= purchase < market.sales.size
+    and 0 <= buyer < market.parties.size
+    and market.sales[purchase].buyers.any(each => each == buyer)
+    and market.parties[buyer].must_sell.any(each => each == sale)
+}
+
+pub spec fn has_wait(waits: [Wait], earlier: Int, later: Int) -> Bool {
+  any wait in waits { wait.earlier == earlier and wait.later == later }
+}
+
+pub spec fn must_wait(market: Market, earlier: Int, later: Int) -> Bool {
+  any buyer in 0..market.parties.size {
+    needs(market, buyer, later, earlier)
+      or (market.parties[buyer].same_day and needs(market, buyer, earlier, later))
+  }
+}
+
+pub fn Market.waits(self) -> List<Wait> {
+  claim every wait in result { must_wait(self, wait.earlier, wait.later) }
+  claim every wait in result { wait.earlier < @sales.size and wait.later < @sales.size }
+  claim every earlier: Int, later: Int {
+    if must_wait(self, earlier, later) { has_wait(result, earlier, later) }
+  }
+
+  var waits = List<Wait>()
+  for purchase, bought in @sales {
+    invariant every done in 0..purchase, buyer in @sales[done].buyers {
+      has_waits_of(waits, @parties[buyer], done)
+    }
+
+    for at, buyer in bought.buyers {
+      invariant every done in 0..purchase, each in @sales[done].buyers {
+        has_waits_of(waits, @parties[each], done)
+      }
+
+      invariant every each in bought.buyers[..at] { has_waits_of(waits, @parties[each], purchase) }
+
+      waits.append(@parties[buyer].waits(purchase))
+    }
+  }
+
+  waits
+}
+
+spec fn has_waits_of(waits: [Wait], buyer: Party, purchase: Int) -> Bool {
+  every sale in buyer.must_sell {
+    has_wait(waits, sale, purchase) and (not buyer.same_day or has_wait(waits, purchase, sale))
+  }
+}
+
+// The waits that come from this party's being a buyer in `purchase`.
+fn Party.waits(self, purchase: SaleId) -> List<Wait> {
+  claim has_waits_of(result, self, purchase)
+
+  var waits = List<Wait>()
+  for sale in @must_sell {
+    waits.push(Wait { earlier: sale, later: purchase })
+    if @same_day { waits.push(Wait { earlier: purchase, later: sale }) }
+  }
+
+  waits
+}
+
+// The sellers and then the buyers. Someone who buys out a joint owner is in it twice.
+pub fn Sale.parties(self) -> List<PartyId> { @sellers + @buyers }
