@@ -5,12 +5,13 @@ import zone
 // A day is counted from 1 January 1970, so that the next one is `day + 1`.
 pub type Day = time.DayNumber
 
-pub const last_day = 2_932_896  // 31 December 9999
+pub const first_day: Day = -719_528  // 1 January 0000
+pub const last_day: Day = 2_932_896  // 31 December 9999
 
 // This stands for "no day". It comes after every day, so whatever waits for it has no day either.
-pub const no_day = last_day + 1
+pub const no_day = Int(last_day) + 1
 
-pub type DayOrNone = Int where -719_528 <= it <= no_day
+pub type DayOrNone = Int where first_day <= it <= no_day
 
 pub type Weekday = monday | tuesday | wednesday | thursday | friday | saturday | sunday
 

@@ -1,0 +1,136 @@
+// Reads the lines of a listing into entries, which still refer to each other by name.
+import unicode
+import ./calendar { Closures, Day, Span, Weekday, first_day, last_day, read_day }
+
+pub data Mistake { line: Int, message: Text }
+
+// A line such as "seller: Ann Shah".
+pub data Field { line: Int, key: Text, value: Text }
+
+pub data Todo { text: Text, due: Day? = none }
+
+pub data Property {
+  address: Field,
+  sellers: List<Field> = [],
+  buyers: List<Field> = [],
+  todos: List<Todo> = [],
+}
+
+pub data Household {
+  name: Field,
+  available: List<Span> = [],
+  sell_first: List<Field> = [],
+  same_day: Field? = none,
+}
+
+pub data Entries {
+  title: Text? = none,
+  closures: Closures = Closures {},
+  properties: List<Property> = [],
+  households: List<Household> = [],
+}
+
+type Section = top | property | party
+
+pub fn Field.mistake(self, message: Str) -> Mistake { Mistake { line: @line, message } }
+
+pub fn read(text: Str) -> Entries {
+  var entries = Entries {}, section = Section.top, previous_key = ""
+  for index, line in text.trim_prefix("\u{feff}").lines() {
+    content = unicode.trim(line)
+    if content.is_empty() or content.starts_with("#") { continue }
+
+    field = read_field(index + 1, content)
+    if field.key == "property" {
+      section = :property
+      entries.properties.push(Property { address: field })
+    } else if field.key == "party" {
+      section = :party
+      entries.households.push(Household { name: field })
+    } else {
+      match section {
+        :top => entries.add(field)
+        :property => entries.properties[entries.properties.size - 1].add(field, previous_key)
+        :party => entries.households[entries.households.size - 1].add(field)
+      }
+    }
+
+    previous_key = field.key
+  }
+
+  entries
+}
+
+fn read_field(line: Int, content: Str) -> Field {
+  (key, some(value)) = content.cut(':')
+    else fail Mistake { line, message: "expected a line such as 'seller: Ann Shah'" }
+
+  field = Field { line, key: tidy(key).lower_ascii(), value: tidy(value) }
+  if field.value.is_empty() { fail field.mistake("there's nothing after '{field.key}:'") }
+  field
+}
+
+fn tidy(text: Str) -> Text { unicode.trim(text).words().list().join(" ") }
+
+fn Field.unexpected(self, place: Str, keys: Str) -> Mistake {
+  @mistake("'{@key}:' can't go {place}, where the choices are {keys}")
+}
+
+fn Entries.add(edit self, field: Field) {
+  match field.key {
+    "title" if @title is none => @title = field.value
+    "title" => fail field.mistake("there's already a title")
+    "closed" => for item in field.items() {
+      if Weekday.from_name(item) is some(weekday) {
+        @closures.weekdays.push_unique(weekday)
+      } else {
+        @closures.spans.push(field.span(item))
+      }
+    }
+    else => fail field.unexpected("at the top", "title, closed, property and party")
+  }
+
+  if @closures.weekdays.size == Weekday.all.size { fail field.mistake("every weekday is closed") }
+}
+
+fn Property.add(edit self, field: Field, previous_key: Str) {
+  match field.key {
+    "seller" => @sellers.push(field)
+    "buyer" => @buyers.push(field)
+    "todo" => @todos.push(Todo { text: field.value })
+    "due" if previous_key == "todo" => @todos[@todos.size - 1].due = field.day(field.value)
+    "due" => fail field.mistake("'due:' has to come straight after a 'todo:'")
+    "done" => {}  // It's kept in the file for the agent's own record, and holds nothing up.
+    else => fail field.unexpected("under a property", "seller, buyer, todo, due and done")
+  }
+}
+
+fn Household.add(edit self, field: Field) {
+  match field.key {
+    "available" => for item in field.items() { @available.push(field.span(item)) }
+    "sell first" => @sell_first.push(field)
+    "same day" if @same_day is none => @same_day = field
+    "same day" => fail field.mistake("{@name.value} already has a 'same day:'")
+    else => fail field.unexpected("under a party", "available, sell first and same day")
+  }
+}
+
+fn Field.items(self) -> List<Text> { @value.split(',').map(item => item.trim().lower_ascii()) }
+
+fn Field.day(self, text: Str) -> Day {
+  read_day(text) else fail @mistake("'{text}' isn't a date such as 2027-03-05")
+}
+
+fn Field.span(self, item: Str) -> Span {
+  (first, last) = match item.words().list() {
+    ["any"] | ["any", "day"] => (first_day, last_day)
+    [day] => (@day(day), @day(day))
+    ["from", day] => (@day(day), last_day)
+    ["until", day] => (first_day, @day(day))
+    [start, "to", end] | ["from", start, "to", end] => (@day(start), @day(end))
+    else => fail @mistake("'{item}' isn't DATE, DATE to DATE, from DATE, until DATE or any day")
+  }
+
+  if first > last { fail @mistake("'{item}' ends before it begins") }
+  Span { first, last }
+}

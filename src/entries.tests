@@ -1,0 +1,53 @@
+fn on(text: Str) -> Day { read_day(text) else panic("a test's dates are valid") }
+
+fn mistake_in(text: Str) -> Text {
+  _ = read(text) catch e { return "{e.line}: {e.message}" }
+  "none"
+}
+
+test "each way to give dates" {
+  entries = read("""
+    party: Ann
+      available: 2027-03-01, 2027-03-08 to 2027-03-12
+      Available: From 2027-05-01,until 2027-01-31, any day
+    """)
+
+  expect entries.households[0].available.map(span => (span.first, span.last)) == [
+    (on("2027-03-01"), on("2027-03-01")),
+    (on("2027-03-08"), on("2027-03-12")),
+    (on("2027-05-01"), last_day),
+    (first_day, on("2027-01-31")),
+    (first_day, last_day),
+  ]
+}
+
+test "a file saved on Windows, with comments and stray spaces" {
+  entries =
+    read("\u{feff}closed: Sunday, 2027-03-26\r\n# a note\r\n\r\nproperty :  Flat  #2: top \r\n")
+  expect entries.closures.weekdays == [:sunday] and entries.closures.spans.size == 1
+  expect entries.properties[0].address.value == "Flat #2: top"
+}
+
+test "a due date belongs to the step above it" {
+  entries = read("property: A\ntodo: Survey\ndue: 2027-03-05\ndone: Searches\ntodo: Contract")
+  expect entries.properties[0].todos
+    == [Todo { text: "Survey", due: on("2027-03-05") }, Todo { text: "Contract" }]
+}
+
+test "a mistake is reported with its line" {
+  expect mistake_in("\nAnn") == "2: expected a line such as 'seller: Ann Shah'"
+  expect mistake_in("party:") == "1: there's nothing after 'party:'"
+  expect mistake_in("title: a\ntitle: b") == "2: there's already a title"
+  expect mistake_in("seller: Ann").starts_with("1: 'seller:' can't go at the top")
+  expect mistake_in("party: Ann\nbuyer: Bo").starts_with("2: 'buyer:' can't go under a party")
+  expect mistake_in("property: A\nprice: 1").starts_with("2: 'price:' can't go under a property")
+  expect mistake_in("property: A\ntodo: x\ndone: y\ndue: 2027-03-05")
+    == "4: 'due:' has to come straight after a 'todo:'"
+  expect mistake_in("party: Ann\nsame day: no\nsame day: yes") == "3: Ann already has a 'same day:'"
+  expect mistake_in("closed: 2027-02-30") == "1: '2027-02-30' isn't a date such as 2027-03-05"
+  expect mistake_in("closed: 2027-03-02 to 2027-03-01")
+    == "1: '2027-03-02 to 2027-03-01' ends before it begins"
+  expect mistake_in("closed: 2027-03-02,").starts_with("1: '' isn't DATE")
+  expect mistake_in("closed: {Weekday.all.map(day => day.name).join(",")}")
+    == "1: every weekday is closed"
+}
