@@ -107,3 +107,22 @@ fn Party.waits(self, purchase: SaleId) -> List<Wait> {
 
 // The sellers and then the buyers. Someone who buys out a joint owner is in it twice.
 pub fn Sale.parties(self) -> List<PartyId> { @sellers + @buyers }
+
+// What one party is selling and buying.
+pub data Role { sells: List<SaleId> = [], buys: List<SaleId> = [] }
+
+pub fn roles(party_count: Size, sales: [Sale]) -> List<Role> {
+  var by_party = List.filled(party_count, Role {})
+  for id, sale in sales {
+    for seller in sale.sellers { by_party[seller].sells.push(id) }
+    for buyer in sale.buyers { by_party[buyer].buys.push(id) }
+  }
+
+  by_party
+}
+
+// Every sale that the party takes part in, once each.
+pub fn Role.sales(self) -> List<SaleId> { Set.of(@sells + @buys).keys() }
+
+// Whether it sells one home and buys another.
+pub fn Role.is_moving(self) -> Bool { @sells.any(sold => @buys.any(bought => bought != sold)) }
