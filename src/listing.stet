@@ -18,7 +18,7 @@ pub fn read(text: Str) -> Listing {
   for property in listed.properties { sales.push(sale_of(property, party_ids)) }
 
   var parties = List<Party>()
-  for id, role in market.roles(listed.households.size, sales) {
+  for id, role in market.roles_of(listed.households.size, sales) {
     parties.push(party_of(listed.households[id], role, sale_ids))
   }
 

@@ -111,7 +111,7 @@ pub fn Sale.parties(self) -> List<PartyId> { @sellers + @buyers }
 // What one party is selling and buying.
 pub data Role { sells: List<SaleId> = [], buys: List<SaleId> = [] }
 
-pub fn roles(party_count: Size, sales: [Sale]) -> List<Role> {
+pub fn roles_of(party_count: Size, sales: [Sale]) -> List<Role> {
   var by_party = List.filled(party_count, Role {})
   for id, sale in sales {
     for seller in sale.sellers { by_party[seller].sells.push(id) }

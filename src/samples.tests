@@ -26,6 +26,16 @@ pub fn depends(movers: [Mover], later: Int, earlier: Int) -> Bool {
   })
 }
 
+// Whether `later` is `earlier`, or depends on it through any number of other sales.
+pub fn hangs_on(movers: [Mover], later: Int, earlier: Int, steps: Int = home_count) -> Bool {
+  if later == earlier { return true }
+  steps > 0
+    and homes()
+      .any(next => depends(movers, later, next) and hangs_on(movers, next, earlier, steps - 1))
+}
+
+pub fn homes() -> List<Size> { List.filled_by(home_count, home => Size(home)) }
+
 // Each home has one unfinished step, which is due on its day in `due`.
 pub fn market_of(movers: [Mover], due: [SmallDay; home_count] = [0; home_count]) -> Market {
   var parties = List<Party>()

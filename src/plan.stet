@@ -1,0 +1,114 @@
+// Assembles a market into chains and rings, dates them, and explains the sales that have no date.
+import graph { Graph }
+import ./calendar { Day, DayOrNone, no_day }
+import ./market { Market, PartyId, Role, SaleId, roles_of }
+import ./schedule { earliest_days, first_shared_day, is_never_late, is_workable, ready_day }
+
+// Sales that are connected through their parties. Each comes after those that it waits for, unless
+// they're in one ring.
+pub data Chain {
+  sales: List<SaleId>,
+  parties: List<PartyId>,
+  rings: List<List<SaleId>> = [],  // In each, every sale waits for every other.
+  conflicts: List<Conflict> = [],
+}
+
+// A sale, or a ring of them, that can't close before `from`, after which `parties` are never free
+// together. With any one of them left out, the rest of `parties` would be.
+pub data Conflict { sales: List<SaleId>, parties: List<PartyId>, from: Day }
+
+pub type Outcome = dated(Day) | in_conflict | behind_conflict
+
+pub type Plan {
+  pub readonly market: Market,
+  pub readonly start: Day,
+  pub readonly roles: List<Role>,
+  pub readonly chains: List<Chain>,
+  days: List<DayOrNone>,
+  conflicting: Set<SaleId>,
+}
+  claim is_workable(@market, @start, @days), is_never_late(@market, @start, @days)
+
+pub fn Plan.new(take market: Market, start: Day) -> Plan {
+  days = earliest_days(market, start)
+  roles = roles_of(market.parties.size, market.sales)
+  chains = assemble(market, start, roles, days)
+  conflicting =
+    Set.of(chains.flat_map(chain => chain.conflicts.flat_map(conflict => conflict.sales)))
+  Plan { market, start, roles, chains, days, conflicting }
+}
+
+pub fn Plan.outcome(self, sale: SaleId) -> Outcome {
+  claim if result is :dated(day) { day == @days[sale] } else { @days[sale] == no_day }
+
+  if Day.of(@days[sale]) is some(day) { return :dated(day) }
+  if @conflicting.has(sale) { :in_conflict } else { :behind_conflict }
+}
+
+fn assemble(market: Market, start: Day, roles: [Role], days: [DayOrNone]) -> List<Chain> {
+  waits_for = graph_of(market, market.waits().map(wait => (wait.later, wait.earlier)))
+  groups = waits_for.strongly_connected_components()
+  linked = graph_of(market, roles.flat_map(role => links_of(role))).connected_components()
+
+  var chains = List.filled(linked.count, Chain { sales: [], parties: [] })
+  for members in groups.to_lists() {
+    group = members.sorted().map(sale => Size(sale))
+    edit chain = chains[linked.labels[group[0]]]
+    chain.sales.extend(group)
+    if group.size > 1 { chain.rings.push(group) }
+    if conflict_in(market, start, days, waits_for, group) is some(conflict) {
+      chain.conflicts.push(conflict)
+    }
+  }
+
+  for edit chain in chains {
+    chain.sales.sort_by(sale => days[sale])
+    chain.parties = parties_in(market, chain.sales)
+  }
+
+  chains
+}
+
+fn graph_of(market: Market, edges: [(Int, Int)]) -> Graph {
+  Graph.from_edges(market.sales.size, edges) else panic("a market's ids are in range")
+}
+
+fn links_of(role: Role) -> List<(Int, Int)> {
+  sales = role.sales()
+  sales.map(sale => (Int(sales[0]), Int(sale)))
+}
+
+// Buyers come before sellers, so that a simple chain reads from its bottom to its top.
+fn parties_in(market: Market, sales: [SaleId]) -> List<PartyId> {
+  Set.of(sales.flat_map(sale => market.sales[sale].buyers + market.sales[sale].sellers)).keys()
+}
+
+// `group` is one sale or one ring. It has no conflict of its own if it has a day, or lacks one only
+// because a sale that it waits for does.
+fn conflict_in(
+  market: Market,
+  start: Day,
+  days: [DayOrNone],
+  waits_for: Graph,
+  group: [SaleId],
+) -> Conflict? {
+  if days[group[0]] != no_day { return none }
+
+  var from = start
+  for sale in group {
+    from = ready_day(market.sales[sale], from)
+    for earlier in waits_for.successors(sale) {
+      if Day.of(days[earlier]) is some(day) { from = max(from, day) }
+    }
+  }
+
+  var parties = parties_in(market, group)
+  if first_shared_day(market, parties, from) != no_day { return none }
+
+  for at in reverse 0..parties.size {
+    party = parties.remove(at)
+    if first_shared_day(market, parties, from) != no_day { parties.insert(at, party) }
+  }
+
+  Conflict { sales: copy group, parties, from }
+}

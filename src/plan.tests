@@ -1,0 +1,86 @@
+import ./samples {
+  Mover, Movers, SmallDay, day_count, depends, hangs_on, home_count, homes, market_of,
+}
+
+fn Mover.is_in(self, home: Int) -> Bool { @is_selling(home) or @is_buying(home) }
+
+test "each sale is in one chain, with all that share a party, and after those it waits for" (
+  movers: Movers,
+) {
+  var labels = homes()
+  for mover in movers {
+    joined = homes().filter(home => mover.is_in(home)).map(home => labels[home])
+    for edit label in labels {
+      if joined.has(label) { label = joined[0] }
+    }
+  }
+
+  chains = Plan(market_of(movers), 0).chains
+  expect chains.flat_map(chain => chain.sales).sorted() == homes()
+  for chain in chains {
+    expect chain.sales.sorted() == homes().filter(home => labels[home] == labels[chain.sales[0]])
+    for id, mover in movers {
+      expect chain.parties.has(id) == chain.sales.any(home => mover.is_in(home))
+    }
+
+    for at, home in chain.sales {
+      for next in chain.sales[at..] {
+        expect not depends(movers, home, next) or hangs_on(movers, next, home)
+      }
+    }
+  }
+}
+
+test "a ring is all the sales that wait for each other, and has one day or none" (movers: Movers) {
+  plan = Plan(market_of(movers), 0)
+  rings = plan.chains.flat_map(chain => chain.rings)
+  for home in homes() {
+    together =
+      homes().filter(other => hangs_on(movers, home, other) and hangs_on(movers, other, home))
+    expect rings.count(ring => ring.has(home)) == Int(together.size > 1)
+    expect rings.has(together) == (together.size > 1)
+    expect together.all(other => plan.outcome(other) == plan.outcome(home))
+  }
+}
+
+fn share_a_day(movers: [Mover], parties: [PartyId], from: Int) -> Bool {
+  for day in from..day_count {
+    if parties.all(party => movers[party].is_free(day)) { return true }
+  }
+
+  false
+}
+
+test "every sale without a day is traced to a conflict, which blames nobody needlessly" (
+  movers: Movers,
+  due: [SmallDay; home_count],
+) {
+  plan = Plan(market_of(movers, due), 0)
+  for home in homes() {
+    has_cause =
+      homes().any(other => plan.outcome(other) is :in_conflict and hangs_on(movers, home, other))
+    expect has_cause == (plan.outcome(home) is not :dated(_))
+  }
+
+  for conflict in plan.chains.flat_map(chain => chain.conflicts) {
+    expect not share_a_day(movers, conflict.parties, conflict.from)
+    for party in conflict.parties {
+      expect conflict.sales.any(home => movers[party].is_in(home))
+      expect share_a_day(movers, conflict.parties.filter(other => other != party), conflict.from)
+    }
+  }
+}
+
+test "a sale that's only behind a conflict isn't blamed" {
+  plan = Plan(
+    market_of([
+      Mover { sells: [none, none], buys: [0, none], order: :any_order, busy: [0, 1] },
+      Mover { sells: [0, none], buys: [1, none], order: :sell_first, busy: [2, 3] },
+    ]),
+    0,
+  )
+
+  expect homes().map(home => plan.outcome(home))
+    == [:in_conflict, :behind_conflict, :dated(0), :dated(0)]
+  expect plan.chains[0].conflicts == [Conflict { sales: [0], parties: [0, 1], from: 0 }]
+}
