@@ -1,0 +1,40 @@
+// Writes a plan as plain text.
+import printf
+import ./market { SaleId }
+import ./names { Names }
+import ./plan { Plan }
+import ./wording
+
+pub fn text(plan: Plan, names: Names) -> Text {
+  var lines: List<Text> = [names.title, wording.start_text(plan)]
+  for index, chain in plan.chains {
+    lines.extend(["", "Chain {index + 1}: {wording.chain_text(plan, chain)}"])
+    for sale in chain.sales { lines.append(sale_lines(plan, names, sale)) }
+    for ring in chain.rings { lines.push("  {wording.ring_text(names, ring)}") }
+    for conflict in chain.conflicts {
+      for at, sentence in wording.conflict_sentences(plan, names, conflict) {
+        lines.push(if at == 0 { "  {sentence}" } else { "    {sentence}" })
+      }
+    }
+  }
+
+  lines.map(line => "{printf.replace_control_chars(line)}\n").join("")
+}
+
+const date_width = 21
+
+fn sale_lines(plan: Plan, names: Names, id: SaleId) -> List<Text> {
+  sale = plan.market.sales[id]
+  indent = " ".repeat(2 + date_width)
+  sellers = wording.parties_text(names, sale.sellers)
+  buyers: Text = if sale.buyers.is_empty() {
+    "no buyer yet"
+  } else {
+    wording.parties_text(names, sale.buyers)
+  }
+
+  [
+    "  {wording.outcome_text(plan.outcome(id)).pad_end(date_width)}{names.addresses[id]}",
+    "{indent}{sellers} -> {buyers}",
+  ]
+}

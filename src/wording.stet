@@ -1,0 +1,74 @@
+// The phrases that say what a plan means.
+import ./calendar { Span, day_text, first_day, last_day }
+import ./market { PartyId, SaleId }
+import ./names { Names }
+import ./plan { Chain, Conflict, Outcome, Plan }
+
+pub fn sales_text(count: Int) -> Text { count.with_noun("sale", "sales") }
+
+// Joins items as in "a, b and c".
+pub fn list_text(items: [Text]) -> Text {
+  if items.size < 2 { return items.join("") }
+  "{items[..items.size - 1].join(", ")} and {items[items.size - 1]}"
+}
+
+pub fn parties_text(names: Names, parties: [PartyId]) -> Text {
+  list_text(parties.map(party => names.parties[party]))
+}
+
+pub fn start_text(plan: Plan) -> Text { "Earliest workable dates from {day_text(plan.start)}" }
+
+pub fn chain_text(plan: Plan, chain: Chain) -> Text {
+  undated = chain.sales.count(sale => plan.outcome(sale) is not :dated(_))
+  if plan.outcome(chain.sales[chain.sales.size - 1]) is :dated(last) {
+    "{sales_text(chain.sales.size)}, complete by {day_text(last)}"
+  } else {
+    "{sales_text(chain.sales.size)}, {undated} without a date"
+  }
+}
+
+pub fn outcome_text(outcome: Outcome) -> Text {
+  match outcome {
+    :dated(day) => day_text(day)
+    :in_conflict => "Dates conflict"
+    :behind_conflict => "Waits on a conflict"
+  }
+}
+
+pub fn ring_text(names: Names, ring: [SaleId]) -> Text {
+  "Must close together: {ring.map(sale => names.addresses[sale]).join("; ")}."
+}
+
+pub fn conflict_sentences(plan: Plan, names: Names, conflict: Conflict) -> List<Text> {
+  sales = conflict.sales.map(sale => names.addresses[sale]).join("; ")
+  who = parties_text(names, conflict.parties)
+  problem = match conflict.parties.size {
+    0 => "There's no working day"
+    1 => "There's no working day that suits {who}"
+    2 => "There's no working day that suits both {who}"
+    else => "There's no working day that suits all of {who}"
+  }
+
+  var sentences: List<Text> = [
+    "Conflict at {sales}.",
+    "{problem} on or after {day_text(conflict.from)}.",
+  ]
+  for party in conflict.parties {
+    spans = plan.market.parties[party].available.sorted_by(span => span.first)
+    sentences.push(
+      "{names.parties[party]} can move {list_text(spans.map(span => span_text(span)))}."
+    )
+  }
+
+  sentences
+}
+
+fn span_text(span: Span) -> Text {
+  if span.first == span.last { return "on {day_text(span.first)}" }
+  match (span.first == first_day, span.last == last_day) {
+    (true, true) => "on any day"
+    (true, false) => "until {day_text(span.last)}"
+    (false, true) => "from {day_text(span.first)}"
+    (false, false) => "from {day_text(span.first)} to {day_text(span.last)}"
+  }
+}

@@ -1,0 +1,28 @@
+Spring completions
+Earliest workable dates from Mon 1 Mar 2027
+
+Chain 1: 5 sales, complete by Tue 30 Mar 2027
+  Wed 3 Mar 2027       Flat 4, Canal Wharf
+                       Priya Shah -> Noor Haddad
+  Thu 18 Mar 2027      18 Tanner's Row
+                       Tom Okafor -> The Lindqvists
+  Thu 18 Mar 2027      7 Orchard Close
+                       Helen Brandt and Marcus Brandt -> Priya Shah and Tom Okafor
+  Thu 18 Mar 2027      Plot 9, Kestrel Rise
+                       Fieldgate Homes -> Marcus Brandt
+  Tue 30 Mar 2027      2 Mill Cottages
+                       Estate of Edith Crane -> Helen Brandt
+  Must close together: 18 Tanner's Row; 7 Orchard Close.
+
+Chain 2: 3 sales, 3 without a date
+  Dates conflict       31 Beacon Hill
+                       The Costas -> Ruth Adler
+  Dates conflict       The Old Forge
+                       Wen and Li Zhao -> The Costas
+  Dates conflict       5 Harbour View
+                       Ruth Adler -> Wen and Li Zhao
+  Must close together: 31 Beacon Hill; The Old Forge; 5 Harbour View.
+  Conflict at 31 Beacon Hill; The Old Forge; 5 Harbour View.
+    There's no working day that suits both Ruth Adler and The Costas on or after Mon 1 Mar 2027.
+    Ruth Adler can move from Mon 19 Apr 2027.
+    The Costas can move from Thu 1 Apr 2027 to Fri 16 Apr 2027.
