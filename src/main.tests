@@ -52,6 +52,13 @@ test "a party whose dates have all passed is a conflict" with scenarios {
   })
 }
 
+test "a step whose date has passed is overdue" with scenarios {
+  with_tool(() => {
+    expect run_command("report spring --from 2027-03-04").stdout
+      .contains("Noor's bank (overdue since Wed 3 Mar 2027, holds up 5 sales)")
+  })
+}
+
 test "a name can't send commands to the terminal" with scenarios {
   with_tool(() => {
     write_file("odd", one_sale.replace("Ann", "A\u{1b}[2Jnn"))

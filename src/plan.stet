@@ -2,6 +2,7 @@
 import graph { Graph }
 import ./calendar { Day, DayOrNone, no_day }
 import ./market { Market, PartyId, Role, SaleId, roles_of }
+import ./risks { Risks }
 import ./schedule { earliest_days, first_shared_day, is_never_late, is_workable, ready_day }
 
 // Sales that are connected through their parties. Each comes after those that it waits for, unless
@@ -24,6 +25,7 @@ pub type Plan {
   pub readonly start: Day,
   pub readonly roles: List<Role>,
   pub readonly chains: List<Chain>,
+  pub readonly risks: Risks,
   days: List<DayOrNone>,
   conflicting: Set<SaleId>,
 }
@@ -35,7 +37,8 @@ pub fn Plan.new(take market: Market, start: Day) -> Plan {
   chains = assemble(market, start, roles, days)
   conflicting =
     Set.of(chains.flat_map(chain => chain.conflicts.flat_map(conflict => conflict.sales)))
-  Plan { market, start, roles, chains, days, conflicting }
+  risks = Risks(market, roles)
+  Plan { market, start, roles, chains, risks, days, conflicting }
 }
 
 pub fn Plan.outcome(self, sale: SaleId) -> Outcome {

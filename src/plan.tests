@@ -2,8 +2,6 @@ import ./samples {
   Mover, Movers, SmallDay, day_count, depends, hangs_on, home_count, homes, market_of,
 }
 
-fn Mover.is_in(self, home: Int) -> Bool { @is_selling(home) or @is_buying(home) }
-
 test "each sale is in one chain, with all that share a party, and after those it waits for" (
   movers: Movers,
 ) {

@@ -2,7 +2,7 @@
 import printf
 import ./market { SaleId }
 import ./names { Names }
-import ./plan { Plan }
+import ./plan { Chain, Plan }
 import ./wording
 
 pub fn text(plan: Plan, names: Names) -> Text {
@@ -10,6 +10,7 @@ pub fn text(plan: Plan, names: Names) -> Text {
   for index, chain in plan.chains {
     lines.extend(["", "Chain {index + 1}: {wording.chain_text(plan, chain)}"])
     for sale in chain.sales { lines.append(sale_lines(plan, names, sale)) }
+    lines.append(weak_link_lines(plan, names, chain))
     for ring in chain.rings { lines.push("  {wording.ring_text(names, ring)}") }
     for conflict in chain.conflicts {
       for at, sentence in wording.conflict_sentences(plan, names, conflict) {
@@ -33,8 +34,28 @@ fn sale_lines(plan: Plan, names: Names, id: SaleId) -> List<Text> {
     wording.parties_text(names, sale.buyers)
   }
 
-  [
+  var lines: List<Text> = [
     "  {wording.outcome_text(plan.outcome(id)).pad_end(date_width)}{names.addresses[id]}",
     "{indent}{sellers} -> {buyers}",
   ]
+
+  for at, step in sale.steps {
+    due: Text = wording.due_text(plan, step).map(text => "{text}, ") else ""
+    lines.push("{indent}To do: {names.steps[id][at]} ({due}{wording.held_up_text(plan, id)})")
+  }
+
+  lines
+}
+
+fn weak_link_lines(plan: Plan, names: Names, chain: Chain) -> List<Text> {
+  weak_links = plan.risks.weak_links(chain.parties)
+  if weak_links.is_empty() { return [] }
+
+  var lines: List<Text> = ["  One withdrawal would break the chain:"]
+  for party in weak_links {
+    stopped = plan.risks.withdrawals[party].stopped
+    lines.push("    {names.parties[party]} would stop {stopped} of {chain.sales.size} sales")
+  }
+
+  lines
 }

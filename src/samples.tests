@@ -16,6 +16,7 @@ pub type Movers = List<Mover> where it.size <= 6
 
 pub fn Mover.is_selling(self, home: Int) -> Bool { @sells.any(each => each == home) }
 pub fn Mover.is_buying(self, home: Int) -> Bool { @buys.any(each => each == home) }
+pub fn Mover.is_in(self, home: Int) -> Bool { @is_selling(home) or @is_buying(home) }
 pub fn Mover.is_free(self, day: Int) -> Bool { not @busy.any(each => each == day) }
 
 // Whether, in the words of the spec, somebody can't close `later` until `earlier` has closed.

@@ -1,6 +1,6 @@
 // The phrases that say what a plan means.
 import ./calendar { Span, day_text, first_day, last_day }
-import ./market { PartyId, SaleId }
+import ./market { PartyId, SaleId, Step }
 import ./names { Names }
 import ./plan { Chain, Conflict, Outcome, Plan }
 
@@ -33,6 +33,16 @@ pub fn outcome_text(outcome: Outcome) -> Text {
     :in_conflict => "Dates conflict"
     :behind_conflict => "Waits on a conflict"
   }
+}
+
+// Returns none for a step with no due date.
+pub fn due_text(plan: Plan, step: Step) -> Text? {
+  due = try step.due
+  if due < plan.start { "overdue since {day_text(due)}" } else { "due {day_text(due)}" }
+}
+
+pub fn held_up_text(plan: Plan, sale: SaleId) -> Text {
+  "holds up {sales_text(plan.risks.held_up[sale])}"
 }
 
 pub fn ring_text(names: Names, ring: [SaleId]) -> Text {
