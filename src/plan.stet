@@ -48,6 +48,13 @@ pub fn Plan.outcome(self, sale: SaleId) -> Outcome {
   if @conflicting.has(sale) { :in_conflict } else { :behind_conflict }
 }
 
+// How long a party goes from its last sale to its first purchase, if it's ever without a home.
+pub fn Plan.days_between_homes(self, party: PartyId) -> Int? {
+  sold = try @roles[party].sells.map(sale => @days[sale]).max()
+  bought = try @roles[party].buys.map(sale => @days[sale]).min()
+  if sold < bought < no_day { bought - sold } else { none }
+}
+
 fn assemble(market: Market, start: Day, roles: [Role], days: [DayOrNone]) -> List<Chain> {
   waits_for = graph_of(market, market.waits().map(wait => (wait.later, wait.earlier)))
   groups = waits_for.strongly_connected_components()

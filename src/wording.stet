@@ -38,11 +38,21 @@ pub fn outcome_text(outcome: Outcome) -> Text {
 // Returns none for a step with no due date.
 pub fn due_text(plan: Plan, step: Step) -> Text? {
   due = try step.due
-  if due < plan.start { "overdue since {day_text(due)}" } else { "due {day_text(due)}" }
+  if step.is_overdue(plan.start) { "overdue since {day_text(due)}" } else { "due {day_text(due)}" }
 }
 
 pub fn held_up_text(plan: Plan, sale: SaleId) -> Text {
   "holds up {sales_text(plan.risks.held_up[sale])}"
+}
+
+pub fn role_text(plan: Plan, id: PartyId) -> Str {
+  role = plan.roles[id]
+  party = plan.market.parties[id]
+  if role.sells.is_empty() { return "buying only" }
+  if role.buys.is_empty() { return "selling only" }
+  if not role.is_moving() { return "staying on" }
+  if party.must_sell.is_empty() { return "needn't sell first" }
+  if party.same_day { "must move in one day" } else { "must sell first" }
 }
 
 pub fn ring_text(names: Names, ring: [SaleId]) -> Text {
