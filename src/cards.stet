@@ -104,8 +104,7 @@ fn step_note(plan: Plan, names: Names, sale: SaleId, at: Int) -> Card {
   Card { width: inside_width, height, drawing }
 }
 
-// `worst` is the most sales that any weak link in the chain would stop.
-pub fn household(plan: Plan, names: Names, chain: Chain, party: PartyId, worst: Int) -> Card {
+pub fn household(plan: Plan, names: Names, chain: Chain, party: PartyId, is_weakest: Bool) -> Card {
   var words = Column(household_width - 24, :middle)
   words.add(names.parties[party], :strong, palette.ink)
   words.add(wording.role_text(plan, party), :small, palette.faint_ink)
@@ -116,9 +115,12 @@ pub fn household(plan: Plan, names: Names, chain: Chain, party: PartyId, worst: 
   withdrawal = plan.risks.withdrawals[party]
   if not withdrawal.breaks_chain() { return pill(words, Tone.plain.pale, Tone.plain.dark, 1) }
 
-  is_weakest = withdrawal.stopped == worst
   if is_weakest { words.add("Weakest link", :small_strong, Tone.bad.dark) }
-  words.add("withdrawal stops {withdrawal.stopped} of {chain.sales.size}", :small, Tone.bad.dark)
+  words.add(
+    "withdrawal would stop {withdrawal.stopped} of {chain.sales.size}",
+    :small,
+    Tone.bad.dark,
+  )
   if is_weakest {
     pill(words, Tone.bad.pale, Tone.bad.dark, 3)
   } else {

@@ -27,12 +27,13 @@ test "a house shows its address, its ring, its unfinished steps and its date" {
 
 test "a household shows how it moves, and what its withdrawal would stop" {
   (plan, names) = spring_plan("2027-03-01")
-  cards =
-    [0, 2, 3, 7].map(party => words_on(household(plan, names, plan.chains[0], Size(party), 5)))
+  cards = [0, 2, 3, 7].map(
+    party => words_on(household(plan, names, plan.chains[0], Size(party), party < 3))
+  )
   expect cards == [
-    "Noor Haddad|buying only|Weakest link|withdrawal stops 5 of 5",
-    "Priya Shah|must sell first|15 days between homes|Weakest link|withdrawal stops 5 of 5",
-    "Tom Okafor|must move in one day|withdrawal stops 4 of 5",
+    "Noor Haddad|buying only|Weakest link|withdrawal would stop 5 of 5",
+    "Priya Shah|must sell first|15 days between homes|Weakest link|withdrawal would stop 5 of 5",
+    "Tom Okafor|must move in one day|withdrawal would stop 4 of 5",
     "Fieldgate Homes|selling only",
   ]
 }

@@ -100,9 +100,9 @@ fn Grid.sweep(self, side: Side) -> List<Int> {
   if side is :above { downward } else { downward.reversed() }
 }
 
-// Where the nodes on these sides of a node are, on average. With none, it stays where it is.
-fn Grid.pull(self, id: Size, sides: [Side]) -> Int {
-  linked = sides.flat_map(side => @nodes[id].links[Int(side)])
+// Where the nodes on one side of a node are, on average. With none, it stays where it is.
+fn Grid.pull(self, id: Size, side: Side) -> Int {
+  linked = @nodes[id].links[Int(side)]
   if linked.is_empty() { return @nodes[id].x }
   linked.sum(other => @nodes[other].x).floor_div(linked.size)
 }
@@ -115,13 +115,14 @@ fn Grid.untangle(edit self) {
     if fewest == 0 { break }
     side = Side.all[round % 2]
     for row in @sweep(side) {
-      @rows[row] = @rows[row].sorted_by(id => @pull(id, [side]))
-      @place(row, @rows[row].map(id => @pull(id, [side])))
+      pulls = Map.of(@rows[row], id => (id, @pull(id, side)))
+      @rows[row].sort_by(id => pulls[id])
+      @place(row, @rows[row].map(id => pulls[id]))
     }
 
     crossings = @crossings()
     if crossings < fewest {
-      best = @rows
+      best = copy @rows
       fewest = crossings
     }
   }
@@ -149,7 +150,7 @@ fn Grid.straighten(edit self) {
   for row in 0..@rows.size { @place(row, @rows[row].map(_ => 0)) }
   for round in 0..sweeps {
     side = Side.all[round % 2]
-    for row in @sweep(side) { @place(row, @rows[row].map(id => @pull(id, [side]))) }
+    for row in @sweep(side) { @place(row, @rows[row].map(id => @pull(id, side))) }
   }
 
   left = @nodes.map(node => node.x - node.block.width / 2).min() else panic("there's a block")

@@ -6,6 +6,7 @@ import time
 import zone
 import ./calendar { Day }
 import ./listing
+import ./picture
 import ./plan { Plan }
 import ./report
 
@@ -17,6 +18,7 @@ data Options {
 }
 
 type Command =
+  | draw(listing: cli.File)    // draw the chains as SVG
   | report(listing: cli.File)  // list the chains as text
 
 Options is cli.Cli {
@@ -60,10 +62,19 @@ fn write(output: Str, out: cli.File?, input: cli.File) {
 }
 
 fn run(options: Options) {
-  :report(file) = options.command
+  file = match options.command {
+    :draw(named) | :report(named) => named
+  }
+
   listed = read_listing(file)
   start = options.from?.day_number() else today()
-  write(report.text(Plan(listed.market, start), listed.names), options.out, file)
+  dated = Plan(listed.market, start)
+  output = match options.command {
+    :draw(_) => picture.svg(dated, listed.names)
+    :report(_) => report.text(dated, listed.names)
+  }
+
+  write(output, options.out, file)
 }
 
 fn main() -> u8 {

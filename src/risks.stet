@@ -27,11 +27,20 @@ pub fn Risks.new(market: Market, roles: [Role]) -> Risks {
 }
 
 fn reachable(waited_for_by: Graph, sales: [SaleId]) -> List<u32> {
+  // allow(slow-guard): the search visits each of these sales anyway.
   waited_for_by.reachable(sales.map(sale => Int(sale)))
 }
 
 // A withdrawal breaks the chain if it stops a sale that's only between other people.
 pub fn Withdrawal.breaks_chain(self) -> Bool { @stopped > @own }
+
+// Those of `parties` whose withdrawal would do the most harm, or nobody if they're all alike.
+pub fn Risks.weakest_links(self, parties: [PartyId]) -> List<PartyId> {
+  weak_links = @weak_links(parties)
+  worst = weak_links.first() else return []
+  weakest = weak_links.filter(party => @withdrawals[party].stopped == @withdrawals[worst].stopped)
+  if weakest.size == parties.size { [] } else { weakest }
+}
 
 // Those of `parties` whose withdrawal would break the chain, beginning with the worst.
 pub fn Risks.weak_links(self, parties: [PartyId]) -> List<PartyId> {

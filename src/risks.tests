@@ -32,5 +32,11 @@ test "a sale that's reached by two routes is counted once" {
 }
 
 test "the bottom of a chain is its weakest link, and the top is none" {
-  expect risks_of([moving(2, 3), moving(1, 2), moving(0, 1)]).weak_links([0, 1, 2]) == [2, 1]
+  risks = risks_of([moving(2, 3), moving(1, 2), moving(0, 1)])
+  expect risks.weak_links([0, 1, 2]) == [2, 1] and risks.weakest_links([0, 1, 2]) == [2]
+}
+
+test "in a ring, every link is weak and none is the weakest" {
+  risks = risks_of([moving(0, 1), moving(1, 2), moving(2, 0)])
+  expect risks.weak_links([0, 1, 2]) == [0, 1, 2] and risks.weakest_links([0, 1, 2]).is_empty()
 }

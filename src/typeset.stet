@@ -22,7 +22,8 @@ pub type Column { width: Int, align: Align, lines: List<Line> }
 pub fn Column.new(width: Int, align: Align) -> Column { Column { width, align, lines: [] } }
 
 pub fn Column.add(edit self, text: Str, font: Font, color: Str) {
-  for row in wrapping.at_spaces(text, F64(@width), words => F64(width_of(words, font))) {
+  room = F64(@width * fine_units)
+  for row in wrapping.at_spaces(text, room, words => F64(fine_width(words, font))) {
     for piece in split_to_fit(row, font, @width) { @lines.push(Line { text: piece, font, color }) }
   }
 }
@@ -62,10 +63,15 @@ fn split_to_fit(text: Str, font: Font, width: Int) -> List<Text> {
 }
 
 // The viewer chooses the font, so this is an estimate, which is a little generous for Helvetica.
-pub fn width_of(text: Str, font: Font) -> Int {
+pub fn width_of(text: Str, font: Font) -> Int { fine_width(text, font).ceil_div(fine_units) }
+
+// Words are measured in fractions of a pixel, so that rounding doesn't add up along a line.
+const fine_units = 10_000
+
+fn fine_width(text: Str, font: Font) -> Int {
   var hundredths = 0
   for c in text.chars { hundredths += char_width(c) }
-  (hundredths * font.size * (if font.weight > 400 { 108 } else { 100 })).ceil_div(10_000)
+  hundredths * font.size * (if font.weight > 400 { 108 } else { 100 })
 }
 
 // In hundredths of the font's size.

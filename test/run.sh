@@ -23,6 +23,9 @@ example=$(dirname "$0")/../examples/spring.txt
 expect_exit 0 "$PROGRAM" report "$example" --from 2027-03-01
 diff "$(dirname "$0")/spring.out" out
 
+expect_exit 0 "$PROGRAM" draw "$example" --from 2027-03-01 --out chains.svg
+expect_text chains.svg '7 Orchard Close'
+
 expect_exit 2 "$PROGRAM" report missing
 expect_text err 'no such file or folder'
 
