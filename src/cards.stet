@@ -128,6 +128,16 @@ pub fn household(plan: Plan, names: Names, chain: Chain, party: PartyId, is_weak
   }
 }
 
+// Puts a glow around a household's card, for the client to find themselves by.
+pub fn highlighted(card: Card) -> Card {
+  drawing: Html = """
+    <rect x="-7" y="-7" width="{card.width + 14}" height="{card.height + 14}" rx="29" fill="{palette.highlight}"/>
+    {card.drawing}
+    """
+
+  Card { ..card, drawing }
+}
+
 fn pill(words: Column, fill: Str, outline: Str, outline_width: Int) -> Card {
   height = words.height() + 16
   drawing: Html = """

@@ -5,14 +5,14 @@ import system
 import time
 import zone
 import ./calendar { Day }
+import ./edition { Form, Request }
 import ./listing
-import ./picture
-import ./plan { Plan }
-import ./report
+import ./market { PartyId }
 
 // Shows the home sales that wait on one another, and the earliest dates on which they can close.
 data Options {
   from: time.Date?,  // the first day on which a sale may close (default: today)
+  client: Text?,     // make this party's edition: their chain alone, with everyone else anonymous
   out: cli.File?,    // save to this file instead of printing
   command: Command,
 }
@@ -22,7 +22,7 @@ type Command =
   | report(listing: cli.File)  // list the chains as text
 
 Options is cli.Cli {
-  from as "--from DATE", out as "-o --out FILE", command as "COMMAND"
+  from as "--from DATE", client as "--client NAME", out as "-o --out FILE", command as "COMMAND"
 }
 
 type Failure { exit_code: u8, message: Text }
@@ -61,20 +61,28 @@ fn write(output: Str, out: cli.File?, input: cli.File) {
   }
 }
 
+fn find_party(listed: listing.Listing, name: Text?) -> PartyId? {
+  wanted = try name
+  listed.names.find_party(wanted) else fail Failure {
+    exit_code: bad_request,
+    message: "there's no 'party: {wanted}' in the listing",
+  }
+}
+
 fn run(options: Options) {
-  file = match options.command {
-    :draw(named) | :report(named) => named
+  (form, file) = match options.command {
+    :draw(named) => (Form.svg, named)
+    :report(named) => (Form.text, named)
   }
 
   listed = read_listing(file)
-  start = options.from?.day_number() else today()
-  dated = Plan(listed.market, start)
-  output = match options.command {
-    :draw(_) => picture.svg(dated, listed.names)
-    :report(_) => report.text(dated, listed.names)
+  request = Request {
+    form,
+    start: options.from?.day_number() else today(),
+    client: find_party(listed, options.client),
   }
 
-  write(output, options.out, file)
+  write(edition.make(listed.market, listed.names, request), options.out, file)
 }
 
 fn main() -> u8 {

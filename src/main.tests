@@ -56,6 +56,16 @@ test "a sale that a purchase needn't wait for has a dashed arrow" with scenarios
   })
 }
 
+test "--client takes a party's name in any case, and never falls back to the full edition"
+    with scenarios {
+  with_tool(() => {
+    printed = run_command("report one --client ANN").stdout
+    expect printed.contains("Ann (you) -> Party 1") and not printed.contains("Bo")
+    expect run_command("draw one --client An")
+      == refusal(2, "there's no 'party: An' in the listing")
+  })
+}
+
 test "dates begin today unless --from says otherwise" with scenarios {
   with_tool(() => {
     now = calendar.day_text(time.date(Clock.now()).day_number())

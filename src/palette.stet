@@ -7,6 +7,7 @@ pub const paper = "#ffffff"
 pub const wall = "#fffaf0"
 pub const roof = "#4f6d86"
 pub const ring = "#7048b5"
+pub const highlight = "#ffd84d"
 
 // A dark color for text and outlines, and a pale one to go behind it.
 pub table Tone | dark: Str | pale: Str {

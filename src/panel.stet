@@ -56,7 +56,10 @@ fn scene_of(plan: Plan, names: Names, chain: Chain) -> Card {
   drawn = sketch.figures.map(figure => match figure {
     :house(sale) =>
       cards.house(plan, names, sale, ring_of.get(sale).map(ring => chain.rings[ring].size) else 1)
-    :household(party) => cards.household(plan, names, chain, party, weakest.has(party))
+    :household(party) => {
+      card = cards.household(plan, names, chain, party, weakest.has(party))
+      if names.reader == party { cards.highlighted(card) } else { card }
+    }
   })
 
   blocks = List.filled_by(drawn.size, at => Block {

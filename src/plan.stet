@@ -32,6 +32,8 @@ pub type Plan {
   claim is_workable(@market, @start, @days), is_never_late(@market, @start, @days)
 
 pub fn Plan.new(take market: Market, start: Day) -> Plan {
+  claim result.market == old market, result.start == start
+
   days = earliest_days(market, start)
   roles = roles_of(market.parties.size, market.sales)
   chains = assemble(market, start, roles, days)
@@ -40,6 +42,13 @@ pub fn Plan.new(take market: Market, start: Day) -> Plan {
   risks = Risks(market, roles)
   Plan { market, start, roles, chains, risks, days, conflicting }
 }
+
+pub fn Plan.chain_of(self, party: PartyId) -> Chain {
+  @chains.first_where(chain => chain.parties.has(party)) else panic("every party is in a chain")
+}
+
+// Leaves every other chain out of what's shown.
+pub fn Plan.keep_chain_of(edit self, party: PartyId) { @chains = [@chain_of(party)] }
 
 pub fn Plan.outcome(self, sale: SaleId) -> Outcome {
   claim if result is :dated(day) { day == @days[sale] } else { @days[sale] == no_day }

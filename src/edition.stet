@@ -1,0 +1,46 @@
+// Makes the whole of what the command prints or saves.
+import ./calendar { Day }
+import ./client { agree_on_own, names_for }
+import ./market { Market, PartyId }
+import ./names { Names }
+import ./picture
+import ./plan { Plan }
+import ./report
+
+pub type Form = svg | text
+
+pub data Request { form: Form, start: Day, client: PartyId? = none }
+
+pub fn make(market: Market, real: Names, request: Request) -> Text {
+  dated = plan_for(market, request)
+  if request.client is some(reader) {
+    write(dated, names_for(dated, real, reader), request.form)
+  } else {
+    write(dated, real, request.form)
+  }
+}
+
+fn plan_for(market: Market, request: Request) -> Plan {
+  claim result.market == market
+
+  var dated = Plan(market, request.start)
+  if request.client is some(reader) { dated.keep_chain_of(reader) }
+  dated
+}
+
+fn write(dated: Plan, shown: Names, form: Form) -> Text {
+  match form {
+    :svg => picture.svg(dated, shown)
+    :text => report.text(dated, shown)
+  }
+}
+
+// Change the title, any step's wording, and every name and address that isn't the client's own, and
+// the client's edition stays the same, byte for byte. So it can't contain any of them.
+pub proof fn client_sees_nobody_else(market: Market, a: Names, b: Names, request: Request) {
+  require request.client is some(reader) and agree_on_own(market, reader, a, b)
+
+  claim if make(market, a, request) returns first and make(market, b, request) returns second {
+    first == second
+  }
+}

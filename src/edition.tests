@@ -1,0 +1,82 @@
+import ./calendar { read_day }
+import ./listing
+import ./palette
+
+const spring: Str = embed "../examples/spring.txt"
+
+fn spring_for(reader: PartyId, form: Form) -> Text {
+  listed = listing.read(spring)
+  start = read_day("2027-03-01") else panic("that's a date")
+  make(listed.market, listed.names, Request { form, start, client: reader })
+}
+
+// The words that pick out a person or a place. Each is sought alone, since lines wrap between them.
+fn proper_words(text: Str) -> List<Str> {
+  common = ["The", "of", "and", "Close", "Homes"]
+  text.split_in(ascii_set(" ,'")).filter(word => word.size > 2 and not common.has(word))
+}
+
+test "no client sees a word of another party's name or address" {
+  listed = listing.read(spring)
+  reader = Size(each(0..11))
+  output = spring_for(reader, each(Form.all))
+
+  var others = List<Text>(), own = listed.names.parties[reader]
+  for party, name in listed.names.parties {
+    if party != reader { others.push(name) }
+  }
+
+  for id, address in listed.names.addresses {
+    if listed.market.sales[id].sellers != [reader] { others.push(address) }
+  }
+
+  expect output.contains(own)
+  for word in proper_words(others.join(" ") + " Spring shed Probate") {
+    expect own.contains(word) or not output.contains(word)
+  }
+}
+
+test "a client sees their own chain, with its dates and the kind of each step" {
+  expect spring_for(2, :text) == """
+    Your chain, Priya Shah
+    Earliest workable dates from Mon 1 Mar 2027
+
+    Chain 1: 5 sales, complete by Tue 30 Mar 2027
+      Wed 3 Mar 2027       Flat 4, Canal Wharf (your sale)
+                           Priya Shah (you) -> Party 1
+                           To do: Mortgage (due Wed 3 Mar 2027, holds up 5 sales)
+      Thu 18 Mar 2027      Home 2
+                           Party 3 -> Party 2
+                           To do: Searches (due Tue 9 Mar 2027, holds up 4 sales)
+      Thu 18 Mar 2027      Home 3 (your purchase)
+                           Party 4 and Party 5 -> Priya Shah (you) and Party 3
+                           To do: Survey (due Wed 10 Mar 2027, holds up 4 sales)
+                           To do: Other step (holds up 4 sales)
+      Thu 18 Mar 2027      Home 4
+                           Party 6 -> Party 5
+      Tue 30 Mar 2027      Home 5
+                           Party 7 -> Party 4
+                           To do: Other step (due Fri 26 Mar 2027, holds up 1 sale)
+      One withdrawal would break the chain:
+        Party 1 would stop 5 of 5 sales
+        Priya Shah (you) would stop 5 of 5 sales
+        Party 2 would stop 4 of 5 sales
+        Party 3 would stop 4 of 5 sales
+        Party 4 would stop 4 of 5 sales
+        Party 5 would stop 4 of 5 sales
+      Must close together: Home 2; Home 3 (your purchase).
+
+    """
+}
+
+test "a joint owner isn't shown the address, which is the other owner's too" {
+  expect spring_for(4, :text).contains("Home 3 (your sale)\n")
+}
+
+test "a conflict is explained to a client without names" {
+  expect spring_for(8, :text).contains("suits both Party 1 and The Costas (you) on or after")
+}
+
+test "a client can find themselves in the picture" {
+  expect spring_for(2, :svg).count(palette.highlight) == 1
+}
