@@ -1,12 +1,13 @@
 // Draws the arrows that households move along.
 import markup
 import ./layout { Leg }
-import ./palette
+import ./palette { Tone }
 
-pub table Stroke | color: Str   | width: Int | dashes: Str | meaning: Str {
-  move           | palette.ink  | 2          | "none"      | "a household moves out, or in"
-  ring           | palette.ring | 4          | "none"      | "ties sales that must close together"
-  loose          | palette.ink  | 2          | "5 5"       | "the purchase needn't wait for this sale"
+pub table Stroke | color: Str    | width: Int | dashes: Str | meaning: Str {
+  move           | palette.ink   | 2          | "none"      | "a household moves out, or in"
+  ring           | palette.ring  | 4          | "none"      | "ties sales that must close together"
+  loose          | palette.ink   | 2          | "5 5"       | "the purchase needn't wait for this sale"
+  broken         | Tone.bad.dark | 2          | "2 4"       | "a move that would be called off"
 }
 
 const head_length = 12

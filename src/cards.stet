@@ -21,7 +21,7 @@ const household_width = 196
 // How far the roof is below the top of a house's card, at `x` from its left.
 pub fn roof_depth(x: Int) -> Int { (2 * x - house_width).abs() * roof_height / house_width }
 
-pub fn house(plan: Plan, names: Names, sale: SaleId, ring_size: Int) -> Card {
+pub fn house(plan: Plan, names: Names, chain: Chain, sale: SaleId, ring_size: Int) -> Card {
   var heading = Column(inside_width, :middle)
   heading.add(names.addresses[sale], :heading, palette.ink)
   if ring_size > 1 {
@@ -34,7 +34,7 @@ pub fn house(plan: Plan, names: Names, sale: SaleId, ring_size: Int) -> Card {
 
   var parts: List<Html> = [heading.draw(inside_left, roof_height + 8)]
   var y = roof_height + heading.height() + 16
-  for at in 0..plan.market.sales[sale].steps.size {
+  for at in 0..wording.steps_shown(plan, chain, sale).size {
     note = step_note(plan, names, sale, at)
     parts.push(note.at(inside_left, y))
     y += note.height + 6
@@ -43,13 +43,21 @@ pub fn house(plan: Plan, names: Names, sale: SaleId, ring_size: Int) -> Card {
   outcome = plan.outcome(sale)
   tone: Tone = match outcome {
     :dated(_) => :good
-    :in_conflict => :bad
+    :in_conflict | :falls_through => :bad
     :behind_conflict => :plain
   }
 
   parts.push(ground_floor(wording.outcome_text(outcome), tone).at(inside_left, y + 4))
   height = y + 4 + door_height
-  roof = if ring_size > 1 { palette.ring } else { palette.roof }
+  roof = if outcome is :falls_through {
+    palette.faded
+  } else if ring_size > 1 {
+    palette.ring
+  } else {
+    palette.roof
+  }
+
+  if outcome is :falls_through { parts.push(cross()) }
   Card { width: house_width, height, drawing: "{shell(height, roof)}{parts}" }
 }
 
@@ -67,6 +75,10 @@ fn shell(height: Int, roof: Str) -> Html {
     <path d="M{middle} 20v24m-12-12h24" stroke="{roof}" stroke-width="2"/>
 
     """
+}
+
+fn cross() -> Html {
+  "<path d='M{house_width / 2 - 16} 16l32 32m0-32l-32 32' stroke='{Tone.bad.dark}' stroke-width='7' stroke-linecap='round'/>\n"
 }
 
 // The front door, and a plaque beside it.
@@ -112,8 +124,15 @@ pub fn household(plan: Plan, names: Names, chain: Chain, party: PartyId, is_weak
     words.add("{days.with_noun("day", "days")} between homes", :small, palette.faint_ink)
   }
 
+  if chain.withdrawn == party {
+    words.add("Withdraws", :strong, Tone.bad.dark)
+    return pill(words, Tone.bad.pale, Tone.bad.dark, 3)
+  }
+
   withdrawal = plan.risks.withdrawals[party]
-  if not withdrawal.breaks_chain() { return pill(words, Tone.plain.pale, Tone.plain.dark, 1) }
+  if chain.withdrawn is not none or not withdrawal.breaks_chain() {
+    return pill(words, Tone.plain.pale, Tone.plain.dark, 1)
+  }
 
   if is_weakest { words.add("Weakest link", :small_strong, Tone.bad.dark) }
   words.add(

@@ -9,7 +9,7 @@ import ./report
 
 pub type Form = svg | text
 
-pub data Request { form: Form, start: Day, client: PartyId? = none }
+pub data Request { form: Form, start: Day, client: PartyId? = none, withdrawn: PartyId? = none }
 
 pub fn make(market: Market, real: Names, request: Request) -> Text {
   dated = plan_for(market, request)
@@ -24,6 +24,7 @@ fn plan_for(market: Market, request: Request) -> Plan {
   claim result.market == market
 
   var dated = Plan(market, request.start)
+  if request.withdrawn is some(party) { dated.withdraw(party) }
   if request.client is some(reader) { dated.keep_chain_of(reader) }
   dated
 }

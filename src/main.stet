@@ -13,6 +13,7 @@ import ./market { PartyId }
 data Options {
   from: time.Date?,  // the first day on which a sale may close (default: today)
   client: Text?,     // make this party's edition: their chain alone, with everyone else anonymous
+  withdraw: Text?,   // show what would fall through if this party withdrew
   out: cli.File?,    // save to this file instead of printing
   command: Command,
 }
@@ -22,7 +23,11 @@ type Command =
   | report(listing: cli.File)  // list the chains as text
 
 Options is cli.Cli {
-  from as "--from DATE", client as "--client NAME", out as "-o --out FILE", command as "COMMAND"
+  from as "--from DATE",
+  client as "--client NAME",
+  withdraw as "--withdraw NAME",
+  out as "-o --out FILE",
+  command as "COMMAND"
 }
 
 type Failure { exit_code: u8, message: Text }
@@ -80,6 +85,7 @@ fn run(options: Options) {
     form,
     start: options.from?.day_number() else today(),
     client: find_party(listed, options.client),
+    withdrawn: find_party(listed, options.withdraw),
   }
 
   write(edition.make(listed.market, listed.names, request), options.out, file)

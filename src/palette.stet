@@ -6,6 +6,7 @@ pub const page = "#f3efe6"
 pub const paper = "#ffffff"
 pub const wall = "#fffaf0"
 pub const roof = "#4f6d86"
+pub const faded = "#c3c8cd"
 pub const ring = "#7048b5"
 pub const highlight = "#ffd84d"
 

@@ -23,7 +23,7 @@ pub fn draw(plan: Plan, names: Names, chain: Chain, number: Int) -> Card {
 
   var heading = Column(width, :start), notes = Column(width, :start)
   heading.add("Chain {number}", :heading, palette.ink)
-  heading.add(wording.chain_text(plan, chain), :body, palette.faint_ink)
+  heading.add(wording.chain_text(plan, names, chain), :body, palette.faint_ink)
   for ring in chain.rings {
     notes.add(wording.ring_text(names, ring), :body, palette.ring)
   }
@@ -54,8 +54,13 @@ fn scene_of(plan: Plan, names: Names, chain: Chain) -> Card {
   sketch = Diagram(plan, chain)
   weakest = Set.of(plan.risks.weakest_links(chain.parties))
   drawn = sketch.figures.map(figure => match figure {
-    :house(sale) =>
-      cards.house(plan, names, sale, ring_of.get(sale).map(ring => chain.rings[ring].size) else 1)
+    :house(sale) => cards.house(
+      plan,
+      names,
+      chain,
+      sale,
+      ring_of.get(sale).map(ring => chain.rings[ring].size) else 1,
+    )
     :household(party) => {
       card = cards.household(plan, names, chain, party, weakest.has(party))
       if names.reader == party { cards.highlighted(card) } else { card }
@@ -90,6 +95,10 @@ fn meet(figure: Figure, rect: Rect, x: Int, y: Int) -> Int {
 }
 
 fn stroke_of(plan: Plan, ring_of: RingOf, from: Figure, to: Figure) -> Stroke {
+  if [from, to].any(end => end is :house(sale) and plan.outcome(sale) is :falls_through) {
+    return :broken
+  }
+
   match (from, to) {
     (:house(sale), :household(party)) => {
       role = plan.roles[party]

@@ -20,7 +20,7 @@ pub fn svg(plan: Plan, names: Names) -> Text {
   var heading = Column(chains.width, :start)
   heading.add(names.title, :title, palette.ink)
   heading.add(wording.start_text(plan), :body, palette.faint_ink)
-  key = shelve(key_items(), chains.width, 4)
+  key = shelve(key_items(plan), chains.width, 4)
 
   chains_top = margin + heading.height() + gutter
   key_top = chains_top + chains.height + gutter
@@ -54,8 +54,10 @@ fn shelve(items: [Card], room: Int, gap: Int) -> Card {
   Card { width, height, drawing: Html.join(parts) }
 }
 
-fn key_items() -> List<Card> {
-  var items = Stroke.all.map(stroke => key_item(arrows.sample(stroke), stroke.meaning))
+fn key_items(plan: Plan) -> List<Card> {
+  has_withdrawal = plan.chains.any(chain => chain.withdrawn is not none)
+  strokes = Stroke.all.filter(stroke => has_withdrawal or stroke != :broken)
+  var items = strokes.map(stroke => key_item(arrows.sample(stroke), stroke.meaning))
   badge: Html = "<circle cx='16' cy='10' r='8' fill='{Tone.pending.dark}'/>"
   outline: Html = "<rect x='2' y='3' width='28' height='14' rx='7' fill='{palette.paper}' stroke='{Tone.bad.dark}'/>"
   items.push(key_item(badge, "sales that a step holds up, counting its own"))

@@ -12,13 +12,14 @@ pub data Chain {
   parties: List<PartyId>,
   rings: List<List<SaleId>> = [],  // In each, every sale waits for every other.
   conflicts: List<Conflict> = [],
+  withdrawn: PartyId? = none,  // a party that's supposed to have withdrawn
 }
 
 // A sale, or a ring of them, that can't close before `from`, after which `parties` are never free
 // together. With any one of them left out, the rest of `parties` would be.
 pub data Conflict { sales: List<SaleId>, parties: List<PartyId>, from: Day }
 
-pub type Outcome = dated(Day) | in_conflict | behind_conflict
+pub type Outcome = dated(Day) | in_conflict | behind_conflict | falls_through
 
 pub type Plan {
   pub readonly market: Market,
@@ -28,6 +29,7 @@ pub type Plan {
   pub readonly risks: Risks,
   days: List<DayOrNone>,
   conflicting: Set<SaleId>,
+  fallen: Set<SaleId> = Set(),
 }
   claim is_workable(@market, @start, @days), is_never_late(@market, @start, @days)
 
@@ -50,15 +52,29 @@ pub fn Plan.chain_of(self, party: PartyId) -> Chain {
 // Leaves every other chain out of what's shown.
 pub fn Plan.keep_chain_of(edit self, party: PartyId) { @chains = [@chain_of(party)] }
 
-pub fn Plan.outcome(self, sale: SaleId) -> Outcome {
-  claim if result is :dated(day) { day == @days[sale] } else { @days[sale] == no_day }
+// Supposes that a party withdraws. The sales that are left keep their days, since none of them
+// waits for one that falls through.
+pub fn Plan.withdraw(edit self, party: PartyId) {
+  @fallen.extend(@risks.stopped_with(@roles[party].sales()))
+  for edit chain in @chains {
+    if chain.parties.has(party) { chain.withdrawn = party }
+    chain.rings.retain(ring => not @fallen.has(ring[0]))
+    chain.conflicts.retain(conflict => not @fallen.has(conflict.sales[0]))
+  }
+}
 
+pub fn Plan.outcome(self, sale: SaleId) -> Outcome {
+  claim if result is :dated(day) { day == @days[sale] }
+  claim (result is :dated(_)) == (not @fallen.has(sale) and @days[sale] != no_day)
+
+  if @fallen.has(sale) { return :falls_through }
   if Day.of(@days[sale]) is some(day) { return :dated(day) }
   if @conflicting.has(sale) { :in_conflict } else { :behind_conflict }
 }
 
 // How long a party goes from its last sale to its first purchase, if it's ever without a home.
 pub fn Plan.days_between_homes(self, party: PartyId) -> Int? {
+  if @roles[party].sales().any(sale => @fallen.has(sale)) { return none }
   sold = try @roles[party].sells.map(sale => @days[sale]).max()
   bought = try @roles[party].buys.map(sale => @days[sale]).min()
   if sold < bought < no_day { bought - sold } else { none }

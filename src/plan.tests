@@ -82,3 +82,18 @@ test "a sale that's only behind a conflict isn't blamed" {
     == [:in_conflict, :behind_conflict, :dated(0), :dated(0)]
   expect plan.chains[0].conflicts == [Conflict { sales: [0], parties: [0, 1], from: 0 }]
 }
+
+test "a withdrawal fells what hangs on the party's sales, and changes nothing else" (
+  movers: Movers,
+) {
+  before = Plan(market_of(movers), 0)
+  for id, mover in movers {
+    var after = copy before
+    after.withdraw(id)
+    for home in homes() {
+      falls = homes().any(own => mover.is_in(own) and hangs_on(movers, home, own))
+      expect after.outcome(home)
+        == (if falls { Outcome.falls_through } else { before.outcome(home) })
+    }
+  }
+}

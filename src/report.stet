@@ -8,8 +8,8 @@ import ./wording
 pub fn text(plan: Plan, names: Names) -> Text {
   var lines: List<Text> = [names.title, wording.start_text(plan)]
   for index, chain in plan.chains {
-    lines.extend(["", "Chain {index + 1}: {wording.chain_text(plan, chain)}"])
-    for sale in chain.sales { lines.append(sale_lines(plan, names, sale)) }
+    lines.extend(["", "Chain {index + 1}: {wording.chain_text(plan, names, chain)}"])
+    for sale in chain.sales { lines.append(sale_lines(plan, names, chain, sale)) }
     lines.append(weak_link_lines(plan, names, chain))
     for ring in chain.rings { lines.push("  {wording.ring_text(names, ring)}") }
     for conflict in chain.conflicts {
@@ -24,7 +24,7 @@ pub fn text(plan: Plan, names: Names) -> Text {
 
 const date_width = 21
 
-fn sale_lines(plan: Plan, names: Names, id: SaleId) -> List<Text> {
+fn sale_lines(plan: Plan, names: Names, chain: Chain, id: SaleId) -> List<Text> {
   sale = plan.market.sales[id]
   indent = " ".repeat(2 + date_width)
   sellers = wording.parties_text(names, sale.sellers)
@@ -39,7 +39,7 @@ fn sale_lines(plan: Plan, names: Names, id: SaleId) -> List<Text> {
     "{indent}{sellers} -> {buyers}",
   ]
 
-  for at, step in sale.steps {
+  for at, step in wording.steps_shown(plan, chain, id) {
     due: Text = wording.due_text(plan, step).map(text => "{text}, ") else ""
     lines.push("{indent}To do: {names.steps[id][at]} ({due}{wording.held_up_text(plan, id)})")
   }
@@ -49,7 +49,7 @@ fn sale_lines(plan: Plan, names: Names, id: SaleId) -> List<Text> {
 
 fn weak_link_lines(plan: Plan, names: Names, chain: Chain) -> List<Text> {
   weak_links = plan.risks.weak_links(chain.parties)
-  if weak_links.is_empty() { return [] }
+  if weak_links.is_empty() or chain.withdrawn is not none { return [] }
 
   var lines: List<Text> = ["  One withdrawal would break the chain:"]
   for party in weak_links {

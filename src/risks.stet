@@ -31,6 +31,11 @@ fn reachable(waited_for_by: Graph, sales: [SaleId]) -> List<u32> {
   waited_for_by.reachable(sales.map(sale => Int(sale)))
 }
 
+// These sales, and every sale that waits for one of them, however indirectly.
+pub fn Risks.stopped_with(self, sales: [SaleId]) -> List<SaleId> {
+  reachable(@waited_for_by, sales).map(sale => Size(sale))
+}
+
 // A withdrawal breaks the chain if it stops a sale that's only between other people.
 pub fn Withdrawal.breaks_chain(self) -> Bool { @stopped > @own }
 

@@ -18,7 +18,12 @@ pub fn parties_text(names: Names, parties: [PartyId]) -> Text {
 
 pub fn start_text(plan: Plan) -> Text { "Earliest workable dates from {day_text(plan.start)}" }
 
-pub fn chain_text(plan: Plan, chain: Chain) -> Text {
+pub fn chain_text(plan: Plan, names: Names, chain: Chain) -> Text {
+  if chain.withdrawn is some(party) {
+    fallen = chain.sales.count(sale => plan.outcome(sale) is :falls_through)
+    return "a withdrawal by {names.parties[party]} would stop {fallen} of {sales_text(chain.sales.size)}"
+  }
+
   undated = chain.sales.count(sale => plan.outcome(sale) is not :dated(_))
   if plan.outcome(chain.sales[chain.sales.size - 1]) is :dated(last) {
     "{sales_text(chain.sales.size)}, complete by {day_text(last)}"
@@ -27,11 +32,18 @@ pub fn chain_text(plan: Plan, chain: Chain) -> Text {
   }
 }
 
+// The steps to show. A supposed withdrawal is shown without any, since it would change their
+// counts.
+pub fn steps_shown(plan: Plan, chain: Chain, sale: SaleId) -> List<Step> {
+  if chain.withdrawn is none { plan.market.sales[sale].steps } else { [] }
+}
+
 pub fn outcome_text(outcome: Outcome) -> Text {
   match outcome {
     :dated(day) => day_text(day)
     :in_conflict => "Dates conflict"
     :behind_conflict => "Waits on a conflict"
+    :falls_through => "Falls through"
   }
 }
 
