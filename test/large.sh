@@ -1,0 +1,42 @@
+#!/bin/sh
+# Runs listings that are far larger than any agent's through the built program, $PROGRAM.
+set -eu
+
+size=${SIZE:-2000}
+
+# Party i sells home i and buys home i + 1. The homes are listed backward, which is the slowest
+# order to date them in. Party 1 can't move before June.
+#   listing IS_RING SAME_DAY LAST_PARTYS_DATES
+listing() {
+  awk -v n="$size" -v ring="$1" -v same_day="$2" -v last="$3" 'BEGIN {
+    for (i = n; i >= 1; i--) {
+      print "property: Street " i "\nseller: Family " i "\ntodo: Survey"
+      if (i > 1) print "buyer: Family " i - 1; else if (ring == "yes") print "buyer: Family " n
+      print "party: Family " i "\nsell first: yes\nsame day: " same_day
+      print "available: " (i == 1 ? "from 2027-06-01" : i == n ? last : "any day")
+    }
+  }' > listing
+}
+
+# Checks that both forms have this text the given number of times.
+expect_count() {
+  for command in report draw; do
+    "$PROGRAM" "$command" listing --from 2027-03-01 --out out $3
+    count=$(grep -c -E -- "(^  |>)$1" out)
+    [ "$count" = "$2" ] || { echo "$command: expected '$1' $2 times, but got $count"; exit 1; }
+  done
+}
+
+listing no no 'any day'
+expect_count 'Tue 1 Jun 2027( |<)' "$size" ''
+
+listing no yes 'any day'
+expect_count 'Tue 1 Jun 2027( |<)' "$size" ''
+
+listing yes no 'until 2027-05-31'
+expect_count 'Dates conflict' "$size" ''
+
+sed 's/Family 7$/Seven/' listing > renamed
+mv renamed listing
+expect_count 'Falls through' "$size" '--withdraw Seven --client Seven'
+if grep -E 'Family|Street [^7]' out; then exit 1; fi
