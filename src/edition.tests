@@ -39,7 +39,7 @@ test "no client sees a word of another party's name or address" {
 test "a client sees their own chain, with its dates and the kind of each step" {
   expect spring_for(2, :text) == """
     Your chain, Priya Shah
-    Earliest workable dates from Mon 1 Mar 2027
+    Earliest workable dates from Mon 1 Mar 2027, if every step is finished in time
 
     Chain 1: 5 sales, complete by Tue 30 Mar 2027
       Wed 3 Mar 2027       Flat 4, Canal Wharf (your sale)

@@ -16,7 +16,9 @@ pub fn parties_text(names: Names, parties: [PartyId]) -> Text {
   list_text(parties.map(party => names.parties[party]))
 }
 
-pub fn start_text(plan: Plan) -> Text { "Earliest workable dates from {day_text(plan.start)}" }
+pub fn start_text(plan: Plan) -> Text {
+  "Earliest workable dates from {day_text(plan.start)}, if every step is finished in time"
+}
 
 pub fn chain_text(plan: Plan, names: Names, chain: Chain) -> Text {
   if chain.withdrawn is some(party) {

@@ -1,5 +1,5 @@
 Spring completions
-Earliest workable dates from Mon 1 Mar 2027
+Earliest workable dates from Mon 1 Mar 2027, if every step is finished in time
 
 Chain 1: 5 sales, complete by Tue 30 Mar 2027
   Wed 3 Mar 2027       Flat 4, Canal Wharf
