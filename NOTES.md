@@ -15,3 +15,24 @@
 4. Every date is the earliest that works, and a sale is left without one only if none works.
 5. A client's edition contains no other party's name or address.
 6. A withdrawal or an unfinished step is counted against every sale that it stops, and no other.
+
+## Other rules
+- A purchase may close on the same day as the sale that it depends on, and a sale on the day that
+  its last step is due.
+- A step with no due date, or an overdue one, doesn't move any date. An overdue one is marked.
+- A property with no buyer gets a "Find a buyer" step, and is dated as if one will be found.
+- The number of sales that a step holds up includes its own.
+- A withdrawal stops every sale that the party is in, even as one of two buyers. It "breaks the
+  chain" if it also stops a sale that the party isn't in. Those of them that stop the most are drawn
+  as the weakest links, unless that's everyone in the chain.
+- `--withdraw` leaves the steps and the weak links out of that party's chain.
+- Sales that share a party are in one chain, even if neither waits for the other.
+- A conflict names a set of parties who are never free together, of whom none could be left out.
+  There may be other such sets. A client's edition gives those parties' dates, under their aliases.
+- A sale that has no date only because of an earlier conflict says "Waits on a conflict".
+- A party may be both a seller and a buyer of one home, as when buying out a joint owner.
+- The client's own name and address are printed as the agent typed them, whatever they mention.
+- Weekends are working days unless `closed` lists them.
+- Every seller and buyer needs a `party` entry with `available`, and every party has to be in a
+  sale. Nothing is guessed: the first mistake is reported with its line.
+- `--out` may not be the listing itself.
