@@ -31,7 +31,7 @@ test "no client sees a word of another party's name or address" {
   }
 
   expect output.contains(own)
-  for word in proper_words(others.join(" ") + " Spring shed Probate") {
+  for word in proper_words(others.join(" ") + " Spring keeps Probate") {
     expect own.contains(word) or not output.contains(word)
   }
 }

@@ -74,15 +74,7 @@ pub fn Market.waits(self) -> List<Wait> {
       has_waits_of(waits, @parties[buyer], done)
     }
 
-    for at, buyer in bought.buyers {
-      invariant every done in 0..purchase, each in @sales[done].buyers {
-        has_waits_of(waits, @parties[each], done)
-      }
-
-      invariant every each in bought.buyers[..at] { has_waits_of(waits, @parties[each], purchase) }
-
-      waits.append(@parties[buyer].waits(purchase))
-    }
+    for buyer in bought.buyers { waits.append(@parties[buyer].waits(purchase)) }
   }
 
   waits

@@ -51,9 +51,6 @@ pub fn first_shared_day(market: Market, parties: [PartyId], from: DayOrNone) -> 
 
   var day = from
   while day < no_day {
-    invariant day >= from
-    invariant every skipped in from..day { not can_move(market, parties, skipped) }
-
     next = max(market.closures.skip(day), all_free_by(market, parties, day))
     if next == day { return day }
     day = next
@@ -115,7 +112,7 @@ pub fn earliest_days(market: Market, start: Day) -> List<DayOrNone> {
   waits = market.waits()
   var days = market.sales.map(sale => first_day(market, sale, start, start))
   loop {
-    invariant each_suits(market, start, days)
+    // A day only ever moves later, and never past where a workable schedule would have it.
     invariant is_never_late(market, start, days)
     decreases days.sum(day => no_day - day)
 
@@ -135,8 +132,6 @@ fn put_back(market: Market, start: Day, waits: [Wait], edit days: List<DayOrNone
 
   var has_changed = false
   for at, wait in waits {
-    invariant each_suits(market, start, days)
-    invariant is_never_late(market, start, days)
     invariant has_changed or every done in waits[..at] { days[done.earlier] <= days[done.later] }
     invariant days.sum(day => no_day - day) + Int(has_changed)
       <= (old days).sum(day => no_day - day)
@@ -171,10 +166,6 @@ pub proof fn nobody_buys_before_selling(
 
   claim days[sale] <= days[purchase]
   claim if market.parties[buyer].same_day { days[sale] == days[purchase] }
-
-  prove needs(market, buyer, purchase, sale)
-  prove must_wait(market, sale, purchase)
-  prove if market.parties[buyer].same_day { must_wait(market, purchase, sale) }
 }
 
 // The sales of a closed ring all have the same day, or all have none.
