@@ -69,8 +69,8 @@ Proved, for any listing once it has been read:
 - No workable schedule gives any sale an earlier date, or a date where this gives none. The search
   for the dates always ends.
 - A client's edition, as SVG or text, stays the same byte for byte whatever the title, the steps'
-  wording (for the same kinds of step) and other people's names and addresses are. Only the client's
-  name, and the address of a home that they sell alone, can reach it.
+  wording (for the same kinds of step) and other people's names and addresses are. The only words
+  that it takes from the listing are the client's name and the address of a home they sell alone.
 
 Only tested:
 - Reading the listing and the options, which includes finding the party that `--client` names.
