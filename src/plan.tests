@@ -1,6 +1,4 @@
-import ./samples {
-  Mover, Movers, SmallDay, day_count, depends, hangs_on, home_count, homes, market_of,
-}
+import ./samples { Diary, Mover, Movers, day_count, depends, hangs_on, homes, market_of }
 
 test "each sale is in one chain, with all that share a party, and after those it waits for" (
   movers: Movers,
@@ -29,8 +27,11 @@ test "each sale is in one chain, with all that share a party, and after those it
   }
 }
 
-test "a ring is all the sales that wait for each other, and has one day or none" (movers: Movers) {
-  plan = Plan(market_of(movers), 0)
+test "a ring is all the sales that wait for each other, and has one day or none" (
+  movers: Movers,
+  diary: Diary,
+) {
+  plan = Plan(market_of(movers, diary), 0)
   rings = plan.chains.flat_map(chain => chain.rings)
   for home in homes() {
     together =
@@ -41,9 +42,9 @@ test "a ring is all the sales that wait for each other, and has one day or none"
   }
 }
 
-fn share_a_day(movers: [Mover], parties: [PartyId], from: Int) -> Bool {
+fn share_a_day(movers: [Mover], diary: Diary, parties: [PartyId], from: Int) -> Bool {
   for day in from..day_count {
-    if parties.all(party => movers[party].is_free(day)) { return true }
+    if diary.is_open(day) and parties.all(party => movers[party].is_free(day)) { return true }
   }
 
   false
@@ -51,9 +52,9 @@ fn share_a_day(movers: [Mover], parties: [PartyId], from: Int) -> Bool {
 
 test "every sale without a day is traced to a conflict, which blames nobody needlessly" (
   movers: Movers,
-  due: [SmallDay; home_count],
+  diary: Diary,
 ) {
-  plan = Plan(market_of(movers, due), 0)
+  plan = Plan(market_of(movers, diary), 0)
   for home in homes() {
     has_cause =
       homes().any(other => plan.outcome(other) is :in_conflict and hangs_on(movers, home, other))
@@ -61,10 +62,15 @@ test "every sale without a day is traced to a conflict, which blames nobody need
   }
 
   for conflict in plan.chains.flat_map(chain => chain.conflicts) {
-    expect not share_a_day(movers, conflict.parties, conflict.from)
+    expect not share_a_day(movers, diary, conflict.parties, conflict.from)
     for party in conflict.parties {
       expect conflict.sales.any(home => movers[party].is_in(home))
-      expect share_a_day(movers, conflict.parties.filter(other => other != party), conflict.from)
+      expect share_a_day(
+        movers,
+        diary,
+        conflict.parties.filter(other => other != party),
+        conflict.from,
+      )
     }
   }
 }

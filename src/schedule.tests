@@ -1,12 +1,13 @@
 import ./calendar { Closures, Span, last_day }
 import ./market { Party }
-import ./samples { Mover, Movers, SmallDay, day_count, depends, home_count, market_of }
+import ./samples { Diary, Mover, Movers, day_count, depends, home_count, market_of }
 
 // In the model, `day_count` stands for no day.
-fn breaks_no_rule(movers: [Mover], due: [SmallDay], days: [Int]) -> Bool {
+fn breaks_no_rule(movers: [Mover], diary: Diary, days: [Int]) -> Bool {
   for home, day in days {
     if day == day_count { continue }
-    if day < due[home] { return false }
+    if not diary.is_open(day) { return false }
+    if diary.due[home] is some(due) and day < due { return false }
     for mover in movers {
       if (mover.is_selling(home) or mover.is_buying(home)) and not mover.is_free(day) {
         return false
@@ -21,21 +22,18 @@ fn breaks_no_rule(movers: [Mover], due: [SmallDay], days: [Int]) -> Bool {
   true
 }
 
-test "each day is the earliest in any schedule that works" (
-  movers: Movers,
-  due: [SmallDay; home_count],
-) {
+test "each day is the earliest in any schedule that works" (movers: Movers, diary: Diary) {
   choices = day_count + 1
   var earliest = List.filled(home_count, no_day)
   for number in 0..choices.pow(home_count) {
     days = List.filled_by(home_count, home => number / choices.pow(home) % choices)
-    if not breaks_no_rule(movers, due, days) { continue }
+    if not breaks_no_rule(movers, diary, days) { continue }
     for home, day in days {
       if day < day_count { earliest[home] = min(earliest[home], day) }
     }
   }
 
-  expect earliest_days(market_of(movers, due), 0).map(day => Int(day)) == earliest
+  expect earliest_days(market_of(movers, diary), 0).map(day => Int(day)) == earliest
 }
 
 // Two parties swap homes, and each has to sell first.
