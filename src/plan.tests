@@ -1,4 +1,7 @@
+import ./agency { Agency, seed_count }
+import ./listing
 import ./samples { Diary, Mover, Movers, day_count, depends, hangs_on, homes, market_of }
+import ./truth { Truth }
 
 test "each sale is in one chain, with all that share a party, and after those it waits for" (
   movers: Movers,
@@ -100,6 +103,18 @@ test "a withdrawal fells what hangs on the party's sales, and changes nothing el
       falls = homes().any(own => mover.is_in(own) and hangs_on(movers, home, own))
       expect after.outcome(home)
         == (if falls { Outcome.falls_through } else { before.outcome(home) })
+    }
+  }
+}
+
+test "a made-up listing gets the dates that going through the calendar gives" {
+  truth = Truth(Agency(each(0..seed_count)))
+  start = truth.agency.start.day_number()
+  plan = Plan(listing.read(truth.agency.listing()).market, start)
+  for home, day in truth.days {
+    expect plan.outcome(Size(home)) == match day {
+      some(later_by) => Outcome.dated(start + later_by)
+      none => if truth.is_in_conflict(home) { :in_conflict } else { :behind_conflict }
     }
   }
 }

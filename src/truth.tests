@@ -1,0 +1,143 @@
+// Works out slowly what's true of an agency, from SPEC.md and NOTES.md. It calls none of the
+// program's code, and dates the sales by another method.
+import ./agency { Agency, days_listed, seed_count }
+
+// Once the listed dates are past, every week is like the last.
+const horizon = days_listed + 7
+
+pub data Truth {
+  agency: Agency,
+  hangs_on: List<List<Bool>>,  // whether one home is another, or waits for it however indirectly
+  days: List<Int?>,
+}
+
+pub fn Truth.share_a_day(self, people: [Int], from: Int) -> Bool {
+  any day in from..max(from + 7, horizon) { @agency.can_move(people, day) }
+}
+
+fn Agency.ready_day(self, home: Int) -> Int {
+  max(@homes[home].tasks.filter_map(task => task.due).max() else 0, 0)
+}
+
+// Goes through the calendar, and on each day closes every sale that can close.
+fn Agency.closing_days(self) -> List<Int?> {
+  var days: List<Int?> = @homes.map(_ => none)
+  for day in 0..horizon {
+    var closing = @all_homes().filter(home => {
+      days[home] is none and @ready_day(home) <= day and @can_move(@people_in([home]), day)
+    })
+
+    for _ in 0..closing.size {
+      left_open = @all_homes().filter(home => days[home] is none and not closing.has(home))
+      closing.retain(home => not left_open.any(other => @depends(home, other)))
+    }
+
+    for home in closing { days[home] = day }
+  }
+
+  days
+}
+
+pub fn Truth.new(agency: Agency) -> Truth {
+  homes = agency.all_homes()
+  var hangs_on = homes.map(a => homes.map(b => a == b or agency.depends(a, b)))
+  for through in homes {
+    for a in homes {
+      for b in homes {
+        if hangs_on[a][through] and hangs_on[through][b] { hangs_on[a][b] = true }
+      }
+    }
+  }
+
+  Truth { agency, hangs_on, days: agency.closing_days() }
+}
+
+// These homes, and those that can't close without one of them.
+pub fn Truth.stopped_with(self, homes: [Int]) -> List<Int> {
+  @agency.all_homes().filter(later => homes.any(home => @hangs_on[later][home]))
+}
+
+pub fn Truth.stopped_by(self, person: Int) -> List<Int> { @stopped_with(@agency.homes_of(person)) }
+
+// The homes that have to close with this one, including itself.
+pub fn Truth.ring_of(self, home: Int) -> List<Int> {
+  @stopped_with([home]).filter(other => @hangs_on[home][other])
+}
+
+pub fn Truth.chain_of(self, home: Int) -> List<Int> {
+  var chain: List<Int> = [home]
+  for _ in @agency.homes {
+    people = @agency.people_in(chain)
+    chain = @agency.all_homes()
+      .filter(other => @agency.people_in([other]).any(person => people.has(person)))
+  }
+
+  chain
+}
+
+// The first day that a home's ring is ready, and the sales with dates that it depends on are done.
+pub fn Truth.not_before(self, home: Int) -> Int {
+  var day = 0
+  for member in @ring_of(home) {
+    day = max(day, @agency.ready_day(member))
+    for earlier, closes in @days {
+      if @agency.depends(member, earlier) { day = max(day, closes else 0) }
+    }
+  }
+
+  day
+}
+
+// Whether a home would have no date, even if those that it depends on and that have none did.
+pub fn Truth.is_in_conflict(self, home: Int) -> Bool {
+  not @share_a_day(@agency.people_in(@ring_of(home)), @not_before(home))
+}
+
+// A test of made-up agencies is only as good as they are varied.
+test "the usual seeds give every situation that the rules mention" {
+  var seen = Set<Text>()
+  for seed in 0..seed_count {
+    truth = Truth(Agency(seed))
+    made_up = truth.agency
+    for id, home in made_up.homes {
+      ring_size = truth.ring_of(id).size
+      place = if ring_size > 2 { "large ring" } else if ring_size == 2 { "pair" } else { "sale" }
+      if truth.days[id] is not none {
+        seen.add("{place} with a date")
+      } else {
+        seen.add(if truth.is_in_conflict(id) { "{place} in conflict" } else { "{place} waiting" })
+      }
+
+      if home.buyers.is_empty() { seen.add("no buyer") }
+      if home.buyers.any(buyer => home.sellers.has(buyer)) { seen.add("buying out") }
+      if home.tasks.any(task => task.due is none) { seen.add("no due date") }
+      if home.tasks.any(task => (task.due else 0) < 0) { seen.add("overdue") }
+      if not made_up.can_move([], truth.not_before(id)) { seen.add("ready on a closed day") }
+    }
+
+    for id, person in made_up.people {
+      (sold, bought) = (made_up.sold_by(id).size, made_up.bought_by(id).size)
+      if bought > 0 and 0 < person.must_sell.size < sold { seen.add("must sell only some") }
+      if bought > 1 and sold > 0 { seen.add("two purchases") }
+    }
+  }
+
+  expect seen.keys().sorted() == [
+    "buying out",
+    "large ring in conflict",
+    "large ring waiting",
+    "large ring with a date",
+    "must sell only some",
+    "no buyer",
+    "no due date",
+    "overdue",
+    "pair in conflict",
+    "pair waiting",
+    "pair with a date",
+    "ready on a closed day",
+    "sale in conflict",
+    "sale waiting",
+    "sale with a date",
+    "two purchases",
+  ]
+}
