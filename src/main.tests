@@ -1,5 +1,9 @@
 // These tests run the real main on a simulated machine.
 import server/scenarios { CommandResult, read_file, run_command, write_file }
+import ./agency { Agency, seed_count }
+import ./report { expect_report }
+import ./truth { Truth }
+import ./view { View }
 
 const spring: Str = embed "../examples/spring.txt"
 const spring_report: Str = embed "../test/spring.out"
@@ -131,4 +135,20 @@ test "each way to fail has its exit code" with scenarios {
     expect run_command("report one -o gone/saved")
       == refusal(3, `"gone/saved": no such file or folder`)
   })
+}
+
+fn expect_edition(expected: View) {
+  write_file("made-up", expected.truth.agency.listing())
+  expect_report(expected, run_command("report made-up {expected.options()}").stdout)
+}
+
+test "a made-up listing is shown with its own dates, counts, rings and conflicts" with scenarios {
+  truth = Truth(Agency(each(0..seed_count)))
+  with_tool(() => expect_edition(View(truth)))
+}
+
+test "a made-up listing is shown as it would be after a withdrawal" with scenarios {
+  seed = each(0..seed_count)
+  truth = Truth(Agency(seed))
+  with_tool(() => expect_edition(View(truth, withdrawn: seed % truth.agency.people.size)))
 }

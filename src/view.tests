@@ -1,0 +1,179 @@
+// What an edition of a made-up agency has to say, in either form. Like the Truth that it's worded
+// from, it calls none of the program's code.
+import ./agency { Period, Task }
+import ./truth { Truth }
+
+pub data View {
+  truth: Truth,
+  title: Text,
+  chains: List<List<Int>>,
+  names: List<Text>,
+  addresses: List<Text>,
+  withdrawn: Int? = none,
+}
+
+pub fn View.new(truth: Truth, withdrawn: Int? = none) -> View {
+  View {
+    truth,
+    title: agency.title,
+    chains: Set.of(truth.agency.all_homes().map(home => truth.chain_of(home))).keys(),
+    names: truth.agency.people.map(person => person.name),
+    addresses: truth.agency.homes.map(home => home.address),
+    withdrawn,
+  }
+}
+
+// The command's options for this edition.
+pub fn View.options(self) -> Text {
+  var options = "--from {@truth.agency.start}"
+  if @withdrawn is some(id) {
+    options.add(" --withdraw \"{@truth.agency.people[id].name}\"")
+  }
+
+  options
+}
+
+// Where the rules leave an order open, a test takes it from the output.
+pub fn in_order_of(output: Str, items: [Int], words: fn(Int) -> Text) -> List<Int> {
+  items.sorted_by(item => output.find_bytes(words(item)) else output.size)
+}
+
+pub fn counted(count: Int, noun: Str) -> Text {
+  if count == 1 { "1 {noun}" } else { "{count} {noun}s" }
+}
+
+fn joined(items: [Text]) -> Text {
+  var text = ""
+  for at, item in items {
+    if at > 0 {
+      text.add(if at == items.size - 1 { " and " } else { ", " })
+    }
+
+    text.add(item)
+  }
+
+  text
+}
+
+pub fn View.named(self, people: [Int]) -> Text { joined(people.map(person => @names[person])) }
+
+fn View.day(self, day: Int) -> Text {
+  date = @truth.agency.date(day)
+  month = "JanFebMarAprMayJunJulAugSepOctNovDec"[3 * date.month - 3..3 * date.month]
+  "{@truth.agency.weekday(day)[..3]} {date.day} {month} {date.year}"
+}
+
+pub fn View.subtitle(self) -> Text {
+  "Earliest workable dates from {@day(0)}, if every step is finished in time"
+}
+
+pub fn View.has_fallen(self, home: Int) -> Bool {
+  @withdrawn is some(person) and @truth.stopped_by(person).has(home)
+}
+
+pub fn View.has_withdrawal(self, home: Int) -> Bool {
+  @withdrawn is some(person) and @truth.agency.people_in(@truth.chain_of(home)).has(person)
+}
+
+pub fn View.outcome(self, home: Int) -> Text {
+  if @has_fallen(home) { return "Falls through" }
+  if @truth.days[home] is some(day) { return @day(day) }
+  if @truth.is_in_conflict(home) { "Dates conflict" } else { "Waits on a conflict" }
+}
+
+pub fn View.summary(self, chain: [Int]) -> Text {
+  sales = counted(chain.size, "sale")
+  if @withdrawn is some(person) and @has_withdrawal(chain[0]) {
+    return "a withdrawal by {@names[person]} would stop {@truth.stopped_by(person).size} of {sales}"
+  }
+
+  days = chain.filter_map(home => @truth.days[home])
+  if days.size == chain.size and days.max() is some(last) {
+    "{sales}, complete by {@day(last)}"
+  } else {
+    "{sales}, {chain.size - days.size} without a date"
+  }
+}
+
+// An unfinished step's wording, and what's said of it.
+pub data Todo { text: Text, remarks: List<Text>, held_up: Int }
+
+pub fn View.todos(self, home: Int) -> List<Todo> {
+  if @has_withdrawal(home) { return [] }
+
+  var tasks = @truth.agency.homes[home].tasks
+  if @truth.agency.homes[home].buyers.is_empty() {
+    tasks.insert(0, Task { text: "Find a buyer", kind: "Find a buyer" })
+  }
+
+  held_up = @truth.stopped_with([home]).size
+  tasks.map(task => {
+    var remarks = List<Text>()
+    if task.due is some(day) {
+      remarks.push(if day < 0 { "overdue since {@day(day)}" } else { "due {@day(day)}" })
+    }
+
+    remarks.push("holds up {counted(held_up, "sale")}")
+    Todo { text: task.text, remarks, held_up }
+  })
+}
+
+pub fn View.weak_links(self, chain: [Int]) -> List<Int> {
+  if @has_withdrawal(chain[0]) { return [] }
+  made_up = @truth.agency
+  made_up.people_in(chain).filter(person => @truth.stopped_by(person) != made_up.homes_of(person))
+}
+
+fn View.ring_addresses(self, home: Int) -> Text {
+  @truth.ring_of(home).map(member => @addresses[member]).join("; ")
+}
+
+// The sentences about a chain's rings and conflicts, given those that were `shown`.
+pub fn View.notes(self, chain: [Int], shown: Str) -> List<Text> {
+  leaders = chain.filter(home => @truth.ring_of(home)[0] == home and not @has_fallen(home))
+  rings = leaders.filter(home => @truth.ring_of(home).size > 1)
+  conflicts = leaders.filter(home => @truth.is_in_conflict(home))
+
+  var notes = in_order_of(shown, rings, home => "together: {@ring_addresses(home)}.")
+    .map(home => "Must close together: {@ring_addresses(home)}.")
+  for home in in_order_of(shown, conflicts, home => "Conflict at {@ring_addresses(home)}.") {
+    heading = "Conflict at {@ring_addresses(home)}."
+    notes.push(heading)
+    notes.append(@explanation(home, (shown.cut_text(heading).1 else "").cut_text("Conflict at").0))
+  }
+
+  notes
+}
+
+// It may blame any of the parties who are never free together, if none of them could be left out.
+fn View.explanation(self, home: Int, shown: Str) -> List<Text> {
+  from = @truth.not_before(home)
+  involved = @truth.agency.people_in(@truth.ring_of(home))
+  blamed = in_order_of(shown, involved, person => "{@names[person]} can move ")
+    .filter(person => shown.contains("{@names[person]} can move "))
+  expect not @truth.share_a_day(blamed, from)
+  for person in blamed {
+    expect @truth.share_a_day(blamed.filter(other => other != person), from)
+  }
+
+  quantity = if blamed.size == 1 { "" } else if blamed.size == 2 { "both " } else { "all of " }
+  var sentences: List<Text> = [
+    "There's no working day that suits {quantity}{@named(blamed)} on or after {@day(from)}.",
+  ]
+  for person in blamed {
+    free = @truth.agency.people[person].free.sorted_by(period => period.first else Int.min_value())
+    sentences.push("{@names[person]} can move {joined(free.map(period => @period(period)))}.")
+  }
+
+  sentences
+}
+
+fn View.period(self, period: Period) -> Text {
+  match (period.first, period.last) {
+    (none, none) => "on any day"
+    (some(first), none) => "from {@day(first)}"
+    (none, some(last)) => "until {@day(last)}"
+    (some(first), some(last)) if first == last => "on {@day(first)}"
+    (some(first), some(last)) => "from {@day(first)} to {@day(last)}"
+  }
+}
