@@ -26,6 +26,9 @@
   chain" if it also stops a sale that the party isn't in. Those of them that stop the most are drawn
   as the weakest links, unless that's everyone in the chain.
 - `--withdraw` leaves the steps and the weak links out of that party's chain.
+- "Days between homes" runs from a party's last sale to its first purchase. A purchase that has no
+  date or falls through is passed over. It isn't shown if none is left, or if any of the party's
+  sales won't close.
 - Sales that share a party are in one chain, even if neither waits for the other.
 - A conflict names a set of parties who are never free together, of whom none could be left out.
   There may be other such sets. A client's edition gives those parties' dates, under their aliases.

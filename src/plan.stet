@@ -72,11 +72,14 @@ pub fn Plan.outcome(self, sale: SaleId) -> Outcome {
   if @conflicting.has(sale) { :in_conflict } else { :behind_conflict }
 }
 
+fn Plan.closing_day(self, sale: SaleId) -> DayOrNone {
+  if @fallen.has(sale) { no_day } else { @days[sale] }
+}
+
 // How long a party goes from its last sale to its first purchase, if it's ever without a home.
 pub fn Plan.days_between_homes(self, party: PartyId) -> Int? {
-  if @roles[party].sales().any(sale => @fallen.has(sale)) { return none }
-  sold = try @roles[party].sells.map(sale => @days[sale]).max()
-  bought = try @roles[party].buys.map(sale => @days[sale]).min()
+  sold = try @roles[party].sells.map(sale => @closing_day(sale)).max()
+  bought = try @roles[party].buys.map(sale => @closing_day(sale)).min()
   if sold < bought < no_day { bought - sold } else { none }
 }
 

@@ -107,14 +107,60 @@ test "a withdrawal fells what hangs on the party's sales, and changes nothing el
   }
 }
 
+fn plan_of(made_up: Agency) -> Plan {
+  Plan(listing.read(made_up.listing()).market, made_up.start.day_number())
+}
+
 test "a made-up listing gets the dates that going through the calendar gives" {
   truth = Truth(Agency(each(0..seed_count)))
   start = truth.agency.start.day_number()
-  plan = Plan(listing.read(truth.agency.listing()).market, start)
+  plan = plan_of(truth.agency)
   for home, day in truth.days {
     expect plan.outcome(Size(home)) == match day {
       some(later_by) => Outcome.dated(start + later_by)
       none => if truth.is_in_conflict(home) { :in_conflict } else { :behind_conflict }
     }
+  }
+}
+
+fn expect_days_between_homes(plan: Plan, truth: Truth, fallen: [Int]) {
+  for person in 0..truth.agency.people.size {
+    nights = truth.nights_between_homes(person, fallen)
+    expect plan.days_between_homes(Size(person)) == if nights > 0 { nights } else { none }
+  }
+}
+
+test "the days between homes are the nights without one, whoever withdraws" {
+  truth = Truth(Agency(each(0..seed_count)))
+  before = plan_of(truth.agency)
+  expect_days_between_homes(before, truth, [])
+  for person in 0..truth.agency.people.size {
+    var after = copy before
+    after.withdraw(Size(person))
+    expect_days_between_homes(after, truth, truth.stopped_by(person))
+  }
+}
+
+test "someone with two sales and two purchases is between the last sale and the first purchase" {
+  plan = Plan(
+    market_of(
+      [
+        Mover { sells: [0, 1], buys: [2, 3], order: :any_order, busy: [none, none] },
+        Mover { sells: [none, none], buys: [0, none], order: :any_order, busy: [none, none] },
+        Mover { sells: [2, none], buys: [none, none], order: :any_order, busy: [none, none] },
+        Mover { sells: [3, none], buys: [none, none], order: :any_order, busy: [none, none] },
+      ],
+      Diary { due: [0, 1, 2, 3] },
+    ),
+    0,
+  )
+
+  expect plan.days_between_homes(0) == 1
+
+  // They keep a home whose buyer withdraws, and make do with whichever purchase is left.
+  for (withdrawn, days) in [(0, none), (1, none), (2, some(2)), (3, some(1))] {
+    var after = copy plan
+    after.withdraw(Size(withdrawn))
+    expect after.days_between_homes(0) == days
   }
 }

@@ -1,6 +1,6 @@
 // Works out slowly what's true of an agency, from SPEC.md and NOTES.md. It calls none of the
 // program's code, and dates the sales by another method.
-import ./agency { Agency, days_listed, seed_count }
+import ./agency { Agency, days_listed, indexes, seed_count }
 
 // Once the listed dates are past, every week is like the last.
 const horizon = days_listed + 7
@@ -91,6 +91,20 @@ pub fn Truth.not_before(self, home: Int) -> Int {
 // Whether a home would have no date, even if those that it depends on and that have none did.
 pub fn Truth.is_in_conflict(self, home: Int) -> Bool {
   not @share_a_day(@agency.people_in(@ring_of(home)), @not_before(home))
+}
+
+// The nights on which someone has sold all their homes, and is waiting for one that they will get.
+pub fn Truth.nights_between_homes(self, person: Int, fallen: [Int]) -> Int {
+  (sold, bought) = (@agency.sold_by(person), @agency.bought_by(person))
+  if sold.is_empty() or not bought.any(home => @has_closed(home, horizon, fallen)) { return 0 }
+  indexes(horizon).count(night => {
+    sold.all(home => @has_closed(home, night, fallen))
+      and not bought.any(home => @has_closed(home, night, fallen))
+  })
+}
+
+fn Truth.has_closed(self, home: Int, night: Int, fallen: [Int]) -> Bool {
+  not fallen.has(home) and @days[home] is some(day) and day <= night
 }
 
 // A test of made-up agencies is only as good as they are varied.
