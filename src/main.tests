@@ -1,6 +1,7 @@
 // These tests run the real main on a simulated machine.
 import server/scenarios { CommandResult, read_file, run_command, write_file }
 import ./agency { Agency, seed_count }
+import ./picture { expect_picture }
 import ./report { expect_report }
 import ./truth { Truth }
 import ./view { View }
@@ -140,6 +141,7 @@ test "each way to fail has its exit code" with scenarios {
 fn expect_edition(expected: View) {
   write_file("made-up", expected.truth.agency.listing())
   expect_report(expected, run_command("report made-up {expected.options()}").stdout)
+  expect_picture(expected, run_command("draw made-up {expected.options()}").stdout)
 }
 
 test "a made-up listing is shown with its own dates, counts, rings and conflicts" with scenarios {
