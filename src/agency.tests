@@ -37,7 +37,7 @@ const weekdays: List<Text> = [
   "Monday", "Tuesday", "Wednesday", "Thursday", "Friday", "Saturday", "Sunday",
 ]
 
-// Each name and address has a capitalized word that nothing else has.
+// The capitalized words in addresses and names are ones that the program never writes itself.
 const streets: List<Text> = [
   "12 Elm road",
   "flat 4, Canal wharf",

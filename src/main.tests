@@ -110,6 +110,49 @@ test "a party whose dates have all passed is a conflict" with scenarios {
   })
 }
 
+test "a sale that's behind a conflict says so, and the conflict is explained once" with scenarios {
+  with_tool(() => {
+    write_file(
+      "stuck",
+      """
+        property: Elm
+        seller: Ann
+        buyer: Bo
+        property: Oak
+        seller: Cy
+        buyer: Ann
+        party: Ann
+        available: from 2027-03-10
+        sell first: yes
+        party: Bo
+        available: until 2027-03-09
+        party: Cy
+        available: any day
+        """,
+    )
+
+    expect run_command("report stuck --from 2027-03-01").stdout.ends_with("""
+      Chain 1: 2 sales, 2 without a date
+        Dates conflict       Elm
+                             Ann -> Bo
+        Waits on a conflict  Oak
+                             Cy -> Ann
+        One withdrawal would break the chain:
+          Bo would stop 2 of 2 sales
+        Conflict at Elm.
+          There's no working day that suits both Bo and Ann on or after Mon 1 Mar 2027.
+          Bo can move until Tue 9 Mar 2027.
+          Ann can move from Wed 10 Mar 2027.
+
+      """)
+
+    svg = run_command("draw stuck --from 2027-03-01").stdout
+    for words in ["Dates conflict", "Waits on a conflict", "Conflict at Elm."] {
+      expect svg.count(">{words}<") == 1
+    }
+  })
+}
+
 test "a step whose date has passed is overdue" with scenarios {
   with_tool(() => {
     expect run_command("report spring --from 2027-03-04").stdout
@@ -140,8 +183,13 @@ test "each way to fail has its exit code" with scenarios {
 
 fn expect_edition(expected: View) {
   write_file("made-up", expected.truth.agency.listing())
-  expect_report(expected, run_command("report made-up {expected.options()}").stdout)
-  expect_picture(expected, run_command("draw made-up {expected.options()}").stdout)
+  printed = run_command("report made-up {expected.options()}").stdout
+  drawn = run_command("draw made-up {expected.options()}").stdout
+  expect_report(expected, printed)
+  expect_picture(expected, drawn)
+  for word in expected.secrets() {
+    expect not printed.contains(word) and not drawn.contains(word)
+  }
 }
 
 test "a made-up listing is shown with its own dates, counts, rings and conflicts" with scenarios {
@@ -153,4 +201,16 @@ test "a made-up listing is shown as it would be after a withdrawal" with scenari
   seed = each(0..seed_count)
   truth = Truth(Agency(seed))
   with_tool(() => expect_edition(View(truth, withdrawn: seed % truth.agency.people.size)))
+}
+
+test "a client is shown the truth of their chain, and no word of anyone else's" with scenarios {
+  seed = each(0..seed_count)
+  truth = Truth(Agency(seed))
+  people = truth.agency.people.size
+  agents = View(truth, withdrawn: if seed % 3 == 0 { seed / 3 % people } else { none })
+  with_tool(() => {
+    write_file("made-up", truth.agency.listing())
+    agents_report = run_command("report made-up {agents.options()}").stdout
+    expect_edition(agents.for_client(seed % people, agents_report))
+  })
 }

@@ -1,4 +1,5 @@
 // Reads a picture back, and checks each house, household and arrow against what it has to say.
+import ./palette
 import ./view { View, counted }
 import ./agency
 
@@ -159,6 +160,10 @@ pub fn expect_picture(expected: View, output: Str) {
     cards = chain.map(home => house_words(expected, home))
       + people.map(person => household_words(expected, chain, person))
     expect scene.inside.map(card => Text(card.words.trim())).sorted() == cards.sorted()
+    for card in scene.inside {
+      expect card.tags.any(tag => tag.contains(palette.highlight)) == card.words.contains("(you)")
+    }
+
     expect moves_in(scene).sorted()
       == people.flat_map(person => moves_of(expected, chain, person)).sorted()
 

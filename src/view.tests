@@ -10,6 +10,7 @@ pub data View {
   names: List<Text>,
   addresses: List<Text>,
   withdrawn: Int? = none,
+  client: Int? = none,
 }
 
 pub fn View.new(truth: Truth, withdrawn: Int? = none) -> View {
@@ -23,6 +24,44 @@ pub fn View.new(truth: Truth, withdrawn: Int? = none) -> View {
   }
 }
 
+// A client's aliases are numbered in the order of the agent's own report.
+pub fn View.for_client(self, client: Int, agents_report: Str) -> View {
+  made_up = @truth.agency
+  chain = @truth.chain_of(made_up.homes_of(client)[0])
+  homes = in_order_of(agents_report, chain, home => "  {@addresses[home]}\n")
+  var edition = View { ..self, title: "Your chain, {@names[client]}", chains: [chain], client }
+  edition.names[client] = "{@names[client]} (you)"
+  for at, person in made_up.people_in(homes).filter(person => person != client) {
+    edition.names[person] = "Party {at + 1}"
+  }
+
+  for at, home in homes {
+    listed = made_up.homes[home]
+    if listed.sellers != [client] { edition.addresses[home] = "Home {at + 1}" }
+    if listed.buyers.has(client) {
+      edition.addresses[home].add(" (your purchase)")
+    } else if listed.sellers.has(client) {
+      edition.addresses[home].add(" (your sale)")
+    }
+  }
+
+  edition
+}
+
+// The capitalized words of the listing that this edition mustn't hold anywhere, even unseen.
+pub fn View.secrets(self) -> List<Text> {
+  client = @client else return []
+  made_up = @truth.agency
+  others = made_up.people.map(person => person.name)
+    + made_up.homes.filter(home => home.sellers != [client]).map(home => home.address)
+    + ["Zenith Quill Barchester Hale Crane"]
+  others.join(" ")
+    .split_in(ascii_set(" ,'"))
+    .filter(word => word.size > 2 and word != word.lower_ascii())
+    .filter(word => not made_up.people[client].name.contains(word))
+    .map(word => Text(word))
+}
+
 // The command's options for this edition.
 pub fn View.options(self) -> Text {
   var options = "--from {@truth.agency.start}"
@@ -30,6 +69,7 @@ pub fn View.options(self) -> Text {
     options.add(" --withdraw \"{@truth.agency.people[id].name}\"")
   }
 
+  if @client is some(id) { options.add(" --client \"{@truth.agency.people[id].name}\"") }
   options
 }
 
@@ -114,7 +154,7 @@ pub fn View.todos(self, home: Int) -> List<Todo> {
     }
 
     remarks.push("holds up {counted(held_up, "sale")}")
-    Todo { text: task.text, remarks, held_up }
+    Todo { text: if @client is none { task.text } else { task.kind }, remarks, held_up }
   })
 }
 
