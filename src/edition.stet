@@ -6,6 +6,7 @@ import ./names { Names }
 import ./picture
 import ./plan { Plan }
 import ./report
+import ./risks { is_lost_with }
 
 pub type Form = svg | text
 
@@ -21,7 +22,11 @@ pub fn make(market: Market, real: Names, request: Request) -> Text {
 }
 
 fn plan_for(market: Market, request: Request) -> Plan {
-  claim result.market == market
+  claim result.market == market, result.start == request.start
+  claim every sale in 0..market.sales.size {
+    result.has_fallen(sale)
+      == (request.withdrawn is some(party) and is_lost_with(market, sale, party))
+  }
 
   var dated = Plan(market, request.start)
   if request.withdrawn is some(party) { dated.withdraw(party) }

@@ -105,18 +105,79 @@ pub fn Sale.parties(self) -> List<PartyId> { @sellers + @buyers }
 // What one party is selling and buying.
 pub data Role { sells: List<SaleId> = [], buys: List<SaleId> = [] }
 
+pub spec fn is_seller(sales: [Sale], party: Int, sale: Int) -> Bool {
+  0 <= sale < sales.size and any seller in sales[sale].sellers { seller == party }
+}
+
+pub spec fn is_buyer(sales: [Sale], party: Int, sale: Int) -> Bool {
+  0 <= sale < sales.size and any buyer in sales[sale].buyers { buyer == party }
+}
+
+pub spec fn takes_part(sales: [Sale], party: Int, sale: Int) -> Bool {
+  is_seller(sales, party, sale) or is_buyer(sales, party, sale)
+}
+
+pub spec fn are_roles(sales: [Sale], roles: [Role]) -> Bool {
+  every party in 0..roles.size, sale: SaleId {
+    roles[party].sells.has(sale) == is_seller(sales, party, sale)
+      and roles[party].buys.has(sale) == is_buyer(sales, party, sale)
+  }
+}
+
 pub fn roles_of(party_count: Size, sales: [Sale]) -> List<Role> {
+  claim result.size == party_count, are_roles(sales, result)
+
   var by_party = List.filled(party_count, Role {})
   for id, sale in sales {
-    for seller in sale.sellers { by_party[seller].sells.push(id) }
-    for buyer in sale.buyers { by_party[buyer].buys.push(id) }
+    invariant every party in 0..party_count, other: SaleId {
+      by_party[party].sells.has(other) == (other < id and is_seller(sales, party, other))
+        and by_party[party].buys.has(other) == (other < id and is_buyer(sales, party, other))
+    }
+
+    add_to_roles(edit by_party, id, sale)
   }
 
   by_party
 }
 
+fn add_to_roles(edit roles: List<Role>, id: SaleId, sale: Sale) {
+  claim roles.size == (old roles).size
+  claim every party in 0..roles.size, other: SaleId {
+    roles[party].sells.has(other)
+      == ((old roles)[party].sells.has(other) or (other == id and sale.sellers.has(party)))
+  }
+
+  claim every party in 0..roles.size, other: SaleId {
+    roles[party].buys.has(other)
+      == ((old roles)[party].buys.has(other) or (other == id and sale.buyers.has(party)))
+  }
+
+  for at, seller in sale.sellers {
+    invariant every party in 0..roles.size, other: SaleId {
+      roles[party].sells.has(other)
+        == ((old roles)[party].sells.has(other) or (other == id and sale.sellers[..at].has(party)))
+    }
+
+    roles[seller].sells.push(id)
+  }
+
+  for at, buyer in sale.buyers {
+    invariant every party in 0..roles.size, other: SaleId {
+      roles[party].buys.has(other)
+        == ((old roles)[party].buys.has(other) or (other == id and sale.buyers[..at].has(party)))
+    }
+
+    roles[buyer].buys.push(id)
+  }
+}
+
 // Every sale that the party takes part in, once each.
-pub fn Role.sales(self) -> List<SaleId> { Set.of(@sells + @buys).keys() }
+pub fn Role.sales(self) -> List<SaleId> {
+  claim result.all_distinct(sale => sale)
+  claim every sale: SaleId { result.has(sale) == (@sells.has(sale) or @buys.has(sale)) }
+
+  Set.of(@sells + @buys).keys()
+}
 
 // Whether it sells one home and buys another.
 pub fn Role.is_moving(self) -> Bool { @sells.any(sold => @buys.any(bought => bought != sold)) }

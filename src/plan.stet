@@ -1,8 +1,9 @@
 // Assembles a market into chains and rings, dates them, and explains the sales that have no date.
 import graph { Graph }
 import ./calendar { Day, DayOrNone, no_day }
-import ./market { Market, PartyId, Role, SaleId, roles_of }
-import ./risks { Risks }
+import ./dependence { depends_on, depends_through, is_stopped }
+import ./market { Market, PartyId, Role, SaleId, are_roles, must_wait, roles_of }
+import ./risks { Risks, is_lost_with }
 import ./schedule { earliest_days, first_shared_day, is_never_late, is_workable, ready_day }
 
 // Sales that are connected through their parties. Each comes after those that it waits for, unless
@@ -32,9 +33,17 @@ pub type Plan {
   fallen: Set<SaleId> = Set(),
 }
   claim is_workable(@market, @start, @days), is_never_late(@market, @start, @days)
+  claim @roles.size == @market.parties.size, are_roles(@market.sales, @roles)
+  claim @risks.are_of(@market)
+  claim every earlier in @fallen, later in 0..@market.sales.size {
+    if must_wait(@market, earlier, later) { @fallen.has(later) }
+  }
+
+pub spec fn Plan.has_fallen(self, sale: SaleId) -> Bool { @fallen.has(sale) }
 
 pub fn Plan.new(take market: Market, start: Day) -> Plan {
   claim result.market == old market, result.start == start
+  claim every sale: SaleId { not result.has_fallen(sale) }
 
   days = earliest_days(market, start)
   roles = roles_of(market.parties.size, market.sales)
@@ -55,7 +64,25 @@ pub fn Plan.keep_chain_of(edit self, party: PartyId) { @chains = [@chain_of(part
 // Supposes that a party withdraws. The sales that are left keep their days, since none of them
 // waits for one that falls through.
 pub fn Plan.withdraw(edit self, party: PartyId) {
-  @fallen.extend(@risks.stopped_with(@roles[party].sales()))
+  claim @market == old @market, @start == old @start
+  claim every sale in 0..@market.sales.size {
+    @has_fallen(sale) == ((old self).has_fallen(sale) or is_lost_with(@market, sale, party))
+  }
+
+  own = @roles[party].sales()
+  prove every sale in 0..@market.sales.size {
+    is_stopped(@market, sale, own) == is_lost_with(@market, sale, party)
+  }
+
+  prove every earlier in 0..@market.sales.size, later in 0..@market.sales.size, cause in own {
+    if must_wait(@market, earlier, later) and depends_on(@market, earlier, cause) {
+      depends_on(@market, later, cause)
+    }
+  } by {
+    depends_through(@market, later, earlier, cause)
+  }
+
+  @fallen.extend(@risks.dependence.stopped_with(@market, own))
   for edit chain in @chains {
     if chain.parties.has(party) { chain.withdrawn = party }
     chain.rings.retain(ring => not @fallen.has(ring[0]))
@@ -66,6 +93,7 @@ pub fn Plan.withdraw(edit self, party: PartyId) {
 pub fn Plan.outcome(self, sale: SaleId) -> Outcome {
   claim if result is :dated(day) { day == @days[sale] }
   claim (result is :dated(_)) == (not @fallen.has(sale) and @days[sale] != no_day)
+  claim (result is :falls_through) == @has_fallen(sale)
 
   if @fallen.has(sale) { return :falls_through }
   if Day.of(@days[sale]) is some(day) { return :dated(day) }
@@ -149,4 +177,14 @@ fn conflict_in(
   }
 
   Conflict { sales: copy group, parties, from }
+}
+
+// What's shown keeps the first rule after any withdrawals too: a purchase has a date only if each
+// sale that it depends on has one, which isn't later.
+pub proof fn nobody_is_shown_buying_before_selling(plan: Plan, purchase: SaleId, sale: SaleId) {
+  require must_wait(plan.market, sale, purchase)
+
+  claim if plan.outcome(purchase) is :dated(bought) {
+    plan.outcome(sale) is :dated(sold) and sold <= bought
+  }
 }

@@ -1,0 +1,117 @@
+// What it means for one sale to depend on another through any number of others, and the search that
+// finds them all.
+part proofs/dependence
+
+import graph { Graph }
+import ./counting { counts_members }
+import ./market { Market, SaleId, must_wait }
+
+spec data Links { count: Int }
+
+// Whether `later` is `earlier`, or waits for it however indirectly.
+pub spec fn depends_on(market: Market, later: Int, earlier: Int) -> Bool {
+  any links: Links { depends_within(market, later, earlier, links.count) }
+}
+
+spec fn depends_within(market: Market, later: Int, earlier: Int, links: Int) -> Bool {
+  later == earlier
+    or (links > 0 and any between in 0..market.sales.size {
+      must_wait(market, between, later) and depends_within(market, between, earlier, links - 1)
+    })
+}
+
+// Whether `sale` can't close unless all of `causes` do.
+pub spec fn is_stopped(market: Market, sale: Int, causes: [SaleId]) -> Bool {
+  any cause in causes { depends_on(market, sale, cause) }
+}
+
+pub spec fn number_stopped(market: Market, causes: [SaleId]) -> Int {
+  range_list(0, market.sales.size).count(sale => is_stopped(market, sale, causes))
+}
+
+// Whether `sales` has each sale that's stopped with `causes`, once, and no other.
+pub spec fn lists_stopped(market: Market, sales: [SaleId], causes: [SaleId]) -> Bool {
+  sales.size == number_stopped(market, causes)
+    and (every sale in sales {
+      sale < market.sales.size and is_stopped(market, sale, causes)
+    })
+    and every sale in 0..market.sales.size {
+      if is_stopped(market, sale, causes) { sales.has(sale) }
+    }
+}
+
+pub type Dependence { waited_for_by: Graph }
+
+pub spec fn Dependence.are_of(self, market: Market) -> Bool {
+  @waited_for_by.node_count == market.sales.size
+    and every earlier in 0..market.sales.size, later: u32 {
+      @waited_for_by.has_edge(earlier, later) == must_wait(market, earlier, Int(later))
+    }
+}
+
+pub fn Dependence.new(market: Market) -> Dependence {
+  claim result.are_of(market)
+
+  edges = market.waits().map(wait => (Int(wait.earlier), Int(wait.later)))
+  waited_for_by =
+    Graph.from_edges(market.sales.size, edges) else panic("a market's ids are in range")
+  Dependence { waited_for_by }
+}
+
+// These sales, and every sale that waits for one of them, however indirectly.
+pub fn Dependence.stopped_with(self, market: Market, causes: [SaleId]) -> List<SaleId> {
+  proved require @are_of(market)
+  claim lists_stopped(market, result, causes)
+
+  @search(market, causes).map(sale => Size(sale))
+}
+
+pub fn Dependence.count_stopped_with(self, market: Market, causes: [SaleId]) -> Size {
+  proved require @are_of(market)
+  claim result == number_stopped(market, causes)
+
+  @search(market, causes).size
+}
+
+fn Dependence.search(self, market: Market, causes: [SaleId]) -> List<u32> {
+  proved require @are_of(market)
+  claim result.size == number_stopped(market, causes)
+  claim every sale in result {
+    sale < market.sales.size and is_stopped(market, sale, causes)
+  }
+
+  claim every sale in 0..market.sales.size {
+    if is_stopped(market, sale, causes) {
+      any found in result { found == sale }
+    }
+  }
+
+  // allow(slow-guard): the search visits each of these sales anyway.
+  found = @waited_for_by.reachable(causes.map(sale => Int(sale)))
+  prove every i in 0..found.size {
+    causes.has(found[i]) or any j in 0..i { must_wait(market, found[j], found[i]) }
+  }
+
+  proof finds_only_stopped(market, causes, found, found.size)
+  prove every cause in causes {
+    any sale in found { sale == cause }
+  }
+
+  prove every earlier in found, later in 0..market.sales.size {
+    if must_wait(market, earlier, later) {
+      any sale in found { sale == later }
+    }
+  } by {
+    prove @waited_for_by.has_edge(earlier, u32(later))
+  }
+
+  proof finds_all_stopped(market, causes, found)
+  prove found.all_distinct(sale => sale)
+  proof counts_members(found, sale => Int(sale), market.sales.size)
+  proof count_same(
+    range_list(0, market.sales.size),
+    sale => is_found(found, sale),
+    sale => is_stopped(market, sale, causes),
+  )
+  found
+}

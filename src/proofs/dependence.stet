@@ -1,0 +1,92 @@
+part of dependence
+
+proof fn depends_if_within(market: Market, later: Int, earlier: Int, links: Int) {
+  require depends_within(market, later, earlier, links)
+  claim depends_on(market, later, earlier)
+
+  spec witness = Links { count: links }
+  prove depends_within(market, later, earlier, witness.count)
+}
+
+pub proof fn depends_on_itself(market: Market, sale: Int) {
+  claim depends_on(market, sale, sale)
+
+  depends_if_within(market, sale, sale, 0)
+}
+
+pub proof fn depends_through(market: Market, later: Int, between: Int, earlier: Int) {
+  require must_wait(market, between, later), depends_on(market, between, earlier)
+  claim depends_on(market, later, earlier)
+
+  prove every links: Links {
+    if depends_within(market, between, earlier, links.count) { depends_on(market, later, earlier) }
+  } by {
+    if links.count >= 0 {
+      depends_if_within(market, later, earlier, links.count + 1)
+    } else {
+      prove depends_within(market, between, earlier, 0)
+      depends_if_within(market, later, earlier, 1)
+    }
+  }
+}
+
+// Each sale that a search finds is a cause, or waits for one that it found before.
+proof fn finds_only_stopped(market: Market, causes: [SaleId], found: [u32], count: Int) {
+  require 0 <= count <= found.size
+  require every i in 0..found.size {
+    causes.has(found[i]) or any j in 0..i { must_wait(market, found[j], found[i]) }
+  }
+
+  claim every i in 0..count { is_stopped(market, found[i], causes) }
+
+  if count > 0 {
+    finds_only_stopped(market, causes, found, count - 1)
+    sale = found[count - 1]
+    depends_on_itself(market, sale)
+    prove every j in 0..count - 1, cause in causes {
+      if must_wait(market, found[j], sale) and depends_on(market, found[j], cause) {
+        depends_on(market, sale, cause)
+      }
+    } by {
+      depends_through(market, sale, found[j], cause)
+    }
+  }
+}
+
+spec fn is_found(found: [u32], sale: Int) -> Bool {
+  any each in found { each == sale }
+}
+
+spec fn is_complete(market: Market, found: [u32]) -> Bool {
+  every earlier in found, later in 0..market.sales.size {
+    if must_wait(market, earlier, later) { is_found(found, later) }
+  }
+}
+
+proof fn finds_all_stopped(market: Market, causes: [SaleId], found: [u32]) {
+  require is_complete(market, found), every cause in causes { is_found(found, cause) }
+  claim every sale in 0..market.sales.size {
+    if is_stopped(market, sale, causes) { is_found(found, sale) }
+  }
+
+  prove every sale in 0..market.sales.size, cause in causes, links: Links {
+    if depends_within(market, sale, cause, links.count) { is_found(found, sale) }
+  } by {
+    finds_within(market, found, sale, cause, links.count)
+  }
+}
+
+proof fn finds_within(market: Market, found: [u32], sale: Int, cause: Int, links: Int) {
+  require is_complete(market, found), is_found(found, cause)
+  require depends_within(market, sale, cause, links)
+  claim is_found(found, sale)
+  decreases links
+
+  if sale != cause {
+    prove every between in 0..market.sales.size {
+      if depends_within(market, between, cause, links - 1) { is_found(found, between) }
+    } by {
+      finds_within(market, found, between, cause, links - 1)
+    }
+  }
+}
