@@ -10,6 +10,7 @@ spec data Links { count: Int }
 
 // Whether `later` is `earlier`, or waits for it however indirectly.
 pub spec fn depends_on(market: Market, later: Int, earlier: Int) -> Bool {
+  opaque
   any links: Links { depends_within(market, later, earlier, links.count) }
 }
 
@@ -31,7 +32,7 @@ pub spec fn number_stopped(market: Market, causes: [SaleId]) -> Int {
 
 // Whether `sales` has each sale that's stopped with `causes`, once, and no other.
 pub spec fn lists_stopped(market: Market, sales: [SaleId], causes: [SaleId]) -> Bool {
-  sales.size == number_stopped(market, causes)
+  sales.all_distinct(sale => sale)
     and (every sale in sales {
       sale < market.sales.size and is_stopped(market, sale, causes)
     })
@@ -40,42 +41,67 @@ pub spec fn lists_stopped(market: Market, sales: [SaleId], causes: [SaleId]) -> 
     }
 }
 
-pub type Dependence { waited_for_by: Graph }
+pub type Dependence { waits_for: Graph, waited_for_by: Graph }
 
-pub spec fn Dependence.are_of(self, market: Market) -> Bool {
-  @waited_for_by.node_count == market.sales.size
-    and every earlier in 0..market.sales.size, later: u32 {
-      @waited_for_by.has_edge(earlier, later) == must_wait(market, earlier, Int(later))
+pub spec fn Dependence.is_of(self, market: Market) -> Bool {
+  @waits_for.node_count == market.sales.size
+    and @waited_for_by.node_count == market.sales.size
+    and every sale in 0..market.sales.size, other: u32 {
+      @waits_for.has_edge(sale, other) == must_wait(market, Int(other), sale)
+        and @waited_for_by.has_edge(sale, other) == must_wait(market, sale, Int(other))
     }
 }
 
 pub fn Dependence.new(market: Market) -> Dependence {
-  claim result.are_of(market)
+  claim result.is_of(market)
 
-  edges = market.waits().map(wait => (Int(wait.earlier), Int(wait.later)))
-  waited_for_by =
-    Graph.from_edges(market.sales.size, edges) else panic("a market's ids are in range")
-  Dependence { waited_for_by }
+  waits = market.waits()
+  Dependence {
+    waits_for: graph_of(market, waits.map(wait => (Int(wait.later), Int(wait.earlier)))),
+    waited_for_by: graph_of(market, waits.map(wait => (Int(wait.earlier), Int(wait.later)))),
+  }
 }
+
+pub fn graph_of(market: Market, edges: [(Int, Int)]) -> Graph {
+  Graph.from_edges(market.sales.size, edges) else panic("a market's ids are in range")
+}
+
+// The sales that this one waits for directly.
+pub fn Dependence.needed_by(self, market: Market, sale: SaleId) -> List<SaleId> {
+  proved require @is_of(market)
+  claim every earlier: SaleId { result.has(earlier) == must_wait(market, earlier, sale) }
+
+  found = @waits_for.successors(sale)
+  prove every earlier: u32 { found.has(earlier) == @waits_for.has_edge(sale, earlier) }
+  prove every earlier in 0..market.sales.size {
+    found.has(u32(earlier)) == must_wait(market, earlier, sale)
+  }
+
+  found.map(earlier => Size(earlier))
+}
+
+// A number for each sale, which is higher than for those that it depends on outside its ring. The
+// library doesn't prove that, so it only decides the order in which sales are listed.
+pub fn Dependence.ranks(self) -> List<u32> { @waits_for.strongly_connected_components().labels }
 
 // These sales, and every sale that waits for one of them, however indirectly.
 pub fn Dependence.stopped_with(self, market: Market, causes: [SaleId]) -> List<SaleId> {
-  proved require @are_of(market)
+  proved require @is_of(market)
   claim lists_stopped(market, result, causes)
 
   @search(market, causes).map(sale => Size(sale))
 }
 
 pub fn Dependence.count_stopped_with(self, market: Market, causes: [SaleId]) -> Size {
-  proved require @are_of(market)
+  proved require @is_of(market)
   claim result == number_stopped(market, causes)
 
   @search(market, causes).size
 }
 
 fn Dependence.search(self, market: Market, causes: [SaleId]) -> List<u32> {
-  proved require @are_of(market)
-  claim result.size == number_stopped(market, causes)
+  proved require @is_of(market)
+  claim result.size == number_stopped(market, causes), result.all_distinct(sale => sale)
   claim every sale in result {
     sale < market.sales.size and is_stopped(market, sale, causes)
   }

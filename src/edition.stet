@@ -28,6 +28,8 @@ fn plan_for(market: Market, request: Request) -> Plan {
       == (request.withdrawn is some(party) and is_lost_with(market, sale, party))
   }
 
+  claim request.client is not none or every sale in 0..market.sales.size { result.shows(sale) }
+
   var dated = Plan(market, request.start)
   if request.withdrawn is some(party) { dated.withdraw(party) }
   if request.client is some(reader) { dated.keep_chain_of(reader) }

@@ -1,7 +1,7 @@
 // Assembles a market into chains and rings, dates them, and explains the sales that have no date.
-import graph { Graph }
 import ./calendar { Day, DayOrNone, no_day }
-import ./dependence { depends_on, depends_through, is_stopped }
+import ./dependence { dependence_is_transitive, depends_on, is_stopped, waiting_is_depending }
+import ./grouping { are_tied, connected_sales, groups_of, is_group, is_self_contained }
 import ./market { Market, PartyId, Role, SaleId, are_roles, must_wait, roles_of }
 import ./risks { Risks, is_lost_with }
 import ./schedule { earliest_days, first_shared_day, is_never_late, is_workable, ready_day }
@@ -36,21 +36,46 @@ pub type Plan {
   claim @roles.size == @market.parties.size, are_roles(@market.sales, @roles)
   claim @risks.are_of(@market)
   claim every earlier in @fallen, later in 0..@market.sales.size {
-    if must_wait(@market, earlier, later) { @fallen.has(later) }
+    if depends_on(@market, later, earlier) { @fallen.has(later) }
   }
+  claim every chain in @chains { is_sound(@market, @fallen, chain) }
+
+spec fn is_sound(market: Market, fallen: Set<SaleId>, chain: Chain) -> Bool {
+  is_self_contained(market, chain.sales) and lists_rings(market, fallen, chain.sales, chain.rings)
+}
+
+// Whether each of `rings` is a whole ring, and none is missing among the sales that still stand.
+spec fn lists_rings(
+  market: Market,
+  fallen: Set<SaleId>,
+  sales: [SaleId],
+  rings: [List<SaleId>],
+) -> Bool {
+  (every ring in rings { ring.size > 1 and is_group(market, ring) })
+    and every sale in sales, other in 0..market.sales.size {
+      if other != sale and are_tied(market, sale, other) and not fallen.has(sale) {
+        any ring in rings { ring.has(sale) }
+      }
+    }
+}
+
+pub spec fn Plan.shows(self, sale: SaleId) -> Bool {
+  any chain in @chains { chain.sales.has(sale) }
+}
 
 pub spec fn Plan.has_fallen(self, sale: SaleId) -> Bool { @fallen.has(sale) }
 
 pub fn Plan.new(take market: Market, start: Day) -> Plan {
   claim result.market == old market, result.start == start
   claim every sale: SaleId { not result.has_fallen(sale) }
+  claim every sale in 0..result.market.sales.size { result.shows(sale) }
 
   days = earliest_days(market, start)
   roles = roles_of(market.parties.size, market.sales)
-  chains = assemble(market, start, roles, days)
+  risks = Risks(market, roles)
+  chains = assemble(market, start, roles, risks, days)
   conflicting =
     Set.of(chains.flat_map(chain => chain.conflicts.flat_map(conflict => conflict.sales)))
-  risks = Risks(market, roles)
   Plan { market, start, roles, chains, risks, days, conflicting }
 }
 
@@ -69,24 +94,38 @@ pub fn Plan.withdraw(edit self, party: PartyId) {
     @has_fallen(sale) == ((old self).has_fallen(sale) or is_lost_with(@market, sale, party))
   }
 
+  claim every sale: SaleId { @shows(sale) == (old self).shows(sale) }
+
   own = @roles[party].sales()
   prove every sale in 0..@market.sales.size {
     is_stopped(@market, sale, own) == is_lost_with(@market, sale, party)
   }
 
   prove every earlier in 0..@market.sales.size, later in 0..@market.sales.size, cause in own {
-    if must_wait(@market, earlier, later) and depends_on(@market, earlier, cause) {
+    if depends_on(@market, later, earlier) and depends_on(@market, earlier, cause) {
       depends_on(@market, later, cause)
     }
   } by {
-    depends_through(@market, later, earlier, cause)
+    dependence_is_transitive(@market, later, earlier, cause)
   }
 
   @fallen.extend(@risks.dependence.stopped_with(@market, own))
-  for edit chain in @chains {
-    if chain.parties.has(party) { chain.withdrawn = party }
-    chain.rings.retain(ring => not @fallen.has(ring[0]))
-    chain.conflicts.retain(conflict => not @fallen.has(conflict.sales[0]))
+  @chains = @chains.map(chain => after_withdrawal(@market, @fallen, chain, party))
+}
+
+fn after_withdrawal(market: Market, fallen: Set<SaleId>, chain: Chain, party: PartyId) -> Chain {
+  proved require is_sound(market, fallen, chain)
+  proved require every earlier in fallen, later in 0..market.sales.size {
+    if depends_on(market, later, earlier) { fallen.has(later) }
+  }
+
+  claim is_sound(market, fallen, result), result.sales == chain.sales
+
+  Chain {
+    ..chain,
+    rings: chain.rings.filter(ring => not fallen.has(ring[0])),
+    conflicts: chain.conflicts.filter(conflict => not fallen.has(conflict.sales[0])),
+    withdrawn: if chain.parties.has(party) { party } else { chain.withdrawn },
   }
 }
 
@@ -111,37 +150,68 @@ pub fn Plan.days_between_homes(self, party: PartyId) -> Int? {
   if sold < bought < no_day { bought - sold } else { none }
 }
 
-fn assemble(market: Market, start: Day, roles: [Role], days: [DayOrNone]) -> List<Chain> {
-  waits_for = graph_of(market, market.waits().map(wait => (wait.later, wait.earlier)))
-  groups = waits_for.strongly_connected_components()
-  linked = graph_of(market, roles.flat_map(role => links_of(role))).connected_components()
-
-  var chains = List.filled(linked.count, Chain { sales: [], parties: [] })
-  for members in groups.to_lists() {
-    group = members.sorted().map(sale => Size(sale))
-    edit chain = chains[linked.labels[group[0]]]
-    chain.sales.extend(group)
-    if group.size > 1 { chain.rings.push(group) }
-    if conflict_in(market, start, days, waits_for, group) is some(conflict) {
-      chain.conflicts.push(conflict)
-    }
+fn assemble(
+  market: Market,
+  start: Day,
+  roles: [Role],
+  risks: Risks,
+  days: [DayOrNone],
+) -> List<Chain> {
+  proved require risks.are_of(market)
+  claim every chain in result { is_sound(market, Set(), chain) }
+  claim every sale in 0..market.sales.size {
+    any chain in result { chain.sales.has(sale) }
   }
 
-  for edit chain in chains {
-    chain.sales.sort_by(sale => days[sale])
-    chain.parties = parties_in(market, chain.sales)
+  ranks = risks.dependence.ranks()
+  connected_sales(market, roles).map(sales => {
+    chain_from(market, start, risks, days, in_order(market, sales, ranks))
+  })
+}
+
+fn in_order<K: Ordered + Plain>(market: Market, sales: [SaleId], keys: [K]) -> List<SaleId> {
+  proved require is_self_contained(market, sales)
+  claim is_self_contained(market, result),
+    every sale: SaleId { result.has(sale) == sales.has(sale) }
+
+  sales.sorted_by(sale => keys[sale])
+}
+
+fn chain_from(
+  market: Market,
+  start: Day,
+  risks: Risks,
+  days: [DayOrNone],
+  sales: [SaleId],
+) -> Chain {
+  proved require risks.are_of(market), is_self_contained(market, sales)
+  claim is_sound(market, Set(), result), every sale in sales { result.sales.has(sale) }
+
+  groups = groups_of(market, risks, sales)
+  by_day = in_order(market, sales, days)
+  Chain {
+    sales: by_day,
+    parties: parties_in(market, by_day),
+    rings: rings_among(market, by_day, groups),
+    conflicts: groups.filter_map(group => conflict_in(market, start, days, risks, group)),
+  }
+}
+
+fn rings_among(market: Market, sales: [SaleId], groups: [List<SaleId>]) -> List<List<SaleId>> {
+  proved require every group in groups { is_group(market, group) }
+  proved require every sale in sales {
+    any group in groups { group.has(sale) }
   }
 
-  chains
-}
+  claim lists_rings(market, Set(), sales, result)
 
-fn graph_of(market: Market, edges: [(Int, Int)]) -> Graph {
-  Graph.from_edges(market.sales.size, edges) else panic("a market's ids are in range")
-}
+  prove every group in groups, sale in group, other in 0..market.sales.size {
+    if other != sale and are_tied(market, sale, other) { group.size > 1 }
+  } by {
+    prove group.has(other)
+  }
 
-fn links_of(role: Role) -> List<(Int, Int)> {
-  sales = role.sales()
-  sales.map(sale => (Int(sales[0]), Int(sale)))
+  groups.filter(group => group.size > 1)
 }
 
 // Buyers come before sellers, so that a simple chain reads from its bottom to its top.
@@ -155,15 +225,17 @@ fn conflict_in(
   market: Market,
   start: Day,
   days: [DayOrNone],
-  waits_for: Graph,
+  risks: Risks,
   group: [SaleId],
 ) -> Conflict? {
+  proved require risks.are_of(market)
+
   if days[group[0]] != no_day { return none }
 
   var from = start
   for sale in group {
     from = ready_day(market.sales[sale], from)
-    for earlier in waits_for.successors(sale) {
+    for earlier in risks.dependence.needed_by(market, sale) {
       if Day.of(days[earlier]) is some(day) { from = max(from, day) }
     }
   }
@@ -187,4 +259,6 @@ pub proof fn nobody_is_shown_buying_before_selling(plan: Plan, purchase: SaleId,
   claim if plan.outcome(purchase) is :dated(bought) {
     plan.outcome(sale) is :dated(sold) and sold <= bought
   }
+
+  waiting_is_depending(plan.market, purchase, sale)
 }

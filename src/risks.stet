@@ -36,7 +36,8 @@ pub type Risks {
 
 // Whether every count is the true one for this market.
 pub spec fn Risks.are_of(self, market: Market) -> Bool {
-  @dependence.are_of(market)
+  opaque
+  @dependence.is_of(market)
     and @held_up.size == market.sales.size
     and @withdrawals.size == market.parties.size
     and (every sale, count in @held_up { count == number_held_up(market, sale) })
@@ -57,7 +58,7 @@ pub fn Risks.new(market: Market, roles: [Role]) -> Risks {
 }
 
 fn count_held_up(market: Market, dependence: Dependence, sale: SaleId) -> Size {
-  proved require dependence.are_of(market)
+  proved require dependence.is_of(market)
   claim result == number_held_up(market, sale)
 
   dependence.count_stopped_with(market, [sale])
@@ -69,7 +70,7 @@ fn withdrawal_of(
   roles: [Role],
   party: PartyId,
 ) -> Withdrawal {
-  proved require dependence.are_of(market), are_roles(market.sales, roles)
+  proved require dependence.is_of(market), are_roles(market.sales, roles)
   claim counts_withdrawal(market, party, result)
 
   own = roles[party].sales()

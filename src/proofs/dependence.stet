@@ -30,6 +30,76 @@ pub proof fn depends_through(market: Market, later: Int, between: Int, earlier: 
   }
 }
 
+pub proof fn waiting_is_depending(market: Market, later: Int, earlier: Int) {
+  require must_wait(market, earlier, later)
+  claim depends_on(market, later, earlier)
+
+  depends_on_itself(market, earlier)
+  depends_through(market, later, earlier, earlier)
+}
+
+pub proof fn dependence_is_transitive(market: Market, later: Int, between: Int, earlier: Int) {
+  require depends_on(market, later, between), depends_on(market, between, earlier)
+  claim depends_on(market, later, earlier)
+
+  prove every links: Links {
+    if depends_within(market, later, between, links.count) { depends_on(market, later, earlier) }
+  } by {
+    depends_onward(market, later, between, earlier, links.count)
+  }
+}
+
+proof fn depends_onward(market: Market, later: Int, between: Int, earlier: Int, links: Int) {
+  require depends_within(market, later, between, links), depends_on(market, between, earlier)
+  claim depends_on(market, later, earlier)
+  decreases links
+
+  if later != between {
+    prove every last in 0..market.sales.size {
+      if must_wait(market, last, later) and depends_within(market, last, between, links - 1) {
+        depends_on(market, later, earlier)
+      }
+    } by {
+      depends_onward(market, last, between, earlier, links - 1)
+      depends_through(market, later, last, earlier)
+    }
+  }
+}
+
+// A sale depends on another only by way of one that it waits for directly.
+pub proof fn depends_by_a_wait(market: Market, later: Int, earlier: Int) {
+  require later != earlier, depends_on(market, later, earlier)
+  claim has_last_link(market, later, earlier)
+
+  prove every links: Links {
+    if depends_within(market, later, earlier, links.count) { has_last_link(market, later, earlier) }
+  } by {
+    finds_last_link(market, later, earlier, links.count)
+  }
+}
+
+spec fn has_last_link(market: Market, later: Int, earlier: Int) -> Bool {
+  any last in 0..market.sales.size {
+    last != later and must_wait(market, last, later) and depends_on(market, last, earlier)
+  }
+}
+
+proof fn finds_last_link(market: Market, later: Int, earlier: Int, links: Int) {
+  require later != earlier, depends_within(market, later, earlier, links)
+  claim has_last_link(market, later, earlier)
+  decreases links
+
+  if depends_within(market, later, earlier, links - 1) {
+    finds_last_link(market, later, earlier, links - 1)
+  } else {
+    prove every last in 0..market.sales.size {
+      if depends_within(market, last, earlier, links - 1) { depends_on(market, last, earlier) }
+    } by {
+      depends_if_within(market, last, earlier, links - 1)
+    }
+  }
+}
+
 // Each sale that a search finds is a cause, or waits for one that it found before.
 proof fn finds_only_stopped(market: Market, causes: [SaleId], found: [u32], count: Int) {
   require 0 <= count <= found.size

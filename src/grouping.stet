@@ -1,0 +1,153 @@
+// Finds the sales that are in one chain, and those that have to close together.
+part proofs/grouping
+
+import graph { Graph }
+import ./counting { counts_subset }
+import ./dependence {
+  dependence_is_transitive, depends_by_a_wait, depends_on, depends_on_itself, graph_of,
+  waiting_is_depending,
+}
+import ./market { Market, Role, SaleId, must_wait }
+import ./risks { Risks, number_held_up }
+
+// Whether `sales` has every sale that one of them waits for.
+pub spec fn is_self_contained(market: Market, sales: [SaleId]) -> Bool {
+  every later in sales {
+    later < market.sales.size and every earlier in 0..market.sales.size {
+      if must_wait(market, earlier, later) { sales.has(earlier) }
+    }
+  }
+}
+
+// Whether two sales are the same one, or are in a closed ring.
+pub spec fn are_tied(market: Market, a: Int, b: Int) -> Bool {
+  depends_on(market, a, b) and depends_on(market, b, a)
+}
+
+// Whether `group` is the whole of a ring, or one sale that's in no ring.
+pub spec fn is_group(market: Market, group: [SaleId]) -> Bool {
+  group.size > 0 and group.all_distinct(sale => sale) and every member in group {
+    member < market.sales.size
+      and every sale in 0..market.sales.size { group.has(sale) == are_tied(market, sale, member) }
+  }
+}
+
+// Splits the sales into those that are connected through their parties.
+pub fn connected_sales(market: Market, roles: [Role]) -> List<List<SaleId>> {
+  claim every sales in result { is_self_contained(market, sales) }
+  claim every sale in 0..market.sales.size {
+    any sales in result { sales.has(sale) }
+  }
+
+  links = links_of(market, roles)
+  var found = List<List<SaleId>>(), seen = Set<SaleId>()
+  for sale in 0..market.sales.size {
+    invariant every sales in found { is_self_contained(market, sales) }
+    invariant every done in seen {
+      any sales in found { sales.has(done) }
+    }
+
+    invariant every done in 0..sale { seen.has(done) }
+
+    if seen.has(sale) { continue }
+    sales = linked_with(market, links, sale)
+    seen.extend(sales)
+    found.push(sales)
+  }
+
+  found
+}
+
+spec fn has_waits(links: Graph, market: Market) -> Bool {
+  links.node_count == market.sales.size and every later in 0..market.sales.size, earlier: u32 {
+    if must_wait(market, Int(earlier), later) { links.has_edge(later, earlier) }
+  }
+}
+
+// Sales that wait for each other share a party in any listing, but a Market doesn't promise that.
+fn links_of(market: Market, roles: [Role]) -> Graph {
+  claim has_waits(result, market)
+
+  var edges = market.waits().map(wait => (Int(wait.later), Int(wait.earlier)))
+  edges.append(roles.flat_map(role => edges_of(role)))
+  graph_of(market, edges)
+}
+
+fn edges_of(role: Role) -> List<(Int, Int)> {
+  sales = role.sales()
+  sales.flat_map(sale => [(Int(sales[0]), Int(sale)), (Int(sale), Int(sales[0]))])
+}
+
+fn linked_with(market: Market, links: Graph, sale: SaleId) -> List<SaleId> {
+  proved require has_waits(links, market)
+  claim result.has(sale), is_self_contained(market, result)
+
+  // allow(slow-guard): it only checks the one sale.
+  found = links.reachable([sale])
+  prove every later in found, earlier in 0..market.sales.size {
+    if must_wait(market, earlier, later) {
+      any each in found { each == earlier }
+    }
+  } by {
+    prove links.has_edge(later, u32(earlier))
+  }
+
+  found.map(each => Size(each)).sorted()
+}
+
+// Returns the group of each of these sales, once each.
+pub fn groups_of(market: Market, risks: Risks, sales: [SaleId]) -> List<List<SaleId>> {
+  proved require risks.are_of(market)
+  claim every group in result {
+    is_group(market, group) and any sale in sales { group.has(sale) }
+  }
+
+  claim every sale in sales {
+    any group in result { group.has(sale) }
+  }
+
+  var groups = List<List<SaleId>>(), seen = Set<SaleId>()
+  for at, sale in sales {
+    invariant every group in groups {
+      is_group(market, group) and any each in sales { group.has(each) }
+    }
+
+    invariant every done in seen {
+      any group in groups { group.has(done) }
+    }
+
+    invariant every done in sales[..at] { seen.has(done) }
+
+    if seen.has(sale) { continue }
+    group = group_of(market, risks, sale)
+    seen.extend(group)
+    groups.push(group)
+  }
+
+  groups
+}
+
+// A sale that depends on this one holds up fewer, unless they're in a ring.
+fn group_of(market: Market, risks: Risks, sale: SaleId) -> List<SaleId> {
+  require sale < market.sales.size
+  proved require risks.are_of(market)
+  claim result.has(sale), is_group(market, result)
+
+  // Most sales are in no ring, which shows without a search.
+  needed = risks.dependence.needed_by(market, sale)
+  if needed.all(other => other == sale or risks.held_up[other] != risks.held_up[sale]) {
+    proof is_in_no_ring(market, sale)
+    return [sale]
+  }
+
+  stopped = risks.dependence.stopped_with(market, [sale])
+  group = stopped.filter(other => risks.held_up[other] == risks.held_up[sale]).sorted()
+  prove every other in 0..market.sales.size {
+    group.has(other) == are_tied(market, other, sale)
+  } by {
+    if depends_on(market, other, sale) { later_sales_hold_up_fewer(market, other, sale) }
+  }
+
+  proof is_group_of(market, group, sale)
+  group
+}

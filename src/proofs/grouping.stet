@@ -1,0 +1,80 @@
+part of grouping
+
+pub proof fn later_sales_hold_up_fewer(market: Market, later: Int, earlier: Int) {
+  require 0 <= earlier < market.sales.size, depends_on(market, later, earlier)
+  claim number_held_up(market, later) <= number_held_up(market, earlier)
+  claim (number_held_up(market, later) == number_held_up(market, earlier))
+    == depends_on(market, earlier, later)
+
+  depends_on_itself(market, earlier)
+  prove every sale in 0..market.sales.size {
+    if depends_on(market, sale, later) { depends_on(market, sale, earlier) }
+  } by {
+    dependence_is_transitive(market, sale, later, earlier)
+  }
+
+  prove every sale in 0..market.sales.size {
+    if depends_on(market, sale, earlier) and depends_on(market, earlier, later) {
+      depends_on(market, sale, later)
+    }
+  } by {
+    dependence_is_transitive(market, sale, earlier, later)
+  }
+
+  counts_subset(
+    market.sales.size,
+    sale => depends_on(market, sale, later),
+    sale => depends_on(market, sale, earlier),
+  )
+}
+
+proof fn is_in_no_ring(market: Market, sale: SaleId) {
+  require sale < market.sales.size
+  require every other in 0..market.sales.size {
+    if other != sale and must_wait(market, other, sale) {
+      number_held_up(market, other) != number_held_up(market, sale)
+    }
+  }
+
+  claim is_group(market, [sale])
+
+  depends_on_itself(market, sale)
+  prove every other in 0..market.sales.size {
+    if are_tied(market, other, sale) { other == sale }
+  } by {
+    if other != sale {
+      depends_by_a_wait(market, sale, other)
+      prove every last in 0..market.sales.size {
+        if must_wait(market, last, sale) and depends_on(market, last, other) { last == sale }
+      } by {
+        dependence_is_transitive(market, last, other, sale)
+        waiting_is_depending(market, sale, last)
+        later_sales_hold_up_fewer(market, last, sale)
+      }
+    }
+  }
+}
+
+proof fn is_group_of(market: Market, group: [SaleId], sale: SaleId) {
+  require sale < market.sales.size,
+    group.all_distinct(each => each),
+    every member in group { member < market.sales.size }
+  require every other in 0..market.sales.size { group.has(other) == are_tied(market, other, sale) }
+  claim group.has(sale), is_group(market, group)
+
+  depends_on_itself(market, sale)
+  prove every member in group, other in 0..market.sales.size {
+    are_tied(market, other, member) == are_tied(market, other, sale)
+  } by {
+    prove are_tied(market, member, sale)
+    if are_tied(market, other, member) {
+      dependence_is_transitive(market, other, member, sale)
+      dependence_is_transitive(market, sale, member, other)
+    }
+
+    if are_tied(market, other, sale) {
+      dependence_is_transitive(market, other, sale, member)
+      dependence_is_transitive(market, member, sale, other)
+    }
+  }
+}
