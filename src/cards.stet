@@ -1,9 +1,10 @@
 // Draws one house or one household, with its top left corner at the origin.
 import markup
+import ./chains { Chain }
 import ./market { PartyId, SaleId }
 import ./names { Names }
 import ./palette { Tone }
-import ./plan { Chain, Plan }
+import ./plan { Plan }
 import ./typeset { Column }
 import ./wording
 

@@ -1,9 +1,10 @@
 // Turns a chain into rows of houses and households, with an arrow out of each home that's sold and
 // into each that's bought.
 import graph { Graph }
+import ./chains { Chain }
 import ./layout { Arrow }
 import ./market { PartyId, SaleId }
-import ./plan { Chain, Plan }
+import ./plan { Plan }
 
 pub type Figure = house(SaleId) | household(PartyId)
 

@@ -102,6 +102,11 @@ fn Party.waits(self, purchase: SaleId) -> List<Wait> {
 // The sellers and then the buyers. Someone who buys out a joint owner is in it twice.
 pub fn Sale.parties(self) -> List<PartyId> { @sellers + @buyers }
 
+// Buyers come before sellers, so that a simple chain reads from its bottom to its top.
+pub fn parties_in(market: Market, sales: [SaleId]) -> List<PartyId> {
+  Set.of(sales.flat_map(sale => market.sales[sale].buyers + market.sales[sale].sellers)).keys()
+}
+
 // What one party is selling and buying.
 pub data Role { sells: List<SaleId> = [], buys: List<SaleId> = [] }
 

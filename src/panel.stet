@@ -2,12 +2,13 @@
 import markup
 import ./arrows { Stroke }
 import ./cards { Card }
+import ./chains { Chain }
 import ./diagram { Diagram, Figure }
 import ./layout { Block, Leg, Rect }
 import ./market { SaleId }
 import ./names { Names }
 import ./palette { Tone }
-import ./plan { Chain, Plan }
+import ./plan { Plan }
 import ./typeset { Column }
 import ./wording
 

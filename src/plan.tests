@@ -1,4 +1,5 @@
 import ./agency { Agency, seed_count }
+import ./conflicts { Conflict }
 import ./listing
 import ./samples { Diary, Mover, Movers, day_count, depends, hangs_on, homes, market_of }
 import ./truth { Truth }

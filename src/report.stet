@@ -1,8 +1,9 @@
 // Writes a plan as plain text.
 import printf
+import ./chains { Chain }
 import ./market { SaleId }
 import ./names { Names }
-import ./plan { Chain, Plan }
+import ./plan { Plan }
 import ./wording
 
 pub fn text(plan: Plan, names: Names) -> Text {

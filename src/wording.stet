@@ -1,8 +1,10 @@
 // The phrases that say what a plan means.
 import ./calendar { Span, day_text, first_day, last_day }
+import ./chains { Chain }
+import ./conflicts { Conflict }
 import ./market { PartyId, SaleId, Step }
 import ./names { Names }
-import ./plan { Chain, Conflict, Outcome, Plan }
+import ./plan { Outcome, Plan }
 
 pub fn sales_text(count: Int) -> Text { count.with_noun("sale", "sales") }
 

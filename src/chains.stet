@@ -1,0 +1,121 @@
+// Assembles a market into chains, each with its rings and its conflicts.
+import ./calendar { Day, DayOrNone }
+import ./conflicts { Conflict, conflict_in }
+import ./dependence { depends_on }
+import ./grouping { are_tied, connected_sales, groups_of, is_group, is_self_contained }
+import ./market { Market, PartyId, Role, SaleId, parties_in }
+import ./risks { Risks }
+
+// Sales that are connected through their parties. Each comes after those that it waits for, unless
+// they're in one ring.
+pub data Chain {
+  sales: List<SaleId>,
+  parties: List<PartyId>,
+  rings: List<List<SaleId>> = [],  // In each, every sale waits for every other.
+  conflicts: List<Conflict> = [],
+  withdrawn: PartyId? = none,  // a party that's supposed to have withdrawn
+}
+
+pub spec fn is_sound(market: Market, fallen: Set<SaleId>, chain: Chain) -> Bool {
+  is_self_contained(market, chain.sales) and lists_rings(market, fallen, chain.sales, chain.rings)
+}
+
+// Whether each of `rings` is a whole ring, and none is missing among the sales that still stand.
+spec fn lists_rings(
+  market: Market,
+  fallen: Set<SaleId>,
+  sales: [SaleId],
+  rings: [List<SaleId>],
+) -> Bool {
+  (every ring in rings { ring.size > 1 and is_group(market, ring) })
+    and every sale in sales, other in 0..market.sales.size {
+      if other != sale and are_tied(market, sale, other) and not fallen.has(sale) {
+        any ring in rings { ring.has(sale) }
+      }
+    }
+}
+
+pub fn after_withdrawal(
+  market: Market,
+  fallen: Set<SaleId>,
+  chain: Chain,
+  party: PartyId,
+) -> Chain {
+  proved require is_sound(market, fallen, chain)
+  proved require every earlier in fallen, later in 0..market.sales.size {
+    if depends_on(market, later, earlier) { fallen.has(later) }
+  }
+
+  claim is_sound(market, fallen, result), result.sales == chain.sales
+
+  Chain {
+    ..chain,
+    rings: chain.rings.filter(ring => not fallen.has(ring[0])),
+    conflicts: chain.conflicts.filter(conflict => not fallen.has(conflict.sales[0])),
+    withdrawn: if chain.parties.has(party) { party } else { chain.withdrawn },
+  }
+}
+
+pub fn assemble(
+  market: Market,
+  start: Day,
+  roles: [Role],
+  risks: Risks,
+  days: [DayOrNone],
+) -> List<Chain> {
+  proved require risks.are_of(market)
+  claim every chain in result { is_sound(market, Set(), chain) }
+  claim every sale in 0..market.sales.size {
+    any chain in result { chain.sales.has(sale) }
+  }
+
+  ranks = risks.dependence.ranks()
+  connected_sales(market, roles).map(sales => {
+    chain_from(market, start, risks, days, in_order(market, sales, ranks))
+  })
+}
+
+fn in_order<K: Ordered + Plain>(market: Market, sales: [SaleId], keys: [K]) -> List<SaleId> {
+  proved require is_self_contained(market, sales)
+  claim is_self_contained(market, result),
+    every sale: SaleId { result.has(sale) == sales.has(sale) }
+
+  sales.sorted_by(sale => keys[sale])
+}
+
+fn chain_from(
+  market: Market,
+  start: Day,
+  risks: Risks,
+  days: [DayOrNone],
+  sales: [SaleId],
+) -> Chain {
+  proved require risks.are_of(market), is_self_contained(market, sales)
+  claim is_sound(market, Set(), result), every sale in sales { result.sales.has(sale) }
+
+  groups = groups_of(market, risks, sales)
+  by_day = in_order(market, sales, days)
+  Chain {
+    sales: by_day,
+    parties: parties_in(market, by_day),
+    rings: rings_among(market, by_day, groups),
+    conflicts: groups.filter_map(group => conflict_in(market, start, days, risks, group)),
+  }
+}
+
+fn rings_among(market: Market, sales: [SaleId], groups: [List<SaleId>]) -> List<List<SaleId>> {
+  proved require every group in groups { is_group(market, group) }
+  proved require every sale in sales {
+    any group in groups { group.has(sale) }
+  }
+
+  claim lists_rings(market, Set(), sales, result)
+
+  prove every group in groups, sale in group, other in 0..market.sales.size {
+    if other != sale and are_tied(market, sale, other) { group.size > 1 }
+  } by {
+    prove group.has(other)
+  }
+
+  groups.filter(group => group.size > 1)
+}
