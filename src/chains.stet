@@ -1,10 +1,11 @@
 // Assembles a market into chains, each with its rings and its conflicts.
 import ./calendar { Day, DayOrNone }
-import ./conflicts { Conflict, conflict_in }
-import ./dependence { depends_on }
-import ./grouping { are_tied, connected_sales, groups_of, is_group, is_self_contained }
+import ./conflicts { Conflict, conflicts_among, is_explained, is_real }
+import ./dependence { depends_on, is_self_contained }
+import ./grouping { are_tied, connected_sales, groups_of, is_group }
 import ./market { Market, PartyId, Role, SaleId, parties_in }
 import ./risks { Risks }
+import ./schedule { is_never_late, is_workable }
 
 // Sales that are connected through their parties. Each comes after those that it waits for, unless
 // they're in one ring.
@@ -16,8 +17,20 @@ pub data Chain {
   withdrawn: PartyId? = none,  // a party that's supposed to have withdrawn
 }
 
-pub spec fn is_sound(market: Market, fallen: Set<SaleId>, chain: Chain) -> Bool {
-  is_self_contained(market, chain.sales) and lists_rings(market, fallen, chain.sales, chain.rings)
+// Whether a chain has the right rings and conflicts, once the `fallen` sales have fallen through.
+pub spec fn is_sound(
+  market: Market,
+  start: Int,
+  days: [DayOrNone],
+  fallen: Set<SaleId>,
+  chain: Chain,
+) -> Bool {
+  is_self_contained(market, chain.sales)
+    and lists_rings(market, fallen, chain.sales, chain.rings)
+    and (every conflict in chain.conflicts { is_real(market, start, days, conflict) })
+    and every sale in chain.sales {
+      fallen.has(sale) or is_explained(market, days, chain.conflicts, sale)
+    }
 }
 
 // Whether each of `rings` is a whole ring, and none is missing among the sales that still stand.
@@ -37,21 +50,35 @@ spec fn lists_rings(
 
 pub fn after_withdrawal(
   market: Market,
+  start: Day,
+  days: [DayOrNone],
   fallen: Set<SaleId>,
   chain: Chain,
   party: PartyId,
 ) -> Chain {
-  proved require is_sound(market, fallen, chain)
+  proved require is_sound(market, start, days, fallen, chain)
   proved require every earlier in fallen, later in 0..market.sales.size {
     if depends_on(market, later, earlier) { fallen.has(later) }
   }
 
-  claim is_sound(market, fallen, result), result.sales == chain.sales
+  claim is_sound(market, start, days, fallen, result), result.sales == chain.sales
+  claim every conflict in result.conflicts { chain.conflicts.has(conflict) }
+
+  conflicts = chain.conflicts.filter(conflict => not fallen.has(conflict.sales[0]))
+  prove every sale in chain.sales, conflict in chain.conflicts, cause in conflict.sales {
+    if depends_on(market, sale, cause) and not fallen.has(sale) { conflicts.has(conflict) }
+  } by {
+    prove are_tied(market, cause, conflict.sales[0])
+  }
+
+  prove every sale in chain.sales {
+    fallen.has(sale) or is_explained(market, days, conflicts, sale)
+  }
 
   Chain {
     ..chain,
     rings: chain.rings.filter(ring => not fallen.has(ring[0])),
-    conflicts: chain.conflicts.filter(conflict => not fallen.has(conflict.sales[0])),
+    conflicts,
     withdrawn: if chain.parties.has(party) { party } else { chain.withdrawn },
   }
 }
@@ -63,8 +90,9 @@ pub fn assemble(
   risks: Risks,
   days: [DayOrNone],
 ) -> List<Chain> {
+  proved require is_workable(market, start, days), is_never_late(market, start, days)
   proved require risks.are_of(market)
-  claim every chain in result { is_sound(market, Set(), chain) }
+  claim every chain in result { is_sound(market, start, days, Set(), chain) }
   claim every sale in 0..market.sales.size {
     any chain in result { chain.sales.has(sale) }
   }
@@ -90,8 +118,9 @@ fn chain_from(
   days: [DayOrNone],
   sales: [SaleId],
 ) -> Chain {
+  proved require is_workable(market, start, days), is_never_late(market, start, days)
   proved require risks.are_of(market), is_self_contained(market, sales)
-  claim is_sound(market, Set(), result), every sale in sales { result.sales.has(sale) }
+  claim is_sound(market, start, days, Set(), result), every sale in sales { result.sales.has(sale) }
 
   groups = groups_of(market, risks, sales)
   by_day = in_order(market, sales, days)
@@ -99,7 +128,7 @@ fn chain_from(
     sales: by_day,
     parties: parties_in(market, by_day),
     rings: rings_among(market, by_day, groups),
-    conflicts: groups.filter_map(group => conflict_in(market, start, days, risks, group)),
+    conflicts: conflicts_among(market, start, days, risks, sales, groups),
   }
 }
 

@@ -1,41 +1,187 @@
 // Explains the sales that have no date.
-import ./calendar { Day, DayOrNone, no_day }
-import ./market { Market, PartyId, SaleId, parties_in }
-import ./risks { Risks }
-import ./schedule { first_shared_day, ready_day }
+part proofs/conflicts
+
+import ./calendar { Day, DayOrNone, covers, is_closed, no_day }
+import ./dependence {
+  dependence_is_transitive, depends_on, depends_on_itself, is_self_contained, is_stopped,
+  waiting_is_depending,
+}
+import ./grouping {
+  are_groups_of, are_tied, group_shares_a_day, is_group, later_sales_hold_up_fewer,
+}
+import ./market { Market, PartyId, SaleId, is_involved, must_wait, parties_in }
+import ./risks { Risks, number_held_up }
+import ./schedule {
+  can_move, each_suits, first_shared_day, is_never_late, is_workable, ready_day, suits,
+}
 
 // A sale, or a ring of them, that can't close before `from`, after which `parties` are never free
 // together. With any one of them left out, the rest of `parties` would be.
 pub data Conflict { sales: List<SaleId>, parties: List<PartyId>, from: Day }
 
+// Whether all that a conflict says is true.
+pub spec fn is_real(market: Market, start: Int, days: [DayOrNone], conflict: Conflict) -> Bool {
+  Conflict { sales, parties, from } = conflict
+  days.size == market.sales.size
+    and is_group(market, sales)
+    and (every sale in sales { days[sale] == no_day })
+    and (every party in parties { is_involved(market, sales, party) })
+    and is_held_until(market, start, days, sales, from)
+    and (every day in from..no_day { not can_move(market, parties, day) })
+    and every party in parties { is_to_blame(market, parties, party, from) }
+}
+
+// Whether `day` is the start, or one of these sales has to wait until then for a step or a sale.
+spec fn is_held_until(
+  market: Market,
+  start: Int,
+  days: [DayOrNone],
+  sales: [SaleId],
+  day: Int,
+) -> Bool {
+  day == start or any sale in sales {
+    (sale < market.sales.size and any step in market.sales[sale].steps { step.due == day })
+      or any earlier in 0..days.size { must_wait(market, earlier, sale) and days[earlier] == day }
+  }
+}
+
+// Whether the rest of `parties` are free together on some day.
+spec fn is_to_blame(market: Market, parties: [PartyId], party: Int, from: Int) -> Bool {
+  any day in from..no_day {
+    not is_closed(market.closures, day) and every other in parties {
+      other == party
+        or (other < market.parties.size and covers(market.parties[other].available, day))
+    }
+  }
+}
+
+// Whether a sale has a day, or is in one of these conflicts, or depends on a sale that is.
+pub spec fn is_explained(
+  market: Market,
+  days: [DayOrNone],
+  conflicts: [Conflict],
+  sale: SaleId,
+) -> Bool {
+  days.get(sale) != no_day or any conflict in conflicts { is_stopped(market, sale, conflict.sales) }
+}
+
+// Returns the conflicts of a chain, given its sales and the groups that they fall into.
+pub fn conflicts_among(
+  market: Market,
+  start: Day,
+  days: [DayOrNone],
+  risks: Risks,
+  sales: [SaleId],
+  groups: [List<SaleId>],
+) -> List<Conflict> {
+  proved require is_workable(market, start, days), is_never_late(market, start, days)
+  proved require risks.are_of(market),
+    is_self_contained(market, sales),
+    are_groups_of(market, sales, groups)
+  claim every conflict in result { is_real(market, start, days, conflict) }
+  claim every sale in sales { is_explained(market, days, result, sale) }
+
+  var conflicts = List<Conflict>()
+  for at, group in groups {
+    invariant every conflict in conflicts { is_real(market, start, days, conflict) }
+    invariant every done in groups[..at] { is_accounted_for(market, days, conflicts, done) }
+
+    if conflict_in(market, start, days, risks, group) is some(conflict) { conflicts.push(conflict) }
+  }
+
+  prove every sale in sales { is_explained(market, days, conflicts, sale) } by {
+    leads_back_to_a_conflict(market, days, sales, groups, conflicts, sale)
+  }
+
+  conflicts
+}
+
 // `group` is one sale or one ring. It has no conflict of its own if it has a day, or lacks one only
 // because a sale that it waits for does.
-pub fn conflict_in(
+fn conflict_in(
   market: Market,
   start: Day,
   days: [DayOrNone],
   risks: Risks,
   group: [SaleId],
 ) -> Conflict? {
-  proved require risks.are_of(market)
-
-  if days[group[0]] != no_day { return none }
-
-  var from = start
-  for sale in group {
-    from = ready_day(market.sales[sale], from)
-    for earlier in risks.dependence.needed_by(market, sale) {
-      if Day.of(days[earlier]) is some(day) { from = max(from, day) }
-    }
+  proved require is_workable(market, start, days), is_never_late(market, start, days)
+  proved require risks.are_of(market), is_group(market, group)
+  claim if result is some(conflict) {
+    conflict.sales == group and is_real(market, start, days, conflict)
+  } else {
+    is_dated_or_waiting(market, days, group)
   }
 
-  var parties = parties_in(market, group)
-  if first_shared_day(market, parties, from) != no_day { return none }
+  proof group_shares_a_day(market, start, days, group)
+  if days[group[0]] != no_day { return none }
 
-  for at in reverse 0..parties.size {
+  from = not_before(market, start, days, risks, group)
+  parties = parties_in(market, group)
+  day = first_shared_day(market, parties, from)
+  if day != no_day {
+    proof could_close_unless_waiting(market, start, days, group, parties, day)
+    return none
+  }
+
+  Conflict { sales: copy group, parties: fewest_to_blame(market, parties, from), from }
+}
+
+// The first day by which these sales' steps are due, and the dated sales that they need have
+// closed.
+fn not_before(market: Market, start: Day, days: [DayOrNone], risks: Risks, sales: [SaleId]) -> Day {
+  proved require risks.are_of(market), days.size == market.sales.size
+  claim result >= start, is_held_until(market, start, days, sales, result)
+  claim every sale in sales { is_ready(market, days, sale, result) }
+
+  var from = start
+  for at, sale in sales {
+    invariant from >= start, is_held_until(market, start, days, sales, from)
+    invariant every done in sales[..at] { is_ready(market, days, done, from) }
+
+    from = last_closing(market, days, risks, sale, ready_day(market.sales[sale], from))
+  }
+
+  from
+}
+
+// The last day of any dated sale that this one waits for, or `from` if that's later.
+fn last_closing(market: Market, days: [DayOrNone], risks: Risks, sale: SaleId, from: Day) -> Day {
+  proved require risks.are_of(market), days.size == market.sales.size
+  claim result >= from
+  claim every earlier, day in days {
+    if must_wait(market, earlier, sale) { day == no_day or day <= result }
+  }
+
+  claim result == from
+    or any earlier in 0..days.size { must_wait(market, earlier, sale) and days[earlier] == result }
+
+  var last = from
+  for earlier in risks.dependence.needed_by(market, sale) {
+    if Day.of(days[earlier]) is some(day) { last = max(last, day) }
+  }
+
+  last
+}
+
+// Leaves out each party without whom the rest still have no day.
+fn fewest_to_blame(market: Market, everyone: [PartyId], from: Day) -> List<PartyId> {
+  proved require every day in from..no_day { not can_move(market, everyone, day) }
+  claim every party in result {
+    everyone.has(party) and is_to_blame(market, result, party, from)
+  }
+
+  claim every day in from..no_day { not can_move(market, result, day) }
+
+  var parties = copy everyone
+  for at in reverse 0..everyone.size {
+    invariant at <= parties.size, every party in parties { everyone.has(party) }
+    invariant every party in parties[at..] { is_to_blame(market, parties, party, from) }
+    invariant every day in from..no_day { not can_move(market, parties, day) }
+
     party = parties.remove(at)
     if first_shared_day(market, parties, from) != no_day { parties.insert(at, party) }
   }
 
-  Conflict { sales: copy group, parties, from }
+  parties
 }

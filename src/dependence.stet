@@ -3,8 +3,10 @@
 part proofs/dependence
 
 import graph { Graph }
+import ./calendar { Day, DayOrNone }
 import ./counting { counts_members }
 import ./market { Market, SaleId, must_wait }
+import ./schedule { is_workable }
 
 spec data Links { count: Int }
 
@@ -39,6 +41,15 @@ pub spec fn lists_stopped(market: Market, sales: [SaleId], causes: [SaleId]) -> 
     and every sale in 0..market.sales.size {
       if is_stopped(market, sale, causes) { sales.has(sale) }
     }
+}
+
+// Whether `sales` has every sale that one of them waits for.
+pub spec fn is_self_contained(market: Market, sales: [SaleId]) -> Bool {
+  every later in sales {
+    later < market.sales.size and every earlier in 0..market.sales.size {
+      if must_wait(market, earlier, later) { sales.has(earlier) }
+    }
+  }
 }
 
 pub type Dependence { waits_for: Graph, waited_for_by: Graph }

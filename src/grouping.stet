@@ -2,22 +2,15 @@
 part proofs/grouping
 
 import graph { Graph }
+import ./calendar { Day, DayOrNone }
 import ./counting { counts_subset }
 import ./dependence {
-  dependence_is_transitive, depends_by_a_wait, depends_on, depends_on_itself, graph_of,
-  waiting_is_depending,
+  days_follow_dependence, dependence_is_transitive, depends_by_a_wait, depends_on,
+  depends_on_itself, graph_of, holds_all_it_depends_on, is_self_contained, waiting_is_depending,
 }
 import ./market { Market, Role, SaleId, must_wait }
 import ./risks { Risks, number_held_up }
-
-// Whether `sales` has every sale that one of them waits for.
-pub spec fn is_self_contained(market: Market, sales: [SaleId]) -> Bool {
-  every later in sales {
-    later < market.sales.size and every earlier in 0..market.sales.size {
-      if must_wait(market, earlier, later) { sales.has(earlier) }
-    }
-  }
-}
+import ./schedule { is_workable }
 
 // Whether two sales are the same one, or are in a closed ring.
 pub spec fn are_tied(market: Market, a: Int, b: Int) -> Bool {
@@ -30,6 +23,16 @@ pub spec fn is_group(market: Market, group: [SaleId]) -> Bool {
     member < market.sales.size
       and every sale in 0..market.sales.size { group.has(sale) == are_tied(market, sale, member) }
   }
+}
+
+// Whether `groups` are the groups of all these sales, and of no others.
+pub spec fn are_groups_of(market: Market, sales: [SaleId], groups: [List<SaleId>]) -> Bool {
+  (every group in groups {
+    is_group(market, group) and every member in group { sales.has(member) }
+  })
+    and every sale in sales {
+      any group in groups { group.has(sale) }
+    }
 }
 
 // Splits the sales into those that are connected through their parties.
@@ -98,18 +101,13 @@ fn linked_with(market: Market, links: Graph, sale: SaleId) -> List<SaleId> {
 // Returns the group of each of these sales, once each.
 pub fn groups_of(market: Market, risks: Risks, sales: [SaleId]) -> List<List<SaleId>> {
   proved require risks.are_of(market)
-  claim every group in result {
-    is_group(market, group) and any sale in sales { group.has(sale) }
-  }
-
-  claim every sale in sales {
-    any group in result { group.has(sale) }
-  }
+  proved require is_self_contained(market, sales)
+  claim are_groups_of(market, sales, result)
 
   var groups = List<List<SaleId>>(), seen = Set<SaleId>()
   for at, sale in sales {
     invariant every group in groups {
-      is_group(market, group) and any each in sales { group.has(each) }
+      is_group(market, group) and every member in group { sales.has(member) }
     }
 
     invariant every done in seen {
@@ -120,6 +118,11 @@ pub fn groups_of(market: Market, risks: Risks, sales: [SaleId]) -> List<List<Sal
 
     if seen.has(sale) { continue }
     group = group_of(market, risks, sale)
+    prove every member in group { sales.has(member) } by {
+      prove are_tied(market, member, sale)
+      holds_all_it_depends_on(market, sales, sale, member)
+    }
+
     seen.extend(group)
     groups.push(group)
   }

@@ -102,8 +102,14 @@ fn Party.waits(self, purchase: SaleId) -> List<Wait> {
 // The sellers and then the buyers. Someone who buys out a joint owner is in it twice.
 pub fn Sale.parties(self) -> List<PartyId> { @sellers + @buyers }
 
+pub spec fn is_involved(market: Market, sales: [SaleId], party: Int) -> Bool {
+  any sale in sales { takes_part(market.sales, party, sale) }
+}
+
 // Buyers come before sellers, so that a simple chain reads from its bottom to its top.
 pub fn parties_in(market: Market, sales: [SaleId]) -> List<PartyId> {
+  claim every party: PartyId { result.has(party) == is_involved(market, sales, party) }
+
   Set.of(sales.flat_map(sale => market.sales[sale].buyers + market.sales[sale].sellers)).keys()
 }
 

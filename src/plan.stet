@@ -1,7 +1,10 @@
 // Holds all that is worked out about a market, and says what becomes of each sale.
 import ./calendar { Day, DayOrNone, no_day }
 import ./chains { Chain, after_withdrawal, assemble, is_sound }
-import ./dependence { dependence_is_transitive, depends_on, is_stopped, waiting_is_depending }
+import ./dependence {
+  days_follow_dependence, dependence_is_transitive, depends_on, is_stopped, waiting_is_depending,
+}
+import ./grouping { are_tied }
 import ./market { Market, PartyId, Role, SaleId, are_roles, must_wait, roles_of }
 import ./risks { Risks, is_lost_with }
 import ./schedule { earliest_days, is_never_late, is_workable }
@@ -24,7 +27,10 @@ pub type Plan {
   claim every earlier in @fallen, later in 0..@market.sales.size {
     if depends_on(@market, later, earlier) { @fallen.has(later) }
   }
-  claim every chain in @chains { is_sound(@market, @fallen, chain) }
+  claim every chain in @chains { is_sound(@market, @start, @days, @fallen, chain) }
+  claim every chain in @chains, conflict in chain.conflicts, sale in conflict.sales {
+    @conflicting.has(sale)
+  }
 
 pub spec fn Plan.shows(self, sale: SaleId) -> Bool {
   any chain in @chains { chain.sales.has(sale) }
@@ -77,7 +83,7 @@ pub fn Plan.withdraw(edit self, party: PartyId) {
   }
 
   @fallen.extend(@risks.dependence.stopped_with(@market, own))
-  @chains = @chains.map(chain => after_withdrawal(@market, @fallen, chain, party))
+  @chains = @chains.map(chain => after_withdrawal(@market, @start, @days, @fallen, chain, party))
 }
 
 pub fn Plan.outcome(self, sale: SaleId) -> Outcome {
@@ -111,4 +117,29 @@ pub proof fn nobody_is_shown_buying_before_selling(plan: Plan, purchase: SaleId,
   }
 
   waiting_is_depending(plan.market, purchase, sale)
+}
+
+// The second rule, as it's shown. A sale that stands and is in a closed ring is in one of its
+// chain's listed rings, whose sales all have the same date or all have none.
+pub proof fn rings_are_shown(plan: Plan, chain: Chain, sale: SaleId, other: SaleId) {
+  require plan.chains.has(chain), chain.sales.has(sale), not plan.has_fallen(sale)
+  require other != sale, other < plan.market.sales.size, are_tied(plan.market, sale, other)
+
+  claim any ring in chain.rings { ring.has(sale) and ring.has(other) }
+  claim if plan.outcome(sale) is :dated(day) { plan.outcome(other) == :dated(day) }
+
+  days_follow_dependence(plan.market, plan.start, plan.days, sale, other)
+  days_follow_dependence(plan.market, plan.start, plan.days, other, sale)
+}
+
+// No sale is left without a date and without a reason. Its own chain lists a true conflict, at a
+// sale that's marked as conflicting and that this one is or depends on.
+pub proof fn conflicts_are_shown(plan: Plan, chain: Chain, sale: SaleId) {
+  require plan.chains.has(chain), chain.sales.has(sale)
+
+  claim if plan.outcome(sale) is :in_conflict | :behind_conflict {
+    any conflict in chain.conflicts, cause in conflict.sales {
+      depends_on(plan.market, sale, cause) and plan.outcome(cause) is :in_conflict
+    }
+  }
 }

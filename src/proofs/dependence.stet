@@ -66,6 +66,59 @@ proof fn depends_onward(market: Market, later: Int, between: Int, earlier: Int, 
   }
 }
 
+pub proof fn holds_all_it_depends_on(
+  market: Market,
+  sales: [SaleId],
+  later: SaleId,
+  earlier: SaleId,
+) {
+  require is_self_contained(market, sales), sales.has(later), depends_on(market, later, earlier)
+  claim sales.has(earlier)
+
+  prove every links: Links {
+    if depends_within(market, later, earlier, links.count) { sales.has(earlier) }
+  } by {
+    holds_within(market, sales, later, earlier, links.count)
+  }
+}
+
+proof fn holds_within(market: Market, sales: [SaleId], later: SaleId, earlier: SaleId, links: Int) {
+  require is_self_contained(market, sales),
+    sales.has(later),
+    depends_within(market, later, earlier, links)
+  claim sales.has(earlier)
+  decreases links
+
+  if later != earlier {
+    prove every last in 0..market.sales.size {
+      if must_wait(market, last, later) and depends_within(market, last, earlier, links - 1) {
+        sales.has(earlier)
+      }
+    } by {
+      holds_within(market, sales, last, earlier, links - 1)
+    }
+  }
+}
+
+pub proof fn days_follow_dependence(
+  market: Market,
+  start: Day,
+  days: [DayOrNone],
+  later: SaleId,
+  earlier: SaleId,
+) {
+  require is_workable(market, start, days), later < days.size, depends_on(market, later, earlier)
+  claim earlier < days.size and days[earlier] <= days[later]
+
+  spec by_then: [SaleId] =
+    range_list(0, days.size).filter(sale => days[sale] <= days[later]).map(sale => Size(sale))
+  prove every sale: SaleId {
+    by_then.has(sale) == (sale < days.size and days[sale] <= days[later])
+  }
+
+  holds_all_it_depends_on(market, by_then, later, earlier)
+}
+
 // A sale depends on another only by way of one that it waits for directly.
 pub proof fn depends_by_a_wait(market: Market, later: Int, earlier: Int) {
   require later != earlier, depends_on(market, later, earlier)

@@ -78,3 +78,14 @@ proof fn is_group_of(market: Market, group: [SaleId], sale: SaleId) {
     }
   }
 }
+
+pub proof fn group_shares_a_day(market: Market, start: Day, days: [DayOrNone], group: [SaleId]) {
+  require is_workable(market, start, days), is_group(market, group)
+  claim every sale in group { days[sale] == days[group[0]] }
+
+  prove every sale in group { days[sale] == days[group[0]] } by {
+    prove are_tied(market, sale, group[0])
+    days_follow_dependence(market, start, days, sale, group[0])
+    days_follow_dependence(market, start, days, group[0], sale)
+  }
+}
