@@ -5,7 +5,9 @@ import ./dependence {
   days_follow_dependence, dependence_is_transitive, depends_on, is_stopped, waiting_is_depending,
 }
 import ./grouping { are_tied }
-import ./market { Market, PartyId, Role, SaleId, are_roles, must_wait, roles_of }
+import ./market {
+  Market, PartyId, Role, SaleId, are_roles, is_buyer, is_seller, must_wait, roles_of,
+}
 import ./risks { Risks, is_lost_with }
 import ./schedule { earliest_days, is_never_late, is_workable }
 
@@ -100,10 +102,43 @@ fn Plan.closing_day(self, sale: SaleId) -> DayOrNone {
   if @fallen.has(sale) { no_day } else { @days[sale] }
 }
 
+spec fn Plan.has_closed(self, sale: SaleId, day: Int) -> Bool {
+  sale < @days.size and not @fallen.has(sale) and @days[sale] <= day and @days[sale] != no_day
+}
+
+// Whether a party has sold all its homes by the night of `day`, and is waiting for one that it
+// will get.
+spec fn Plan.is_between_homes(self, party: PartyId, day: Int) -> Bool {
+  (any sale: SaleId { is_seller(@market.sales, party, sale) })
+    and (every sale: SaleId {
+      if is_seller(@market.sales, party, sale) { @has_closed(sale, day) }
+    })
+    and (any sale: SaleId {
+      is_buyer(@market.sales, party, sale) and @has_closed(sale, no_day)
+    })
+    and every sale: SaleId {
+      if is_buyer(@market.sales, party, sale) { not @has_closed(sale, day) }
+    }
+}
+
 // How long a party goes from its last sale to its first purchase, if it's ever without a home.
 pub fn Plan.days_between_homes(self, party: PartyId) -> Int? {
+  claim if result is some(nights) {
+    nights > 0 and any first: Int {
+      every day: Int {
+        @is_between_homes(party, day) == (first <= day < first + nights)
+      }
+    }
+  } else {
+    every day: Int { not @is_between_homes(party, day) }
+  }
+
   sold = try @roles[party].sells.map(sale => @closing_day(sale)).max()
   bought = try @roles[party].buys.map(sale => @closing_day(sale)).min()
+  prove every day: Int {
+    @is_between_homes(party, day) == (sold <= day < bought < no_day)
+  }
+
   if sold < bought < no_day { bought - sold } else { none }
 }
 
