@@ -1,31 +1,67 @@
 // Writes a plan as plain text.
 import printf
 import ./chains { Chain }
+import ./conflicts { Conflict }
 import ./market { SaleId }
 import ./names { Names }
 import ./plan { Plan }
 import ./wording
 
 pub fn text(plan: Plan, names: Names) -> Text {
+  all_lines(plan, names).map(line => "{printf.replace_control_chars(line)}\n").join("")
+}
+
+fn all_lines(plan: Plan, names: Names) -> List<Text> {
+  claim every chain in plan.chains, sale in chain.sales { result.has(date_line(plan, names, sale)) }
+  claim every chain in plan.chains, ring in chain.rings { result.has(ring_line(names, ring)) }
+  claim every chain in plan.chains, conflict in chain.conflicts, line in conflict_lines(
+    plan, names, conflict,
+  ) {
+    result.has(line)
+  }
+
   var lines: List<Text> = [names.title, wording.start_text(plan)]
   for index, chain in plan.chains {
     lines.extend(["", "Chain {index + 1}: {wording.chain_text(plan, names, chain)}"])
-    for sale in chain.sales { lines.append(sale_lines(plan, names, chain, sale)) }
-    lines.append(weak_link_lines(plan, names, chain))
-    for ring in chain.rings { lines.push("  {wording.ring_text(names, ring)}") }
-    for conflict in chain.conflicts {
-      for at, sentence in wording.conflict_sentences(plan, names, conflict) {
-        lines.push(if at == 0 { "  {sentence}" } else { "    {sentence}" })
-      }
-    }
+    lines.append(chain_body(plan, names, chain))
   }
 
-  lines.map(line => "{printf.replace_control_chars(line)}\n").join("")
+  lines
+}
+
+fn chain_body(plan: Plan, names: Names, chain: Chain) -> List<Text> {
+  claim every sale in chain.sales { result.has(date_line(plan, names, sale)) }
+  claim every ring in chain.rings { result.has(ring_line(names, ring)) }
+  claim every conflict in chain.conflicts, line in conflict_lines(plan, names, conflict) {
+    result.has(line)
+  }
+
+  chain.sales.flat_map(sale => sale_lines(plan, names, chain, sale))
+    + weak_link_lines(plan, names, chain)
+    + chain.rings.map(ring => ring_line(names, ring))
+    + chain.conflicts.flat_map(conflict => conflict_lines(plan, names, conflict))
+}
+
+fn ring_line(names: Names, ring: [SaleId]) -> Text { "  {wording.ring_text(names, ring)}" }
+
+fn conflict_lines(plan: Plan, names: Names, conflict: Conflict) -> List<Text> {
+  sentences = wording.conflict_sentences(plan, names, conflict)
+  List.filled_by(sentences.size, at => if at == 0 {
+    "  {sentences[at]}"
+  } else {
+    "    {sentences[at]}"
+  })
 }
 
 const date_width = 21
 
+fn date_line(plan: Plan, names: Names, sale: SaleId) -> Text {
+  "  {wording.outcome_text(plan.outcome(sale)).pad_end(date_width)}{names.addresses[sale]}"
+}
+
 fn sale_lines(plan: Plan, names: Names, chain: Chain, id: SaleId) -> List<Text> {
+  claim result.has(date_line(plan, names, id))
+
   sale = plan.market.sales[id]
   indent = " ".repeat(2 + date_width)
   sellers = wording.parties_text(names, sale.sellers)
@@ -35,10 +71,7 @@ fn sale_lines(plan: Plan, names: Names, chain: Chain, id: SaleId) -> List<Text> 
     wording.parties_text(names, sale.buyers)
   }
 
-  var lines: List<Text> = [
-    "  {wording.outcome_text(plan.outcome(id)).pad_end(date_width)}{names.addresses[id]}",
-    "{indent}{sellers} -> {buyers}",
-  ]
+  var lines: List<Text> = [date_line(plan, names, id), "{indent}{sellers} -> {buyers}"]
 
   for at, step in wording.steps_shown(plan, chain, id) {
     due: Text = wording.due_text(plan, step).map(text => "{text}, ") else ""
