@@ -3,12 +3,9 @@ part proofs/conflicts
 
 import ./calendar { Day, DayOrNone, covers, is_closed, no_day }
 import ./dependence {
-  dependence_is_transitive, depends_on, depends_on_itself, is_self_contained, is_stopped,
-  waiting_is_depending,
+  dependence_is_transitive, is_self_contained, is_stopped, waiting_is_depending,
 }
-import ./grouping {
-  are_groups_of, are_tied, group_shares_a_day, is_group, later_sales_hold_up_fewer,
-}
+import ./grouping { are_groups_of, group_shares_a_day, is_group, later_sales_hold_up_fewer }
 import ./market { Market, PartyId, SaleId, is_involved, must_wait, parties_in }
 import ./risks { Risks, number_held_up }
 import ./schedule {
@@ -82,10 +79,7 @@ pub fn conflicts_among(
   claim every sale in sales { is_explained(market, days, result, sale) }
 
   var conflicts = List<Conflict>()
-  for at, group in groups {
-    invariant every conflict in conflicts { is_real(market, start, days, conflict) }
-    invariant every done in groups[..at] { is_accounted_for(market, days, conflicts, done) }
-
+  for group in groups {
     if conflict_in(market, start, days, risks, group) is some(conflict) { conflicts.push(conflict) }
   }
 
@@ -135,10 +129,7 @@ fn not_before(market: Market, start: Day, days: [DayOrNone], risks: Risks, sales
   claim every sale in sales { is_ready(market, days, sale, result) }
 
   var from = start
-  for at, sale in sales {
-    invariant from >= start, is_held_until(market, start, days, sales, from)
-    invariant every done in sales[..at] { is_ready(market, days, done, from) }
-
+  for sale in sales {
     from = last_closing(market, days, risks, sale, ready_day(market.sales[sale], from))
   }
 
@@ -176,8 +167,9 @@ fn fewest_to_blame(market: Market, everyone: [PartyId], from: Day) -> List<Party
   var parties = copy everyone
   for at in reverse 0..everyone.size {
     invariant at <= parties.size, every party in parties { everyone.has(party) }
+
+    // Leaving out more parties only frees more days, so one that was to blame still is.
     invariant every party in parties[at..] { is_to_blame(market, parties, party, from) }
-    invariant every day in from..no_day { not can_move(market, parties, day) }
 
     party = parties.remove(at)
     if first_shared_day(market, parties, from) != no_day { parties.insert(at, party) }

@@ -82,13 +82,7 @@ pub fn Dependence.needed_by(self, market: Market, sale: SaleId) -> List<SaleId> 
   proved require @is_of(market)
   claim every earlier: SaleId { result.has(earlier) == must_wait(market, earlier, sale) }
 
-  found = @waits_for.successors(sale)
-  prove every earlier: u32 { found.has(earlier) == @waits_for.has_edge(sale, earlier) }
-  prove every earlier in 0..market.sales.size {
-    found.has(u32(earlier)) == must_wait(market, earlier, sale)
-  }
-
-  found.map(earlier => Size(earlier))
+  @waits_for.successors(sale).map(earlier => Size(earlier))
 }
 
 // A number for each sale, which is higher than for those that it depends on outside its ring. The
@@ -143,7 +137,6 @@ fn Dependence.search(self, market: Market, causes: [SaleId]) -> List<u32> {
   }
 
   proof finds_all_stopped(market, causes, found)
-  prove found.all_distinct(sale => sale)
   proof counts_members(found, sale => Int(sale), market.sales.size)
   proof count_same(
     range_list(0, market.sales.size),

@@ -5,8 +5,8 @@ import graph { Graph }
 import ./calendar { Day, DayOrNone }
 import ./counting { counts_subset }
 import ./dependence {
-  days_follow_dependence, dependence_is_transitive, depends_by_a_wait, depends_on,
-  depends_on_itself, graph_of, holds_all_it_depends_on, is_self_contained, waiting_is_depending,
+  days_follow_dependence, dependence_is_transitive, depends_by_a_wait, depends_on, graph_of,
+  holds_all_it_depends_on, is_self_contained, waiting_is_depending,
 }
 import ./market { Market, Role, SaleId, must_wait }
 import ./risks { Risks, number_held_up }
@@ -45,12 +45,9 @@ pub fn connected_sales(market: Market, roles: [Role]) -> List<List<SaleId>> {
   links = links_of(market, roles)
   var found = List<List<SaleId>>(), seen = Set<SaleId>()
   for sale in 0..market.sales.size {
-    invariant every sales in found { is_self_contained(market, sales) }
     invariant every done in seen {
       any sales in found { sales.has(done) }
     }
-
-    invariant every done in 0..sale { seen.has(done) }
 
     if seen.has(sale) { continue }
     sales = linked_with(market, links, sale)
@@ -91,8 +88,6 @@ fn linked_with(market: Market, links: Graph, sale: SaleId) -> List<SaleId> {
     if must_wait(market, earlier, later) {
       any each in found { each == earlier }
     }
-  } by {
-    prove links.has_edge(later, u32(earlier))
   }
 
   found.map(each => Size(each)).sorted()
@@ -106,10 +101,6 @@ pub fn groups_of(market: Market, risks: Risks, sales: [SaleId]) -> List<List<Sal
 
   var groups = List<List<SaleId>>(), seen = Set<SaleId>()
   for at, sale in sales {
-    invariant every group in groups {
-      is_group(market, group) and every member in group { sales.has(member) }
-    }
-
     invariant every done in seen {
       any group in groups { group.has(done) }
     }
@@ -119,7 +110,6 @@ pub fn groups_of(market: Market, risks: Risks, sales: [SaleId]) -> List<List<Sal
     if seen.has(sale) { continue }
     group = group_of(market, risks, sale)
     prove every member in group { sales.has(member) } by {
-      prove are_tied(market, member, sale)
       holds_all_it_depends_on(market, sales, sale, member)
     }
 

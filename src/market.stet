@@ -139,14 +139,7 @@ pub fn roles_of(party_count: Size, sales: [Sale]) -> List<Role> {
   claim result.size == party_count, are_roles(sales, result)
 
   var by_party = List.filled(party_count, Role {})
-  for id, sale in sales {
-    invariant every party in 0..party_count, other: SaleId {
-      by_party[party].sells.has(other) == (other < id and is_seller(sales, party, other))
-        and by_party[party].buys.has(other) == (other < id and is_buyer(sales, party, other))
-    }
-
-    add_to_roles(edit by_party, id, sale)
-  }
+  for id, sale in sales { add_to_roles(edit by_party, id, sale) }
 
   by_party
 }
@@ -172,14 +165,7 @@ fn add_to_roles(edit roles: List<Role>, id: SaleId, sale: Sale) {
     roles[seller].sells.push(id)
   }
 
-  for at, buyer in sale.buyers {
-    invariant every party in 0..roles.size, other: SaleId {
-      roles[party].buys.has(other)
-        == ((old roles)[party].buys.has(other) or (other == id and sale.buyers[..at].has(party)))
-    }
-
-    roles[buyer].buys.push(id)
-  }
+  for buyer in sale.buyers { roles[buyer].buys.push(id) }
 }
 
 // Every sale that the party takes part in, once each.

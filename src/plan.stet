@@ -164,6 +164,8 @@ pub proof fn rings_are_shown(plan: Plan, chain: Chain, sale: SaleId, other: Sale
   claim if plan.outcome(sale) is :dated(day) { plan.outcome(other) == :dated(day) }
 
   days_follow_dependence(plan.market, plan.start, plan.days, sale, other)
+
+  // Each depends on the other, so neither is the earlier.
   days_follow_dependence(plan.market, plan.start, plan.days, other, sale)
 }
 

@@ -1,6 +1,6 @@
 // Works out which sales stop when one is delayed, or when a party withdraws.
 import ./counting { counts_members, counts_subset }
-import ./dependence { Dependence, depends_on, depends_on_itself, is_stopped }
+import ./dependence { Dependence, depends_on, is_stopped }
 import ./market { Market, PartyId, Role, SaleId, are_roles, takes_part }
 
 // The number of sales that can't close until this one's steps are finished, counting itself.
@@ -113,9 +113,7 @@ pub proof fn weak_links_stop_others(risks: Risks, market: Market, party: PartyId
   require risks.are_of(market), party < market.parties.size
   claim risks.withdrawals[party].breaks_chain() == stops_others(market, party)
 
-  prove every sale in 0..market.sales.size { depends_on(market, sale, sale) } by {
-    depends_on_itself(market, sale)
-  }
+  prove every sale in 0..market.sales.size { depends_on(market, sale, sale) }
 
   counts_subset(
     market.sales.size,

@@ -81,23 +81,14 @@ proof fn leads_back_to_a_conflict(
   decreases market.sales.size - number_held_up(market, sale)
 
   group = groups.first_where(each => each.has(sale)) else return
-  depends_on_itself(market, sale)
   prove every member in group, earlier in 0..days.size {
     if must_wait(market, earlier, member) and days[earlier] == no_day and not group.has(earlier) {
       is_explained(market, days, conflicts, sale)
     }
   } by {
-    prove are_tied(market, sale, member)
     waiting_is_depending(market, member, earlier)
     dependence_is_transitive(market, sale, member, earlier)
-    prove not depends_on(market, earlier, sale)
     later_sales_hold_up_fewer(market, sale, earlier)
-    prove sales.has(member)
     leads_back_to_a_conflict(market, days, sales, groups, conflicts, earlier)
-    prove every conflict in conflicts, cause in conflict.sales {
-      if depends_on(market, earlier, cause) { depends_on(market, sale, cause) }
-    } by {
-      dependence_is_transitive(market, sale, earlier, cause)
-    }
   }
 }

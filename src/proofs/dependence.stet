@@ -3,15 +3,6 @@ part of dependence
 proof fn depends_if_within(market: Market, later: Int, earlier: Int, links: Int) {
   require depends_within(market, later, earlier, links)
   claim depends_on(market, later, earlier)
-
-  spec witness = Links { count: links }
-  prove depends_within(market, later, earlier, witness.count)
-}
-
-pub proof fn depends_on_itself(market: Market, sale: Int) {
-  claim depends_on(market, sale, sale)
-
-  depends_if_within(market, sale, sale, 0)
 }
 
 pub proof fn depends_through(market: Market, later: Int, between: Int, earlier: Int) {
@@ -24,7 +15,6 @@ pub proof fn depends_through(market: Market, later: Int, between: Int, earlier: 
     if links.count >= 0 {
       depends_if_within(market, later, earlier, links.count + 1)
     } else {
-      prove depends_within(market, between, earlier, 0)
       depends_if_within(market, later, earlier, 1)
     }
   }
@@ -34,7 +24,6 @@ pub proof fn waiting_is_depending(market: Market, later: Int, earlier: Int) {
   require must_wait(market, earlier, later)
   claim depends_on(market, later, earlier)
 
-  depends_on_itself(market, earlier)
   depends_through(market, later, earlier, earlier)
 }
 
@@ -144,12 +133,6 @@ proof fn finds_last_link(market: Market, later: Int, earlier: Int, links: Int) {
 
   if depends_within(market, later, earlier, links - 1) {
     finds_last_link(market, later, earlier, links - 1)
-  } else {
-    prove every last in 0..market.sales.size {
-      if depends_within(market, last, earlier, links - 1) { depends_on(market, last, earlier) }
-    } by {
-      depends_if_within(market, last, earlier, links - 1)
-    }
   }
 }
 
@@ -165,7 +148,6 @@ proof fn finds_only_stopped(market: Market, causes: [SaleId], found: [u32], coun
   if count > 0 {
     finds_only_stopped(market, causes, found, count - 1)
     sale = found[count - 1]
-    depends_on_itself(market, sale)
     prove every j in 0..count - 1, cause in causes {
       if must_wait(market, found[j], sale) and depends_on(market, found[j], cause) {
         depends_on(market, sale, cause)

@@ -6,19 +6,11 @@ pub proof fn later_sales_hold_up_fewer(market: Market, later: Int, earlier: Int)
   claim (number_held_up(market, later) == number_held_up(market, earlier))
     == depends_on(market, earlier, later)
 
-  depends_on_itself(market, earlier)
+  prove depends_on(market, earlier, earlier)
   prove every sale in 0..market.sales.size {
     if depends_on(market, sale, later) { depends_on(market, sale, earlier) }
   } by {
     dependence_is_transitive(market, sale, later, earlier)
-  }
-
-  prove every sale in 0..market.sales.size {
-    if depends_on(market, sale, earlier) and depends_on(market, earlier, later) {
-      depends_on(market, sale, later)
-    }
-  } by {
-    dependence_is_transitive(market, sale, earlier, later)
   }
 
   counts_subset(
@@ -38,7 +30,6 @@ proof fn is_in_no_ring(market: Market, sale: SaleId) {
 
   claim is_group(market, [sale])
 
-  depends_on_itself(market, sale)
   prove every other in 0..market.sales.size {
     if are_tied(market, other, sale) { other == sale }
   } by {
@@ -62,20 +53,10 @@ proof fn is_group_of(market: Market, group: [SaleId], sale: SaleId) {
   require every other in 0..market.sales.size { group.has(other) == are_tied(market, other, sale) }
   claim group.has(sale), is_group(market, group)
 
-  depends_on_itself(market, sale)
   prove every member in group, other in 0..market.sales.size {
     are_tied(market, other, member) == are_tied(market, other, sale)
   } by {
-    prove are_tied(market, member, sale)
-    if are_tied(market, other, member) {
-      dependence_is_transitive(market, other, member, sale)
-      dependence_is_transitive(market, sale, member, other)
-    }
-
-    if are_tied(market, other, sale) {
-      dependence_is_transitive(market, other, sale, member)
-      dependence_is_transitive(market, member, sale, other)
-    }
+    if are_tied(market, other, member) { dependence_is_transitive(market, other, member, sale) }
   }
 }
 
@@ -84,8 +65,9 @@ pub proof fn group_shares_a_day(market: Market, start: Day, days: [DayOrNone], g
   claim every sale in group { days[sale] == days[group[0]] }
 
   prove every sale in group { days[sale] == days[group[0]] } by {
-    prove are_tied(market, sale, group[0])
     days_follow_dependence(market, start, days, sale, group[0])
+
+    // Each depends on the other, so neither is the earlier.
     days_follow_dependence(market, start, days, group[0], sale)
   }
 }
