@@ -1,5 +1,5 @@
 // Reads a picture back, and checks each house, household and arrow against what it has to say.
-import ./palette
+import ./palette { Tone }
 import ./view { View, counted }
 import ./agency
 
@@ -162,6 +162,12 @@ pub fn expect_picture(expected: View, output: Str) {
     expect scene.inside.map(card => Text(card.words.trim())).sorted() == cards.sorted()
     for card in scene.inside {
       expect card.tags.any(tag => tag.contains(palette.highlight)) == card.words.contains("(you)")
+
+      // A house's plaque is green only if it has a date.
+      if card.inside.last() is some(plaque) {
+        is_green = plaque.tags.any(tag => tag.contains(Tone.good.dark))
+        expect is_green == plaque.words.bytes.any(byte => byte.is_digit())
+      }
     }
 
     expect moves_in(scene).sorted()

@@ -30,6 +30,11 @@ expect_count() {
 listing no no 'any day'
 expect_count 'Tue 1 Jun 2027( |<)' "$size" ''
 
+sed 's/from 2027-06-01/until 2027-01-01/' listing > stuck
+mv stuck listing
+expect_count 'Waits on a conflict' "$((size - 2))" ''
+expect_count ' *(To do: Survey \()?holds up 999 sales' 1 ''
+
 listing no yes 'any day'
 expect_count 'Tue 1 Jun 2027( |<)' "$size" ''
 
