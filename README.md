@@ -62,20 +62,41 @@ otherwise as "Other step".
 ## What's proved, and what's tested
 
 Proved, for any listing once it has been read:
-- No purchase is dated before a sale that it depends on, or has a date when that sale has none.
-- The sales in a closed ring all have the same date, or all have none.
-- A sale's date suits all its buyers and sellers, isn't a closed day, and isn't before the start or
-  a step's due date.
-- No workable schedule gives any sale an earlier date, or a date where this gives none. The search
-  for the dates always ends.
-- A client's edition, as SVG or text, stays the same byte for byte whatever the title, the steps'
+- **Dates.** No purchase is dated before a sale that it depends on, or has a date when that sale has
+  none, even after a withdrawal. A sale's date suits all its buyers and sellers, isn't a closed day,
+  and isn't before the start or a step's due date. No workable schedule gives any sale an earlier
+  date, or a date where this gives none. The search for the dates always ends.
+- **Rings.** The sales in a closed ring all have the same date, or all have none. A chain lists each
+  of its rings that hasn't fallen through, whole, and nothing that isn't a ring.
+- **Conflicts.** A sale that has no date, and hasn't fallen through, is in a conflict that its own
+  chain lists, or depends on a sale that is. The parties that a conflict names take part in its
+  sales, and are never free together from the day that it gives, though they would be without any
+  one of them. That day is the start, a step's due date or the date of a sale that they wait for.
+- **Steps and withdrawals.** The number that a step holds up is its own sale and all that depend on
+  it, however indirectly. A withdrawal stops the party's sales, all that depend on them and no
+  others, both in its count and under `--withdraw`. It breaks the chain exactly when it stops a sale
+  that the party isn't in.
+- **Days between homes** are the nights on which a party has sold all its homes and is waiting for
+  one that it will get, with or without a withdrawal.
+- **Nothing is left out.** The agent's edition has every sale in a chain. The report's lines include
+  one with each of its chains' sales and what becomes of it, and those for each ring and conflict.
+- **A client's edition,** as SVG or text, stays the same byte for byte whatever the title, the steps'
   wording (for the same kinds of step) and other people's names and addresses are. The only words
   that it takes from the listing are the client's name and the address of a home they sell alone.
 
+The proofs rely on those that come with Stet's graph library, and say nothing of a run that panics.
+They stop before the wording and the drawing.
+
 Only tested:
 - Reading the listing and the options, which includes finding the party that `--client` names.
-- Grouping sales into chains and rings, explaining conflicts, and counting what a step holds up or a
-  withdrawal stops. These are compared with slow models on generated listings.
-- Putting the right dates and words in the picture and the report, and keeping houses from
-  overlapping. Widths of text are estimated for Helvetica or Arial.
-- Size. A chain or ring of 2,000 sales takes a fraction of a second, and one of 10,000 a few seconds.
+- That sales are in one chain just when they're connected through their parties, that each is listed
+  once and in order, and that a client gets their own chain.
+- Choosing the weakest links, and saying "Waits on a conflict" and not "Dates conflict" of a sale
+  that has no conflict of its own.
+- Putting the right dates, counts and words in the report, and all of the picture. The tests make up
+  150 listings of up to 12 homes, and run each from its text through both commands: as it is, with a
+  withdrawal, and for a client. Every line of the report, and every house, household, arrow and note
+  in the picture, is compared with a slow model that shares no code with the program.
+- Keeping houses from overlapping. Widths of text are estimated for Helvetica or Arial.
+- Size. A chain or ring of 2,000 sales takes a fraction of a second, and one of 10,000 a second or
+  two.
