@@ -89,8 +89,8 @@ They stop before the wording and the drawing.
 
 Only tested:
 - Reading the listing and the options, which includes finding the party that `--client` names.
-- That sales are in one chain just when they're connected through their parties, that each is listed
-  once and in order, and that a client gets their own chain.
+- That sales are in one chain just when they're connected through their parties, that each sale and
+  party is listed there once and in order, and that a client gets their own chain.
 - Choosing the weakest links, and saying "Waits on a conflict" and not "Dates conflict" of a sale
   that has no conflict of its own.
 - Putting the right dates, counts and words in the report, and all of the picture. The tests make up
