@@ -168,6 +168,17 @@ test "a name can't send commands to the terminal" with scenarios {
   })
 }
 
+test "a line that follows a soft line break isn't shown as part of the client's address"
+    with scenarios {
+  with_tool(() => {
+    listed = one_sale.replace("Elm\nseller: Ann\nbuyer: Bo", "Elm\u{2028}buyer: Bo\nseller: Ann")
+    write_file("pasted", listed + "\nsell first: no\nproperty: Oak\nseller: Bo")
+    printed = run_command("report pasted --client Ann").stdout
+    expect not printed.contains("Bo")
+    expect printed.contains("Ann (you) -> Party 1")
+  })
+}
+
 test "each way to fail has its exit code" with scenarios {
   with_tool(() => {
     write_file("bad", "property: Elm\nseller: Ann")
