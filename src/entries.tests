@@ -1,3 +1,6 @@
+import random
+import ./agency { Agency, seed_count }
+
 fn on(text: Str) -> Day { read_day(text) else panic("a test's dates are valid") }
 
 fn mistake_in(text: Str) -> Text {
@@ -26,6 +29,20 @@ test "a file saved on Windows, with comments and stray spaces" {
     read("\u{feff}closed: Sunday, 2027-03-26\r\n# a note\r\n\r\nproperty :  Flat  #2: top \r\n")
   expect entries.closures.weekdays == [:sunday] and entries.closures.spans.size == 1
   expect entries.properties[0].address.value == "Flat #2: top"
+}
+
+// These are all the breaks after which Unicode says that a new line has to begin.
+const endings: List<Text> = ["\n", "\r\n", "\r", "\u{b}", "\u{c}", "\u{85}", "\u{2028}", "\u{2029}"]
+
+test "a listing has the same entries, on the same lines, however each line ends" {
+  seed = each(0..seed_count)
+  var rng = random.new(seed)
+  lines = Agency(seed)
+    .listing()
+    .lines()
+    .map(line => Text(if line.is_empty() { "# a note" } else { line }))
+  pasted = lines.map(line => line + endings[rng.below(endings.size)])
+  expect read(pasted.join("")) == read(lines.join("\n"))
 }
 
 test "a due date belongs to the step above it" {
