@@ -35,6 +35,7 @@
 - A sale that has no date only because of an earlier conflict says "Waits on a conflict".
 - A party may be both a seller and a buyer of one home, as when buying out a joint owner.
 - The client's own name and address are printed as the agent typed them, whatever they mention.
+- Any kind of line break ends a line, including the soft ones in text pasted from a notes app.
 - Weekends are working days unless `closed` lists them.
 - Every seller and buyer needs a `party` entry with `available`, and every party has to be in a
   sale. Nothing is guessed: the first mistake is reported with its line.

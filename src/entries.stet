@@ -36,7 +36,7 @@ pub fn Field.mistake(self, message: Str) -> Mistake { Mistake { line: @line, mes
 
 pub fn read(text: Str) -> Entries {
   var entries = Entries {}, section = Section.top, previous_key = ""
-  for index, line in text.trim_prefix("\u{feff}").lines() {
+  for index, line in lines_of(text) {
     content = unicode.trim(line)
     if content.is_empty() or content.starts_with("#") { continue }
 
@@ -59,6 +59,15 @@ pub fn read(text: Str) -> Entries {
   }
 
   entries
+}
+
+// Whatever an editor shows as a new line is one, so that no line can hide inside another.
+const line_breaks: List<Text> = ["\r\n", "\r", "\u{b}", "\u{c}", "\u{85}", "\u{2028}", "\u{2029}"]
+
+fn lines_of(text: Str) -> List<Text> {
+  var plain = Text(text)
+  for line_break in line_breaks { plain = plain.replace(line_break, "\n") }
+  plain.lines().map(line => Text(line))
 }
 
 fn read_field(line: Int, content: Str) -> Field {
