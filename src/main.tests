@@ -110,6 +110,17 @@ test "a party whose dates have all passed is a conflict" with scenarios {
   })
 }
 
+test "someone who is free from one day until another isn't dated before them" with scenarios {
+  with_tool(() => {
+    april = "Bo\navailable: from 2027-04-01, until 2027-04-30"
+    write_file("april", one_sale.replace("Bo\navailable: any day", april))
+    expect run_command("report april --from 2027-03-01") == refusal(
+      1,
+      "line 7: 'until 2027-04-30' can't limit the dates before it, so write them as one period",
+    )
+  })
+}
+
 test "a sale that's behind a conflict says so, and the conflict is explained once" with scenarios {
   with_tool(() => {
     write_file(
