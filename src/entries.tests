@@ -24,6 +24,31 @@ test "each way to give dates" {
   ]
 }
 
+// Each has the days from 1 to 5 March that it takes in.
+const open_ended: List<(Text, List<Int>)> = [
+  ("any day", [1, 2, 3, 4, 5]),
+  ("from 2027-03-02", [2, 3, 4, 5]),
+  ("from 2027-03-03", [3, 4, 5]),
+  ("from 2027-03-04", [4, 5]),
+  ("until 2027-03-02", [1, 2]),
+  ("until 2027-03-03", [1, 2, 3]),
+  ("until 2027-03-04", [1, 2, 3, 4]),
+]
+
+// A person could mean the days that are in either period, or only those that are in both.
+test "two open-ended periods are refused just when they could be meant in two ways" {
+  (first, first_days) = open_ended[each(0..open_ended.size)]
+  (second, second_days) = open_ended[each(0..open_ended.size)]
+  (heading, key) = each(("party: Ann", "available"), ("title: Spring", "closed"))
+  between = each(", ", ", 2026-01-01, ", "\n{key}: ")
+
+  in_both = first_days.filter(day => second_days.has(day))
+  in_either = Set.of(first_days + second_days)
+  has_one_meaning = in_both.is_empty() or in_both.size == in_either.size
+  text = "{heading}\n{key}: {first}{between}{second}"
+  expect (mistake_in(text) == "none") == has_one_meaning
+}
+
 test "a file saved on Windows, with comments and stray spaces" {
   entries =
     read("\u{feff}closed: Sunday, 2027-03-26\r\n# a note\r\n\r\nproperty :  Flat  #2: top \r\n")
