@@ -48,7 +48,7 @@ is shown in the output, and isn't an error.
 | `title`, `closed` | Optional, at the top. No sale closes on the weekdays and dates in `closed`. |
 | `seller`, `buyer` | One line for each party. Households that combine are two buyers of one home, and those that separate are two sellers. A property may have no buyer yet. |
 | `todo`, `due`, `done` | An unfinished step, the day that it should be finished if that's known, and a finished step. |
-| `available` | Any of `DATE`, `DATE to DATE`, `from DATE`, `until DATE` and `any day`, with commas between. |
+| `available` | Any of `DATE`, `DATE to DATE`, `from DATE`, `until DATE` and `any day`, with commas between. The party can move on a day that's in any of them. Open-ended ones may not overlap, so write `DATE to DATE` and not `from DATE, until DATE`. The same goes for `closed`. |
 | `sell first` | Needed from anyone who sells one home and buys another: `yes`, `no`, or the address of a home that must be sold, on a line for each. |
 | `same day` | `yes` if the party can't be between homes, so that those sales and its purchases must close together. |
 

@@ -161,10 +161,31 @@ fn Agency.pick(edit self, edit rng: Rng, known: [Int], chance: F64) -> Int {
   id = @people.size
   name = "{first_names[id % first_names.size]} {surnames[id / first_names.size]}"
   var free = List<Period>()
-  for _ in 0..1 + rng.below(3) { free.push(free_period(edit rng)) }
+  for _ in 0..1 + rng.below(3) { add_period(edit free, free_period(edit rng)) }
   @people.push(Person { name, free })
   id
 }
+
+// A listing can't have two open-ended periods that overlap, so those are joined into one.
+fn add_period(edit periods: List<Period>, added: Period) {
+  var joined = added
+  for at in reverse 0..periods.size {
+    if not periods[at].is_open_and_meets(added) { continue }
+    other = periods.remove(at)
+    joined = Period { first: joined.first_of_both(other), last: joined.last_of_both(other) }
+  }
+
+  periods.push(joined)
+}
+
+fn Period.is_open_and_meets(self, other: Period) -> Bool {
+  [self, other].all(period => period.first is none or period.last is none)
+    and indexes(days_listed).any(day => @has(day) and other.has(day))
+}
+
+fn Period.first_of_both(self, other: Period) -> Int? { min(try @first, try other.first) }
+
+fn Period.last_of_both(self, other: Period) -> Int? { max(try @last, try other.last) }
 
 fn short_period(edit rng: Rng, most_days: Int) -> Period {
   first = rng.below(days_listed + 4) - 4

@@ -93,7 +93,7 @@ fn Entries.add(edit self, field: Field) {
       if Weekday.from_name(item) is some(weekday) {
         @closures.weekdays.push_unique(weekday)
       } else {
-        @closures.spans.push(field.span(item))
+        field.add_span(item, edit @closures.spans)
       }
     }
     else => fail field.unexpected("at the top", "title, closed, property and party")
@@ -116,7 +116,7 @@ fn Property.add(edit self, field: Field, previous_key: Str) {
 
 fn Household.add(edit self, field: Field) {
   match field.key {
-    "available" => for item in field.items() { @available.push(field.span(item)) }
+    "available" => for item in field.items() { field.add_span(item, edit @available) }
     "sell first" => @sell_first.push(field)
     "same day" if @same_day is none => @same_day = field
     "same day" => fail field.mistake("{@name.value} already has a 'same day:'")
@@ -128,6 +128,17 @@ fn Field.items(self) -> List<Text> { @value.split(',').map(item => item.trim().l
 
 fn Field.day(self, text: Str) -> Day {
   read_day(text) else fail @mistake("'{text}' isn't a date such as 2027-03-05")
+}
+
+// Periods add up, but whoever writes "from 1 April, until 30 April" doesn't mean every day.
+fn Field.add_span(self, item: Str, edit spans: List<Span>) {
+  span = @span(item)
+  if span.is_open_ended()
+      and spans.any(other => other.is_open_ended() and other.overlaps(span) and other != span) {
+    fail @mistake("'{item}' can't limit the dates before it, so write them as one period")
+  }
+
+  spans.push(span)
 }
 
 fn Field.span(self, item: Str) -> Span {

@@ -12,7 +12,9 @@ test "each way to give dates" {
   entries = read("""
     party: Ann
       available: 2027-03-01, 2027-03-08 to 2027-03-12
-      Available: From 2027-05-01,until 2027-01-31, any day
+      Available: From 2027-05-01,until 2027-01-31
+    party: Bo
+      available: any day
     """)
 
   expect entries.households[0].available.map(span => (span.first, span.last)) == [
@@ -20,8 +22,8 @@ test "each way to give dates" {
     (on("2027-03-08"), on("2027-03-12")),
     (on("2027-05-01"), last_day),
     (first_day, on("2027-01-31")),
-    (first_day, last_day),
   ]
+  expect entries.households[1].available == [Span { first: first_day, last: last_day }]
 }
 
 // Each has the days from 1 to 5 March that it takes in.
