@@ -1,5 +1,5 @@
 // These tests run the real main on a simulated machine.
-import server/scenarios { CommandResult, read_file, run_command, write_file }
+import server/scenarios { CommandResult, move_clock, read_file, run_command, write_file }
 import ./agency { Agency, seed_count }
 import ./picture { expect_picture }
 import ./report { expect_report }
@@ -22,6 +22,10 @@ const one_sale = """
 fn with_tool(scene: fn()) {
   scenarios.run(main, autostart: false, files: [("spring", spring), ("one", one_sale)], scene)
 }
+
+fn set_today(date: time.Date) { move_clock(date.start_of_day() + 12h - Clock.now()) }
+
+fn march(day: Int) -> time.Date { time.Date.of(2027, 3, day) else panic("that's a date") }
 
 fn refusal(exit_code: u8, message: Str) -> CommandResult {
   CommandResult { exit_code, stderr: "homechain: {message}\n" }
@@ -166,8 +170,17 @@ test "a sale that's behind a conflict says so, and the conflict is explained onc
 
 test "a step whose date has passed is overdue" with scenarios {
   with_tool(() => {
+    set_today(march(4))
     expect run_command("report spring --from 2027-03-04").stdout
       .contains("Noor's bank (overdue since Wed 3 Mar 2027, holds up 5 sales)")
+  })
+}
+
+test "a step that isn't due yet isn't overdue, however late the sales begin" with scenarios {
+  with_tool(() => {
+    set_today(march(1))
+    expect run_command("report spring --from 2027-04-01").stdout
+      .contains("Noor's bank (due Wed 3 Mar 2027, holds up 5 sales)")
   })
 }
 
