@@ -25,6 +25,7 @@ pub data Person {
 
 pub data Agency {
   start: time.Date,
+  today: Int = 0,  // the day on which the command is run
   homes: List<Home> = [],
   people: List<Person> = [],
   closed_weekdays: List<Text> = [],
@@ -151,6 +152,7 @@ pub fn Agency.new(seed: Int) -> Agency {
     agency.people[person].must_sell = must_sell
   }
 
+  agency.today = rng.below(9) - 5
   agency
 }
 

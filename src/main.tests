@@ -217,7 +217,9 @@ test "each way to fail has its exit code" with scenarios {
 }
 
 fn expect_edition(expected: View) {
-  write_file("made-up", expected.truth.agency.listing())
+  made_up = expected.truth.agency
+  set_today(made_up.date(made_up.today))
+  write_file("made-up", made_up.listing())
   printed = run_command("report made-up {expected.options()}").stdout
   drawn = run_command("draw made-up {expected.options()}").stdout
   expect_report(expected, printed)

@@ -125,7 +125,13 @@ test "the usual seeds give every situation that the rules mention" {
       if home.buyers.is_empty() { seen.add("no buyer") }
       if home.buyers.any(buyer => home.sellers.has(buyer)) { seen.add("buying out") }
       if home.tasks.any(task => task.due is none) { seen.add("no due date") }
-      if home.tasks.any(task => (task.due else 0) < 0) { seen.add("overdue") }
+      for due in home.tasks.filter_map(task => task.due) {
+        if due < min(made_up.today, 0) { seen.add("overdue") }
+        if made_up.today == due and due < 0 { seen.add("due today, before the start") }
+        if made_up.today < due < 0 { seen.add("due later, before the start") }
+        if 0 <= due < made_up.today { seen.add("due after a start that is past") }
+      }
+
       if not made_up.can_move([], truth.not_before(id)) { seen.add("ready on a closed day") }
     }
 
@@ -138,6 +144,9 @@ test "the usual seeds give every situation that the rules mention" {
 
   expect seen.keys().sorted() == [
     "buying out",
+    "due after a start that is past",
+    "due later, before the start",
+    "due today, before the start",
     "large ring in conflict",
     "large ring waiting",
     "large ring with a date",

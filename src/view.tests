@@ -150,7 +150,8 @@ pub fn View.todos(self, home: Int) -> List<Todo> {
   tasks.map(task => {
     var remarks = List<Text>()
     if task.due is some(day) {
-      remarks.push(if day < 0 { "overdue since {@day(day)}" } else { "due {@day(day)}" })
+      is_overdue = day < @truth.agency.today and day < 0
+      remarks.push(if is_overdue { "overdue since {@day(day)}" } else { "due {@day(day)}" })
     }
 
     remarks.push("holds up {counted(held_up, "sale")}")
