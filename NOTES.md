@@ -20,6 +20,8 @@
 - A purchase may close on the same day as the sale that it depends on, and a sale on the day that
   its last step is due.
 - A step with no due date, or an overdue one, doesn't move any date. An overdue one is marked.
+- A step is overdue if it was due before today, however late `--from` is. With a `--from` in the
+  past, it's judged as of that day.
 - A property with no buyer gets a "Find a buyer" step, and is dated as if one will be found.
 - The number of sales that a step holds up includes its own.
 - A withdrawal stops every sale that the party is in, even as one of two buyers. It "breaks the

@@ -100,7 +100,7 @@ fn ground_floor(plaque: Str, tone: Tone) -> Card {
 // An unfinished step, with a badge for the number of sales that it holds up.
 fn step_note(plan: Plan, names: Names, sale: SaleId, at: Int) -> Card {
   step = plan.market.sales[sale].steps[at]
-  tone: Tone = if step.is_overdue(plan.start) { :bad } else { :pending }
+  tone: Tone = if plan.is_overdue(step) { :bad } else { :pending }
   var words = Column(inside_width - 48, :start), badge = Column(44, :middle)
   words.add(names.steps[sale][at], :small_strong, palette.ink)
   if wording.due_text(plan, step) is some(due) { words.add(due, :small, tone.dark) }

@@ -14,7 +14,8 @@ fn words_on(card: Card) -> Text {
 
 fn spring_plan(start: Str) -> (Plan, Names) {
   listed = listing.read(spring)
-  (Plan(listed.market, read_day(start) else panic("that's a date")), listed.names)
+  day = read_day(start) else panic("that's a date")
+  (Plan(listed.market, day, today: day), listed.names)
 }
 
 test "a house shows its address, its ring, its unfinished steps and its date" {

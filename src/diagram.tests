@@ -1,7 +1,7 @@
 import ./samples { Home, Mover, Movers, market_of }
 
 test "each move has its arrow, which joins two rows" (movers: Movers) {
-  dated = Plan(market_of(movers), 0)
+  dated = Plan(market_of(movers), 0, today: 0)
   for chain in dated.chains {
     Diagram { figures, rows, arrows } = Diagram(dated, chain)
     expect arrows.all(arrow => rows[arrow.from] != rows[arrow.to])
@@ -26,7 +26,7 @@ fn row_of(moves: [(Home?, Home?)], figure: Figure) -> Int {
     busy: [none, none],
   })
 
-  dated = Plan(market_of(movers), 0)
+  dated = Plan(market_of(movers), 0, today: 0)
   diagram = Diagram(dated, dated.chains[0])
   diagram.rows[diagram.figures.find(figure) else panic("it's in the first chain")]
 }

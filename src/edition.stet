@@ -10,7 +10,13 @@ import ./risks { is_lost_with }
 
 pub type Form = svg | text
 
-pub data Request { form: Form, start: Day, client: PartyId? = none, withdrawn: PartyId? = none }
+pub data Request {
+  form: Form,
+  start: Day,
+  today: Day,
+  client: PartyId? = none,
+  withdrawn: PartyId? = none,
+}
 
 pub fn make(market: Market, real: Names, request: Request) -> Text {
   dated = plan_for(market, request)
@@ -30,7 +36,7 @@ fn plan_for(market: Market, request: Request) -> Plan {
 
   claim request.client is not none or every sale in 0..market.sales.size { result.shows(sale) }
 
-  var dated = Plan(market, request.start)
+  var dated = Plan(market, request.start, request.today)
   if request.withdrawn is some(party) { dated.withdraw(party) }
   if request.client is some(reader) { dated.keep_chain_of(reader) }
   dated

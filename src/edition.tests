@@ -7,7 +7,7 @@ const spring: Str = embed "../examples/spring.txt"
 fn spring_for(reader: PartyId, form: Form) -> Text {
   listed = listing.read(spring)
   start = read_day("2027-03-01") else panic("that's a date")
-  make(listed.market, listed.names, Request { form, start, client: reader })
+  make(listed.market, listed.names, Request { form, start, today: start, client: reader })
 }
 
 // The words that pick out a person or a place. Each is sought alone, since lines wrap between them.

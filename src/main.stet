@@ -46,8 +46,10 @@ fn read_listing(file: cli.File) -> listing.Listing {
   }
 }
 
-fn today() -> Day {
+fn today(has_start: Bool) -> Day {
   local = zone.local(system.time_zone()) catch e {
+    // Then it only decides what's overdue. This is the date in the last time zone to reach it.
+    if has_start { return time.date(Clock.now() - 12h).day_number() }
     fail Failure { exit_code: bad_request, message: "can't tell today's date, so give --from: {e}" }
   }
 
@@ -81,9 +83,11 @@ fn run(options: Options) {
   }
 
   listed = read_listing(file)
+  now = today(has_start: options.from is not none)
   request = Request {
     form,
-    start: options.from?.day_number() else today(),
+    start: options.from?.day_number() else now,
+    today: now,
     client: find_party(listed, options.client),
     withdrawn: find_party(listed, options.withdraw),
   }

@@ -184,6 +184,20 @@ test "a step that isn't due yet isn't overdue, however late the sales begin" wit
   })
 }
 
+test "with no time zone, --from is needed, and a step is overdue once it is everywhere"
+    with scenarios {
+  with_tool(() => {
+    set_today(march(3))
+    expect run_command("TZ=Nowhere report spring").exit_code == 2
+    move_clock(23h)
+    expect run_command("TZ=Nowhere report spring --from 2027-04-01").stdout
+      .contains("(due Wed 3 Mar")
+    move_clock(2h)
+    expect run_command("TZ=Nowhere report spring --from 2027-04-01").stdout
+      .contains("(overdue since Wed 3 Mar")
+  })
+}
+
 test "a name can't send commands to the terminal" with scenarios {
   with_tool(() => {
     write_file("odd", one_sale.replace("Ann", "A\u{1b}[2Jnn"))

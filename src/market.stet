@@ -29,8 +29,6 @@ pub table StepKind | title: Str {
 // Something that has to be finished before a sale can close.
 pub data Step { kind: StepKind, due: Day? = none }
 
-pub fn Step.is_overdue(self, today: Day) -> Bool { @due is some(due) and due < today }
-
 // The sale of one property, which is also its buyers' purchase.
 pub data Sale { sellers: List<PartyId>, buyers: List<PartyId>, steps: List<Step> = [] }
 

@@ -6,7 +6,7 @@ import ./dependence {
 }
 import ./grouping { are_tied }
 import ./market {
-  Market, PartyId, Role, SaleId, are_roles, is_buyer, is_seller, must_wait, roles_of,
+  Market, PartyId, Role, SaleId, Step, are_roles, is_buyer, is_seller, must_wait, roles_of,
 }
 import ./risks { Risks, is_lost_with }
 import ./schedule { earliest_days, is_never_late, is_workable }
@@ -16,6 +16,7 @@ pub type Outcome = dated(Day) | in_conflict | behind_conflict | falls_through
 pub type Plan {
   pub readonly market: Market,
   pub readonly start: Day,
+  today: Day,
   pub readonly roles: List<Role>,
   pub readonly chains: List<Chain>,
   pub readonly risks: Risks,
@@ -40,7 +41,7 @@ pub spec fn Plan.shows(self, sale: SaleId) -> Bool {
 
 pub spec fn Plan.has_fallen(self, sale: SaleId) -> Bool { @fallen.has(sale) }
 
-pub fn Plan.new(take market: Market, start: Day) -> Plan {
+pub fn Plan.new(take market: Market, start: Day, today: Day) -> Plan {
   claim result.market == old market, result.start == start
   claim every sale: SaleId { not result.has_fallen(sale) }
   claim every sale in 0..result.market.sales.size { result.shows(sale) }
@@ -51,7 +52,12 @@ pub fn Plan.new(take market: Market, start: Day) -> Plan {
   chains = assemble(market, start, roles, risks, days)
   conflicting =
     Set.of(chains.flat_map(chain => chain.conflicts.flat_map(conflict => conflict.sales)))
-  Plan { market, start, roles, chains, risks, days, conflicting }
+  Plan { market, start, today, roles, chains, risks, days, conflicting }
+}
+
+// A plan that starts in the past shows things as they stood then.
+pub fn Plan.is_overdue(self, step: Step) -> Bool {
+  step.due is some(due) and due < min(@today, @start)
 }
 
 pub fn Plan.chain_of(self, party: PartyId) -> Chain {

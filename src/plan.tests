@@ -15,7 +15,7 @@ test "each sale is in one chain, with all that share a party, and after those it
     }
   }
 
-  chains = Plan(market_of(movers), 0).chains
+  chains = Plan(market_of(movers), 0, today: 0).chains
   expect chains.flat_map(chain => chain.sales).sorted() == homes()
   for chain in chains {
     expect chain.sales.sorted() == homes().filter(home => labels[home] == labels[chain.sales[0]])
@@ -35,7 +35,7 @@ test "a ring is all the sales that wait for each other, and has one day or none"
   movers: Movers,
   diary: Diary,
 ) {
-  plan = Plan(market_of(movers, diary), 0)
+  plan = Plan(market_of(movers, diary), 0, today: 0)
   rings = plan.chains.flat_map(chain => chain.rings)
   for home in homes() {
     together =
@@ -58,7 +58,7 @@ test "every sale without a day is traced to a conflict, which blames nobody need
   movers: Movers,
   diary: Diary,
 ) {
-  plan = Plan(market_of(movers, diary), 0)
+  plan = Plan(market_of(movers, diary), 0, today: 0)
   for home in homes() {
     has_cause =
       homes().any(other => plan.outcome(other) is :in_conflict and hangs_on(movers, home, other))
@@ -86,6 +86,7 @@ test "a sale that's only behind a conflict isn't blamed" {
       Mover { sells: [0, none], buys: [1, none], order: :sell_first, busy: [2, 3] },
     ]),
     0,
+    today: 0,
   )
 
   expect homes().map(home => plan.outcome(home))
@@ -96,7 +97,7 @@ test "a sale that's only behind a conflict isn't blamed" {
 test "a withdrawal fells what hangs on the party's sales, and changes nothing else" (
   movers: Movers,
 ) {
-  before = Plan(market_of(movers), 0)
+  before = Plan(market_of(movers), 0, today: 0)
   for id, mover in movers {
     var after = copy before
     after.withdraw(id)
@@ -109,7 +110,8 @@ test "a withdrawal fells what hangs on the party's sales, and changes nothing el
 }
 
 fn plan_of(made_up: Agency) -> Plan {
-  Plan(listing.read(made_up.listing()).market, made_up.start.day_number())
+  today = made_up.date(made_up.today).day_number()
+  Plan(listing.read(made_up.listing()).market, made_up.start.day_number(), today)
 }
 
 test "a made-up listing gets the dates that going through the calendar gives" {
@@ -154,6 +156,7 @@ test "someone with two sales and two purchases is between the last sale and the 
       Diary { due: [0, 1, 2, 3] },
     ),
     0,
+    today: 0,
   )
 
   expect plan.days_between_homes(0) == 1

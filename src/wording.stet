@@ -54,7 +54,7 @@ pub fn outcome_text(outcome: Outcome) -> Text {
 // Returns none for a step with no due date.
 pub fn due_text(plan: Plan, step: Step) -> Text? {
   due = try step.due
-  if step.is_overdue(plan.start) { "overdue since {day_text(due)}" } else { "due {day_text(due)}" }
+  if plan.is_overdue(step) { "overdue since {day_text(due)}" } else { "due {day_text(due)}" }
 }
 
 pub fn held_up_text(plan: Plan, sale: SaleId) -> Text {
