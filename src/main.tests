@@ -217,6 +217,19 @@ test "a line that follows a soft line break isn't shown as part of the client's 
   })
 }
 
+test "a no-break space is a space" with scenarios {
+  with_tool(() => {
+    write_file("twice", spring + "property: 7\u{a0}Orchard Close\nseller: Ruth Adler")
+    expect run_command("report twice")
+      == refusal(1, "line 94: 7 Orchard Close is already listed on line 20")
+
+    write_file("pasted", spring.replace(" ", "\u{a0}"))
+    expect run_command("report pasted --from 2027-03-01").stdout == spring_report
+    expect run_command("report spring --client Priya\u{a0}Shah")
+      == run_command("report spring --client 'Priya Shah'")
+  })
+}
+
 test "each way to fail has its exit code" with scenarios {
   with_tool(() => {
     write_file("bad", "property: Elm\nseller: Ann")
