@@ -52,7 +52,7 @@ is shown in the output, and isn't an error.
 | `sell first` | Needed from anyone who sells one home and buys another: `yes`, `no`, or the address of a home that must be sold, on a line for each. |
 | `same day` | `yes` if the party can't be between homes, so that those sales and its purchases must close together. |
 
-A line that begins with `#` is a comment. Indenting and capitals don't matter.
+A line that begins with `#` is a comment. Indenting, spacing and capitals don't matter.
 
 A client's edition shows only their chain. Other people become "Party 2", and homes "Home 3" unless
 the client is the only seller. A step is shown only by its kind, if it begins with Find a buyer,

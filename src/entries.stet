@@ -79,7 +79,7 @@ fn read_field(line: Int, content: Str) -> Field {
   field
 }
 
-fn tidy(text: Str) -> Text { unicode.trim(text).words().list().join(" ") }
+fn tidy(text: Str) -> Text { unicode.words(text).join(" ") }
 
 fn Field.unexpected(self, place: Str, keys: Str) -> Mistake {
   @mistake("'{@key}:' can't go {place}, where the choices are {keys}")

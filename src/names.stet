@@ -12,7 +12,7 @@ pub data Names {
 }
 
 // Two spellings are the same name or address if they have the same key.
-pub fn key(name: Str) -> Text { unicode.name_key(name.words().list().join(" ")) }
+pub fn key(name: Str) -> Text { unicode.name_key(unicode.words(name).join(" ")) }
 
 pub fn Names.find_party(self, name: Str) -> PartyId? {
   wanted = key(name)
