@@ -92,6 +92,14 @@ test "--withdraw shows which sales would fall through" with scenarios {
   })
 }
 
+test "a second withdrawal or client is refused, and doesn't replace the first" with scenarios {
+  option = each("--withdraw", "--client")
+  with_tool(() => {
+    expect run_command("report spring {option} 'Tom Okafor' {option} 'Ruth Adler'")
+      == refusal(2, "{option} was given twice (see --help)")
+  })
+}
+
 test "dates begin today unless --from says otherwise" with scenarios {
   with_tool(() => {
     now = calendar.day_text(time.date(Clock.now()).day_number())
