@@ -12,7 +12,7 @@ Build it with `stet build -o tmp/homechain`, and then:
     tmp/homechain draw examples/spring.txt --from 2027-03-01 --withdraw "Tom Okafor" --out tmp/if.svg
     tmp/homechain report examples/spring.txt --from 2027-03-01
 
-`draw` makes an SVG and `report` makes text. Both take every option, and print unless there's an
+`draw` makes an SVG and `report` makes text. Both take every option, once each, and print unless there's an
 `--out`. Without `--from`, dates begin today. The exit code is 1 for a mistake in the listing, 2 for
 a bad option or a file that can't be read, and 3 if the output can't be written. A conflict of dates
 is shown in the output, and isn't an error.

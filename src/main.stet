@@ -96,7 +96,7 @@ fn run(options: Options) {
 }
 
 fn main() -> u8 {
-  options = cli.read<Options>("homechain") catch e { return cli.report(e) }
+  options = cli.read<Options>("homechain", reject_repeats: true) catch e { return cli.report(e) }
   run(options) catch failure {
     return io.report(failure.exit_code, "homechain: {system.unquoted_line(failure.message)}")
   }
