@@ -52,12 +52,14 @@ is shown in the output, and isn't an error.
 | `sell first` | Needed from anyone who sells one home and buys another: `yes`, `no`, or the address of a home that must be sold, on a line for each. |
 | `same day` | `yes` if the party can't be between homes, so that those sales and its purchases must close together. |
 
-A line that begins with `#` is a comment. Indenting, spacing and capitals don't matter.
+A line that begins with `#` is a comment, but a `#` later in a line is ordinary text. Indenting,
+spacing and capitals don't matter.
 
 A client's edition shows only their chain. Other people become "Party 2", and homes "Home 3" unless
-the client is the only seller. A step is shown only by its kind, if it begins with Find a buyer,
-Mortgage, Valuation, Survey, Inspection, Searches, Enquiries, Repairs, Deposit or Contract, and
-otherwise as "Other step".
+the client is the only seller. A step is shown only by its kind, if its first words are exactly Find
+a buyer, Mortgage, Valuation, Survey, Inspection, Searches, Enquiries, Repairs, Deposit or Contract,
+and otherwise as "Other step". The client's own name and address are printed as they were typed, so
+put no note about anyone else on those lines.
 
 ## What's proved, and what's tested
 
@@ -66,8 +68,9 @@ Proved, for any listing once it has been read:
   none, even after a withdrawal. A sale's date suits all its buyers and sellers, isn't a closed day,
   and isn't before the start or a step's due date. No workable schedule gives any sale an earlier
   date, or a date where this gives none. The search for the dates always ends.
-- **Rings.** The sales in a closed ring all have the same date, or all have none. A chain lists each
-  of its rings that hasn't fallen through, whole, and nothing that isn't a ring.
+- **Rings.** A closed ring is a set of sales that all depend on one another. They all have the same
+  date, or all have none. A chain lists each of its rings that hasn't fallen through, whole, and
+  nothing that isn't a ring.
 - **Conflicts.** A sale that has no date, and hasn't fallen through, is in a conflict that its own
   chain lists, or depends on a sale that is. The parties that a conflict names take part in its
   sales, and are never free together from the day that it gives, though they would be without any
@@ -78,11 +81,12 @@ Proved, for any listing once it has been read:
   that the party isn't in.
 - **Days between homes** are the nights on which a party has sold all its homes and is waiting for
   one that it will get, with or without a withdrawal.
-- **Nothing is left out.** The agent's edition has every sale in a chain. The report's lines include
-  one with each of its chains' sales and what becomes of it, and those for each ring and conflict.
+- **Nothing is left out.** The agent's edition has every sale in a chain. The report has a line for
+  each sale and ring in its chains, and whatever lines were worded for each conflict.
 - **A client's edition,** as SVG or text, stays the same byte for byte whatever the title, the steps'
   wording (for the same kinds of step) and other people's names and addresses are. The only words
-  that it takes from the listing are the client's name and the address of a home they sell alone.
+  that it takes from the listing are the client's name and the address of a home they sell alone,
+  whoever those mention.
 
 The proofs rely on those that come with Stet's graph library, and say nothing of a run that panics.
 They stop before the wording and the drawing.
@@ -91,8 +95,8 @@ Only tested:
 - Reading the listing and the options, which includes finding the party that `--client` names.
 - That sales are in one chain just when they're connected through their parties, that each sale and
   party is listed there once and in order, and that a client gets their own chain.
-- Choosing the weakest links, and saying "Waits on a conflict" and not "Dates conflict" of a sale
-  that has no conflict of its own.
+- Which steps are overdue, choosing the weakest links, and saying "Waits on a conflict" and not
+  "Dates conflict" of a sale that has no conflict of its own.
 - Putting the right dates, counts and words in the report, and all of the picture. The tests make up
   150 listings of up to 12 homes, and run each from its text through both commands: as it is, with a
   withdrawal, and for a client. Every line of the report, and every house, household, arrow and note
