@@ -7,6 +7,21 @@
 - **Is the home that a client is buying "another party's address"?** Taken as yes, and so is a home
   that the client sells with someone else. A client's edition gives an address only where the
   client is the only seller.
+- **What if the client's own name or address mentions someone else?** It's printed as typed, so
+  `property: 12 Elm Road  # chase Bo Larsen` shows Bo's name to the seller. Refusing it would also
+  refuse "Flat 2, 3 Oak Lane" wherever 3 Oak Lane is another party's.
+- **May a client see other parties' dates?** Taken as yes: a conflict gives the available dates of
+  those that it names, under their aliases. A client can tell which alias is their own buyer.
+- **Should a sale have a date when nobody knows when it will be ready?** Taken as yes. A home with
+  no buyer, or a step that's overdue or has no due date, moves no date. So a chain whose first home
+  is unsold can say "complete by" today. It could say "no date yet" instead.
+- **Is a loop of moves a closed ring if someone in it needn't sell first?** Taken as no. Two
+  households that swap homes may get different dates, with no conflict, if one has `sell first: no`.
+- **Are sales that share a party one chain, even if neither waits for the other?** Taken as yes. So
+  a builder joins all its buyers' chains. Each of them sees the rest under aliases, and a "complete
+  by" date that may be for a stranger's plot.
+- **Does a sale fall through when just one of two buyers withdraws?** Taken as yes: a withdrawal
+  stops every sale that the party is in.
 
 ## Rules that must always hold
 1. No purchase is dated before a sale that it depends on.
@@ -19,24 +34,21 @@
 ## Other rules
 - A purchase may close on the same day as the sale that it depends on, and a sale on the day that
   its last step is due.
-- A step with no due date, or an overdue one, doesn't move any date. An overdue one is marked.
-- A step is overdue if it was due before today, however late `--from` is. With a `--from` in the
-  past, it's judged as of that day.
-- A property with no buyer gets a "Find a buyer" step, and is dated as if one will be found.
+- A step is marked as overdue if it was due before today, however late `--from` is. With a `--from`
+  in the past, it's judged as of that day.
+- A property with no buyer gets a "Find a buyer" step.
 - The number of sales that a step holds up includes its own.
-- A withdrawal stops every sale that the party is in, even as one of two buyers. It "breaks the
-  chain" if it also stops a sale that the party isn't in. Those of them that stop the most are drawn
-  as the weakest links, unless that's everyone in the chain.
-- `--withdraw` leaves the steps and the weak links out of that party's chain.
+- A withdrawal "breaks the chain" if it stops a sale that the party isn't in. Those of them that
+  stop the most are drawn as the weakest links, unless that's everyone in the chain.
+- `--withdraw` leaves the steps and the weak links out of that party's chain. It changes nothing in
+  the edition of a client who is in another chain.
 - "Days between homes" runs from a party's last sale to its first purchase. A purchase that has no
   date or falls through is passed over. It isn't shown if none is left, or if any of the party's
   sales won't close.
-- Sales that share a party are in one chain, even if neither waits for the other.
 - A conflict names a set of parties who are never free together, of whom none could be left out.
-  There may be other such sets. A client's edition gives those parties' dates, under their aliases.
+  There may be other such sets.
 - A sale that has no date only because of an earlier conflict says "Waits on a conflict".
 - A party may be both a seller and a buyer of one home, as when buying out a joint owner.
-- The client's own name and address are printed as the agent typed them, whatever they mention.
 - Any kind of line break ends a line, including the soft ones in text pasted from a notes app.
 - Weekends are working days unless `closed` lists them.
 - Every seller and buyer needs a `party` entry with `available`, and every party has to be in a
