@@ -1,27 +1,15 @@
 # Notes
 
 ## Open questions about the spec
-- **Does a sale fall through when its seller's purchase does?** Taken as no: someone who must sell
-  first could still sell and then rent. A party who won't is listed with `same day: yes`, and then
-  it does.
-- **Is the home that a client is buying "another party's address"?** Taken as yes, and so is a home
-  that the client sells with someone else. A client's edition gives an address only where the
-  client is the only seller.
 - **What if the client's own name or address mentions someone else?** It's printed as typed, so
   `property: 12 Elm Road  # chase Bo Larsen` shows Bo's name to the seller. Refusing it would also
   refuse "Flat 2, 3 Oak Lane" wherever 3 Oak Lane is another party's.
-- **May a client see other parties' dates?** Taken as yes: a conflict gives the available dates of
-  those that it names, under their aliases. A client can tell which alias is their own buyer.
 - **Should a sale have a date when nobody knows when it will be ready?** Taken as yes. A home with
   no buyer, or a step that's overdue or has no due date, moves no date. So a chain whose first home
   is unsold can say "complete by" today. It could say "no date yet" instead.
-- **Is a loop of moves a closed ring if someone in it needn't sell first?** Taken as no. Two
-  households that swap homes may get different dates, with no conflict, if one has `sell first: no`.
 - **Are sales that share a party one chain, even if neither waits for the other?** Taken as yes. So
   a builder joins all its buyers' chains. Each of them sees the rest under aliases, and a "complete
   by" date that may be for a stranger's plot.
-- **Does a sale fall through when just one of two buyers withdraws?** Taken as yes: a withdrawal
-  stops every sale that the party is in.
 
 ## Rules that must always hold
 1. No purchase is dated before a sale that it depends on.
@@ -32,6 +20,15 @@
 6. A withdrawal or an unfinished step is counted against every sale that it stops, and no other.
 
 ## Other rules
+- A sale doesn't fall through when its seller's purchase does, since the seller could still sell and
+  then rent. A party who won't is listed with `same day: yes`, and then it does.
+- A withdrawal stops every sale that the party is in, even if it's just one of two buyers.
+- A loop of moves isn't a closed ring if someone in it needn't sell first. So two households that
+  swap homes may get different dates, with no conflict, if one has `sell first: no`.
+- The home that a client is buying is another party's address, and so is a home that the client
+  sells with someone else.
+- A client may see other parties' dates: a conflict gives the available dates of those that it
+  names, under their aliases.
 - A purchase may close on the same day as the sale that it depends on, and a sale on the day that
   its last step is due.
 - A step is marked as overdue if it was due before today, however late `--from` is. With a `--from`
