@@ -238,6 +238,105 @@ test "a no-break space is a space" with scenarios {
   })
 }
 
+// Checks the whole of a report that's made on 1 March 2027.
+fn expect_printed(listed: Str, options: Str, expected: Str) {
+  with_tool(() => {
+    set_today(march(1))
+    write_file("listed", listed)
+    expect run_command("report listed {options}") == CommandResult { stdout: expected }
+  })
+}
+
+test "a client isn't shown an address that has a note after a #" with scenarios {
+  listed = """
+    property: 12 Elm Road # chase Bo
+      seller: Ann Shah
+      buyer: Bo Larsen
+    party: Ann Shah
+      available: any day
+    party: Bo Larsen
+      available: any day
+    """
+
+  expect_printed(
+    listed,
+    "--from 2027-03-01 --client 'Ann Shah'",
+    """
+      Your chain, Ann Shah
+      Earliest workable dates from Mon 1 Mar 2027, if every step is finished in time
+
+      Chain 1: 1 sale, complete by Mon 1 Mar 2027
+        Mon 1 Mar 2027       Home 1 (your sale)
+                             Ann Shah (you) -> Party 1
+
+      """,
+  )
+}
+
+test "a client isn't shown an address that holds another's whole name or address" with scenarios {
+  listed = """
+    property: Flat 2, 3 Oak Lane
+      seller: Ann Shah
+      buyer: Bo Larsen
+    property: 13 Oak Lane
+      seller: Ann Shah
+      buyer: Di Patel
+      todo: Survey
+      due: 2027-03-02
+    property: 5 Ash Road (FAY  WONG's keys)
+      seller: Ann Shah
+      buyer: Ed Hill
+      todo: Searches
+      due: 2027-03-03
+    property: 3 Oak Lane
+      seller: Cy Moore
+      buyer: Ann Shah
+      todo: Contract
+      due: 2027-03-04
+    property: 9 Yew Close
+      seller: Fay Wong
+      buyer: Gus Reid
+    party: Ann Shah
+      available: any day
+      sell first: no
+    party: Bo Larsen
+      available: any day
+    party: Cy Moore
+      available: any day
+    party: Di Patel
+      available: any day
+    party: Ed Hill
+      available: any day
+    party: Fay Wong
+      available: any day
+    party: Gus Reid
+      available: any day
+    """
+
+  expect_printed(
+    listed,
+    "--from 2027-03-01 --client 'Ann Shah'",
+    """
+      Your chain, Ann Shah
+      Earliest workable dates from Mon 1 Mar 2027, if every step is finished in time
+
+      Chain 1: 4 sales, complete by Thu 4 Mar 2027
+        Mon 1 Mar 2027       Home 1 (your sale)
+                             Ann Shah (you) -> Party 1
+        Tue 2 Mar 2027       13 Oak Lane (your sale)
+                             Ann Shah (you) -> Party 2
+                             To do: Survey (due Tue 2 Mar 2027, holds up 1 sale)
+        Wed 3 Mar 2027       Home 3 (your sale)
+                             Ann Shah (you) -> Party 3
+                             To do: Searches (due Wed 3 Mar 2027, holds up 1 sale)
+        Thu 4 Mar 2027       Home 4 (your purchase)
+                             Party 4 -> Ann Shah (you)
+                             To do: Contract (due Thu 4 Mar 2027, holds up 1 sale)
+
+      """,
+  )
+}
+
 test "each way to fail has its exit code" with scenarios {
   with_tool(() => {
     write_file("bad", "property: Elm\nseller: Ann")
