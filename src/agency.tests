@@ -156,6 +156,23 @@ pub fn Agency.new(seed: Int) -> Agency {
   agency
 }
 
+// Adds a note to some of the addresses, which may mention anyone or any home.
+pub fn Agency.with_notes(self, seed: Int) -> Agency {
+  var rng = random.new(seed), noted = self
+  mentions = @people.map(person => person.name) + @homes.map(home => home.address)
+  for edit home in noted.homes {
+    mention = mentions[rng.below(mentions.size)]
+    home.address.add(match rng.below(5) {
+      0 => " # ring Hale"
+      1 => " (see {mention})"
+      2 => "/{mention.upper_ascii()}"
+      else => ""
+    })
+  }
+
+  noted
+}
+
 // Returns one of `known` with this chance, and otherwise adds someone new.
 fn Agency.pick(edit self, edit rng: Rng, known: [Int], chance: F64) -> Int {
   if rng.chance(chance) and rng.choice(known) is some(person) { return person }

@@ -1,3 +1,4 @@
+import unicode
 import ./calendar { read_day }
 import ./listing
 import ./palette
@@ -71,6 +72,76 @@ test "a client sees their own chain, with its dates and the kind of each step" {
 
 test "a joint owner isn't shown the address, which is the other owner's too" {
   expect spring_for(4, :text).contains("Home 3 (your sale)\n")
+}
+
+// Ann sells two homes alone and one with Di, and buys one. Fay's sale is in another chain.
+fn anns_report(address: Str) -> Text {
+  parties = ["Ann Shah", "Bo Larsen", "Di", "Zoë Weiß", "Fay Wong", "Gus & Co."]
+  listed = listing.read("""
+    property: {address}
+    seller: Ann Shah
+    buyer: Bo Larsen
+    property: 2 Ash Road
+    seller: Ann Shah
+    property: The Barn
+    seller: Ann Shah
+    seller: Di
+    property: 3 Oak Lane
+    seller: Zoë Weiß
+    buyer: Ann Shah
+    property: 9 Yew Close
+    seller: Fay Wong
+    buyer: Gus & Co.
+    {parties.map(name => "party: {name}\navailable: any day\nsell first: no\n").join("")}
+    """)
+
+  make(listed.market, listed.names, Request { form: :text, start: 0, today: 0, client: 0 })
+}
+
+// Each is something that Ann's address might hold, and whether it's the whole of someone else's.
+const mentions: List<(Text, Bool)> = [
+  ("Bo Larsen", true),
+  ("bO \u{a0} lARSEN", true),
+  ("Di", true),
+  ("ZOE\u{308} WEISS", true),
+  ("Fay Wong", true),
+  ("Gus & Co.", true),
+  ("the barn", true),
+  ("3 Oak Lane", true),
+  ("9 Yew Close", true),
+  ("Ann Shah", false),
+  ("2 Ash Road", false),
+  ("Bo", false),
+  ("Oak Lane", false),
+]
+
+// Each is what might be beside a mention, and whether it's a letter or a digit.
+const neighbors: List<(Text, Bool)> = [
+  ("", false),
+  (" ", false),
+  ("'", false),
+  ("—", false),
+  ("x", true),
+  ("é", true),
+  ("7", true),
+  ("٣", true),
+]
+
+test "an address is hidden just when it holds the whole of someone else's, with nothing touching" {
+  (mention, is_anothers) = mentions[each(0..mentions.size)]
+  (before, touches_start) = neighbors[each(0..neighbors.size)]
+  (after, touches_end) = neighbors[each(0..neighbors.size)]
+  note = "{before}{mention}{after}"
+  address: Text = each("{note}, Elm", "Elm, {note}", "x{mention}x {note}")
+
+  is_hidden = is_anothers and not touches_start and not touches_end
+  shown: Text = if is_hidden { "Home 1" } else { unicode.words(address).join(" ") }
+  expect anns_report(address) == anns_report("Elm").replace("Elm", shown)
+}
+
+test "an address is hidden wherever it has a #" {
+  address = each("#2 Elm", "Flat#2", "Elm # a note", "Elm#")
+  expect anns_report(address) == anns_report("Elm").replace("Elm", "Home 1")
 }
 
 test "a conflict is explained to a client without names" {

@@ -374,14 +374,22 @@ test "a made-up listing is shown as it would be after a withdrawal" with scenari
   with_tool(() => expect_edition(View(truth, withdrawn: seed % truth.agency.people.size)))
 }
 
-test "a client is shown the truth of their chain, and no word of anyone else's" with scenarios {
-  seed = each(0..seed_count)
-  truth = Truth(Agency(seed))
-  people = truth.agency.people.size
-  agents = View(truth, withdrawn: if seed % 3 == 0 { seed / 3 % people } else { none })
+fn expect_clients_edition(made_up: Agency, seed: Int) {
+  people = made_up.people.size
+  agents = View(Truth(made_up), withdrawn: if seed % 3 == 0 { seed / 3 % people } else { none })
   with_tool(() => {
-    write_file("made-up", truth.agency.listing())
+    write_file("made-up", made_up.listing())
     agents_report = run_command("report made-up {agents.options()}").stdout
     expect_edition(agents.for_client(seed % people, agents_report))
   })
+}
+
+test "a client is shown the truth of their chain, and no word of anyone else's" with scenarios {
+  seed = each(0..seed_count)
+  expect_clients_edition(Agency(seed), seed)
+}
+
+test "no note in an address tells a client of anyone else" with scenarios {
+  seed = each(0..seed_count)
+  expect_clients_edition(Agency(seed).with_notes(seed), seed)
 }

@@ -1,6 +1,7 @@
 // What an edition of a made-up agency has to say, in either form. Like the Truth that it's worded
 // from, it calls none of the program's code.
-import ./agency { Period, Task }
+import unicode
+import ./agency { Agency, Period, Task }
 import ./truth { Truth }
 
 pub data View {
@@ -24,6 +25,24 @@ pub fn View.new(truth: Truth, withdrawn: Int? = none) -> View {
   }
 }
 
+fn holds(address: Str, words: Str) -> Bool {
+  (whole, part) = (unicode.lower(" {address} ").char_list(), unicode.lower(words).char_list())
+  any at in 1..whole.size - part.size {
+    whole[at..at + part.size] == part
+      and [whole[at - 1], whole[at + part.size]].all(
+        c => not unicode.is_letter(c) and not c.is_digit()
+      )
+  }
+}
+
+fn Agency.shows_address(self, client: Int, home: Int) -> Bool {
+  address = @homes[home].address
+  @homes[home].sellers == [client]
+    and not address.contains("#")
+    and @people.all(person => person == @people[client] or not holds(address, person.name))
+    and @homes.all(other => other.sellers == [client] or not holds(address, other.address))
+}
+
 // A client's aliases are numbered in the order of the agent's own report.
 pub fn View.for_client(self, client: Int, agents_report: Str) -> View {
   made_up = @truth.agency
@@ -37,7 +56,7 @@ pub fn View.for_client(self, client: Int, agents_report: Str) -> View {
 
   for at, home in homes {
     listed = made_up.homes[home]
-    if listed.sellers != [client] { edition.addresses[home] = "Home {at + 1}" }
+    if not made_up.shows_address(client, home) { edition.addresses[home] = "Home {at + 1}" }
     if listed.buyers.has(client) {
       edition.addresses[home].add(" (your purchase)")
     } else if listed.sellers.has(client) {
