@@ -1,9 +1,11 @@
 # Notes
 
 ## Open questions about the spec
-- **What if the client's own name or address mentions someone else?** It's printed as typed, so
-  `property: 12 Elm Road  # chase Bo Larsen` shows Bo's name to the seller. Refusing it would also
-  refuse "Flat 2, 3 Oak Lane" wherever 3 Oak Lane is another party's.
+- **Is a note part of another home's "whole address"?** Taken as yes, since a `#` later in a line is
+  ordinary text. So if the other home is listed as `3 Oak Lane # empty`, the seller of "Flat 2, 3 Oak
+  Lane" is shown that address.
+- **Does "spacing doesn't matter" cover a space that's left out?** Taken as no, as in the rest of
+  the listing: any run of spaces is one space, but "BoLarsen" doesn't hold "Bo Larsen".
 - **Should a sale have a date when nobody knows when it will be ready?** Taken as yes. A home with
   no buyer, or a step that's overdue or has no due date, moves no date. So a chain whose first home
   is unsold can say "complete by" today. It could say "no date yet" instead.
@@ -16,7 +18,7 @@
 2. The sales in a closed ring share one date, or none of them has a date and the conflict is shown.
 3. Nobody is given a date on which they can't move.
 4. Every date is the earliest that works, and a sale is left without one only if none works.
-5. A client's edition contains no other party's name or address.
+5. Outside the client's own name, a client's edition contains no other party's name or address.
 6. A withdrawal or an unfinished step is counted against every sale that it stops, and no other.
 
 ## Other rules

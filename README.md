@@ -58,8 +58,13 @@ spacing and capitals don't matter.
 A client's edition shows only their chain. Other people become "Party 2", and homes "Home 3" unless
 the client is the only seller. A step is shown only by its kind, if its first words are exactly Find
 a buyer, Mortgage, Valuation, Survey, Inspection, Searches, Enquiries, Repairs, Deposit or Contract,
-and otherwise as "Other step". The client's own name and address are printed as they were typed, so
-put no note about anyone else on those lines.
+and otherwise as "Other step".
+
+The client's own home gets its alias too, as in "Home 1 (your sale)", if its address holds a `#`,
+the whole name of any other party in the listing, or the whole address of any home that the client
+doesn't sell alone. A name or address doesn't count if a letter or digit touches it, so "13 Oak
+Lane" doesn't hold "3 Oak Lane". **Any other note in the address, and the client's own name, print
+as typed,** so "12 Elm Road (chase Bo)" would show Bo Larsen's first name.
 
 ## What's proved, and what's tested
 
@@ -84,15 +89,17 @@ Proved, for any listing once it has been read:
 - **Nothing is left out.** The agent's edition has every sale in a chain. The report has a line for
   each sale and ring in its chains, and whatever lines were worded for each conflict.
 - **A client's edition,** as SVG or text, stays the same byte for byte whatever the title, the steps'
-  wording (for the same kinds of step) and other people's names and addresses are. The only words
-  that it takes from the listing are the client's name and the address of a home they sell alone,
-  whoever those mention.
+  wording (for the same kinds of step) and other people's names and addresses are, apart from
+  whether the client's own home gets its address or its alias. The only words that it takes from the
+  listing are the client's name, whoever that mentions, and the address of a home they sell alone
+  that holds no `#` and nobody else's whole name or address.
 
 The proofs rely on those that come with Stet's graph library, and say nothing of a run that panics.
 They stop before the wording and the drawing.
 
 Only tested:
 - Reading the listing and the options, which includes finding the party that `--client` names.
+- Ignoring capitals and spacing in an address, and telling whether a letter or digit touches a name.
 - That sales are in one chain just when they're connected through their parties, that each sale and
   party is listed there once and in order, and that a client gets their own chain.
 - Which steps are overdue, choosing the weakest links, and saying "Waits on a conflict" and not

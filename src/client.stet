@@ -1,16 +1,35 @@
 // The names for a client's edition. They're built up from aliases, and not by removing the names
 // that we know of, since a title or a step can mention anyone in any spelling.
 import ./market { Market, PartyId }
-import ./names { Names }
+import ./names { Names, key }
+import ./phrases { Phrases, holds }
 import ./plan { Plan }
 
-// Whether two sets of names agree on all that's this client's own: their name, and the address of
-// each home that they sell alone.
-pub spec fn agree_on_own(market: Market, client: Int, a: Names, b: Names) -> Bool {
-  a.parties.get(client) == b.parties.get(client) and every id, sale in market.sales {
-    if sale.sellers.size == 1 and sale.sellers[0] == client {
-      a.addresses.get(id) == b.addresses.get(id)
+spec fn sells_alone(market: Market, client: Int, sale: Int) -> Bool {
+  0 <= sale < market.sales.size
+    and market.sales[sale].sellers.size == 1
+    and market.sales[sale].sellers[0] == client
+}
+
+// Whether a client is shown a home's address in place of its alias.
+spec fn may_see(market: Market, real: Names, client: Int, sale: Int) -> Bool {
+  sells_alone(market, client, sale)
+    and real.addresses.get(sale) is some(address)
+    and not address.has('#')
+    and (every party, name in real.parties {
+      party == client or not holds(key(address), key(name))
+    })
+    and every other, elsewhere in real.addresses {
+      sells_alone(market, client, other) or not holds(key(address), key(elsewhere))
     }
+}
+
+// Whether two sets of names agree on all that's this client's own: their name, which addresses they
+// may see, and what those are.
+pub spec fn agree_on_own(market: Market, client: Int, a: Names, b: Names) -> Bool {
+  a.parties.get(client) == b.parties.get(client) and every sale in 0..market.sales.size {
+    may_see(market, a, client, sale) == may_see(market, b, client, sale)
+      and (not may_see(market, a, client, sale) or a.addresses.get(sale) == b.addresses.get(sale))
   }
 }
 
@@ -18,11 +37,46 @@ pub fn names_for(plan: Plan, real: Names, client: PartyId) -> Names {
   aliases(plan, client, real.parties[client], own_addresses(plan.market, real, client))
 }
 
-// For each sale, its address if the client is its only seller.
+// For each sale, its address if the client may see it.
 fn own_addresses(market: Market, real: Names, client: PartyId) -> List<Text?> {
-  List.filled_by(market.sales.size, id => {
-    if market.sales[id].sellers == [client] { real.addresses[id] } else { none }
+  claim result.size == market.sales.size
+  claim every sale, shown in result {
+    shown == if may_see(market, real, client, sale) { real.addresses.get(sale) } else { none }
+  }
+
+  secrets = secrets_from(market, real, client)
+  List.filled_by(market.sales.size, sale => {
+    address = real.addresses[sale]
+    is_shown = market.sales[sale].sellers == [client]
+      and not address.has('#')
+      and not secrets.is_any_in(key(address))
+    if is_shown { address } else { none }
   })
+}
+
+// Every other party's name, and the address of each home that the client doesn't sell alone.
+fn secrets_from(market: Market, real: Names, client: PartyId) -> Phrases {
+  claim every party, name in real.parties { party == client or result.all.has(key(name)) }
+  claim every sale, address in real.addresses {
+    sells_alone(market, client, sale) or result.all.has(key(address))
+  }
+
+  claim every secret in result.all {
+    (any party, name in real.parties { party != client and secret == key(name) })
+      or any sale, address in real.addresses {
+        not sells_alone(market, client, sale) and secret == key(address)
+      }
+  }
+
+  names = List
+    .filled_by(real.parties.size, party => party)
+    .filter(party => party != client)
+    .map(party => key(real.parties[party]))
+  addresses = List
+    .filled_by(real.addresses.size, sale => sale)
+    .filter(sale => market.sales[sale].sellers != [client])
+    .map(sale => key(real.addresses[sale]))
+  Phrases(names + addresses)
 }
 
 // Aliases are numbered along the client's chain, so they say nothing of the agent's other business.

@@ -49,8 +49,8 @@ fn write(dated: Plan, shown: Names, form: Form) -> Text {
   }
 }
 
-// Change the title, any step's wording, and every name and address that isn't the client's own, and
-// the client's edition stays the same, byte for byte. So it can't contain any of them.
+// Change the title, any step's wording, and every name and address that isn't the client's own. So
+// long as the same homes get aliases, the client's edition stays the same, byte for byte.
 pub proof fn client_sees_nobody_else(market: Market, a: Names, b: Names, request: Request) {
   require request.client is some(reader) and agree_on_own(market, reader, a, b)
 

@@ -74,10 +74,14 @@ pub fn View.secrets(self) -> List<Text> {
   others = made_up.people.map(person => person.name)
     + made_up.homes.filter(home => home.sellers != [client]).map(home => home.address)
     + ["Zenith Quill Barchester Hale Crane"]
+  as_typed = made_up.all_homes()
+    .filter(home => made_up.shows_address(client, home))
+    .map(home => made_up.homes[home].address)
   others.join(" ")
     .split_in(ascii_set(" ,'"))
     .filter(word => word.size > 2 and word != word.lower_ascii())
     .filter(word => not made_up.people[client].name.contains(word))
+    .filter(word => not as_typed.any(address => address.contains(word)))
     .map(word => Text(word))
 }
 
