@@ -92,6 +92,7 @@ fn house_words(expected: View, home: Int) -> Text {
   }
 
   words.push(expected.outcome(home))
+  if expected.says_or_later(home) { words.push("or later") }
   words.join(" ")
 }
 
@@ -163,10 +164,13 @@ pub fn expect_picture(expected: View, output: Str) {
     for card in scene.inside {
       expect card.tags.any(tag => tag.contains(palette.highlight)) == card.words.contains("(you)")
 
-      // A house's plaque is green only if it has a date.
+      // A house's plaque is green if it has a sure date, and amber if it has an unsure one.
       if card.inside.last() is some(plaque) {
         is_green = plaque.tags.any(tag => tag.contains(Tone.good.dark))
-        expect is_green == plaque.words.bytes.any(byte => byte.is_digit())
+        is_amber = plaque.tags.any(tag => tag.contains(Tone.pending.dark))
+        is_unsure = plaque.words.contains("or later")
+        expect is_green == (plaque.words.bytes.any(byte => byte.is_digit()) and not is_unsure)
+        expect is_amber == is_unsure
       }
     }
 

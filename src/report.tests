@@ -28,7 +28,9 @@ fn chain_lines(expected: View, chain: [Int], shown: Str) -> List<Text> {
       expected.named(listed.buyers)
     }
 
-    lines.extend([first_line(expected, home), "{expected.named(listed.sellers)} -> {buyers}"])
+    mark: Text = if expected.says_or_later(home) { "or later".pad_end(21) } else { "" }
+    lines.push(first_line(expected, home))
+    lines.push("{mark}{expected.named(listed.sellers)} -> {buyers}")
     for todo in expected.todos(home) {
       lines.push("To do: {todo.text} ({todo.remarks.join(", ")})")
     }

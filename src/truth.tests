@@ -59,6 +59,18 @@ pub fn Truth.stopped_with(self, homes: [Int]) -> List<Int> {
 
 pub fn Truth.stopped_by(self, person: Int) -> List<Int> { @stopped_with(@agency.homes_of(person)) }
 
+fn Agency.is_in_doubt(self, home: Int) -> Bool {
+  @homes[home].buyers.is_empty() or @homes[home].tasks.any(task => match task.due {
+    some(day) => day < @today and day < 0
+    none => true
+  })
+}
+
+// Whether nobody knows when this home, or one that it can't close without, will be ready.
+pub fn Truth.is_unsure(self, home: Int) -> Bool {
+  @agency.all_homes().any(other => @hangs_on[home][other] and @agency.is_in_doubt(other))
+}
+
 // The homes that have to close with this one, including itself.
 pub fn Truth.ring_of(self, home: Int) -> List<Int> {
   @stopped_with([home]).filter(other => @hangs_on[home][other])
@@ -132,6 +144,10 @@ test "the usual seeds give every situation that the rules mention" {
         if 0 <= due < made_up.today { seen.add("due after a start that is past") }
       }
 
+      if truth.days[id] is not none and not made_up.is_in_doubt(id) {
+        seen.add(if truth.is_unsure(id) { "unsure through another" } else { "sure" })
+      }
+
       if not made_up.can_move([], truth.not_before(id)) { seen.add("ready on a closed day") }
     }
 
@@ -161,6 +177,8 @@ test "the usual seeds give every situation that the rules mention" {
     "sale in conflict",
     "sale waiting",
     "sale with a date",
+    "sure",
     "two purchases",
+    "unsure through another",
   ]
 }

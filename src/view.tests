@@ -144,6 +144,10 @@ pub fn View.outcome(self, home: Int) -> Text {
   if @truth.is_in_conflict(home) { "Dates conflict" } else { "Waits on a conflict" }
 }
 
+pub fn View.says_or_later(self, home: Int) -> Bool {
+  @truth.days[home] is not none and not @has_fallen(home) and @truth.is_unsure(home)
+}
+
 pub fn View.summary(self, chain: [Int]) -> Text {
   sales = counted(chain.size, "sale")
   if @withdrawn is some(person) and @has_withdrawal(chain[0]) {
@@ -152,7 +156,8 @@ pub fn View.summary(self, chain: [Int]) -> Text {
 
   days = chain.filter_map(home => @truth.days[home])
   if days.size == chain.size and days.max() is some(last) {
-    "{sales}, complete by {@day(last)}"
+    is_sure = chain.all(home => not @truth.is_unsure(home))
+    if is_sure { "{sales}, complete by {@day(last)}" } else { "{sales}, not before {@day(last)}" }
   } else {
     "{sales}, {chain.size - days.size} without a date"
   }
