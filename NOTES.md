@@ -6,9 +6,6 @@
   Lane" is shown that address.
 - **Does "spacing doesn't matter" cover a space that's left out?** Taken as no, as in the rest of
   the listing: any run of spaces is one space, but "BoLarsen" doesn't hold "Bo Larsen".
-- **Should a sale have a date when nobody knows when it will be ready?** Taken as yes. A home with
-  no buyer, or a step that's overdue or has no due date, moves no date. So a chain whose first home
-  is unsold can say "complete by" today. It could say "no date yet" instead.
 - **Are sales that share a party one chain, even if neither waits for the other?** Taken as yes. So
   a builder joins all its buyers' chains. Each of them sees the rest under aliases, and a "complete
   by" date that may be for a stranger's plot.
@@ -20,6 +17,7 @@
 4. Every date is the earliest that works, and a sale is left without one only if none works.
 5. Outside the client's own name, a client's edition contains no other party's name or address.
 6. A withdrawal or an unfinished step is counted against every sale that it stops, and no other.
+7. A date says "or later" exactly when it's unsure.
 
 ## Other rules
 - A sale doesn't fall through when its seller's purchase does, since the seller could still sell and
@@ -35,7 +33,10 @@
   its last step is due.
 - A step is marked as overdue if it was due before today, however late `--from` is. With a `--from`
   in the past, it's judged as of that day.
-- A property with no buyer gets a "Find a buyer" step.
+- A property with no buyer gets a "Find a buyer" step. Its date is unsure even if that step has a
+  due date.
+- Being unsure moves no date. A sale without a date gets no mark, and the sales that survive
+  `--withdraw` keep theirs.
 - The number of sales that a step holds up includes its own.
 - A withdrawal "breaks the chain" if it stops a sale that the party isn't in. Those of them that
   stop the most are drawn as the weakest links, unless that's everyone in the chain.

@@ -17,6 +17,10 @@ Build it with `stet build -o tmp/homechain`, and then:
 a bad option or a file that can't be read, and 3 if the output can't be written. A conflict of dates
 is shown in the output, and isn't an error.
 
+A date is unsure if its sale, or any sale that it depends on, has no buyer, an overdue step, or an
+unfinished step with no due date. It then says "or later", its house is amber instead of green, and
+its chain's heading says "not before" instead of "complete by".
+
 ## The listing
 
     title: Elm Road
@@ -73,6 +77,9 @@ Proved, for any listing once it has been read:
   none, even after a withdrawal. A sale's date suits all its buyers and sellers, isn't a closed day,
   and isn't before the start or a step's due date. No workable schedule gives any sale an earlier
   date, or a date where this gives none. The search for the dates always ends.
+- **Unsure dates.** A sale is marked as unsure exactly when it has a date and that date is unsure,
+  with or without a withdrawal. Putting "or later", "not before" and the amber in the output is only
+  tested.
 - **Rings.** A closed ring is a set of sales that all depend on one another. They all have the same
   date, or all have none. A chain lists each of its rings that hasn't fallen through, whole, and
   nothing that isn't a ring.
@@ -102,8 +109,8 @@ Only tested:
 - Ignoring capitals and spacing in an address, and telling whether a letter or digit touches a name.
 - That sales are in one chain just when they're connected through their parties, that each sale and
   party is listed there once and in order, and that a client gets their own chain.
-- Which steps are overdue, choosing the weakest links, and saying "Waits on a conflict" and not
-  "Dates conflict" of a sale that has no conflict of its own.
+- Which steps are called overdue, choosing the weakest links, and saying "Waits on a conflict" and
+  not "Dates conflict" of a sale that has no conflict of its own.
 - Putting the right dates, counts and words in the report, and all of the picture. The tests make up
   150 listings of up to 12 homes, and run each from its text through both commands: as it is, with a
   withdrawal, and for a client. Every line of the report, and every house, household, arrow and note

@@ -16,7 +16,6 @@ const eaves = 10
 const wall_width = house_width - 2 * eaves
 const inside_left = eaves + 10
 const inside_width = house_width - 2 * inside_left
-const door_height = 42
 const household_width = 196
 
 // How far the roof is below the top of a house's card, at `x` from its left.
@@ -43,13 +42,14 @@ pub fn house(plan: Plan, names: Names, chain: Chain, sale: SaleId, ring_size: In
 
   outcome = plan.outcome(sale)
   tone: Tone = match outcome {
-    :dated(_) => :good
+    :dated(_) => if plan.has_unsure_date(sale) { :pending } else { :good }
     :in_conflict | :falls_through => :bad
     :behind_conflict => :plain
   }
 
-  parts.push(ground_floor(wording.outcome_text(outcome), tone).at(inside_left, y + 4))
-  height = y + 4 + door_height
+  floor = ground_floor(wording.outcome_text(outcome), wording.caveat_text(plan, sale), tone)
+  parts.push(floor.at(inside_left, y + 4))
+  height = y + 4 + floor.height
   roof = if outcome is :falls_through {
     palette.faded
   } else if ring_size > 1 {
@@ -83,18 +83,22 @@ fn cross() -> Html {
 }
 
 // The front door, and a plaque beside it.
-fn ground_floor(plaque: Str, tone: Tone) -> Card {
+fn ground_floor(plaque: Str, caveat: Text?, tone: Tone) -> Card {
   left = 36
   var words = Column(inside_width - left, :middle)
   words.add(plaque, :strong, tone.dark)
+  if caveat is some(text) { words.add(text, :small_strong, tone.dark) }
+
+  plaque_height = words.height() + 14
+  height = plaque_height + 10
   drawing: Html = """
-    <path d="M2 {door_height}V12a12 12 0 0 1 24 0V{door_height}Z" fill="{tone.dark}"/>
-    <circle cx="20" cy="25" r="2" fill="{tone.pale}"/>
-    <rect x="{left}" y="0" width="{inside_width - left}" height="32" rx="5" fill="{tone.pale}" stroke="{tone.dark}"/>
+    <path d="M2 {height}V12a12 12 0 0 1 24 0V{height}Z" fill="{tone.dark}"/>
+    <circle cx="20" cy="{height / 2 + 4}" r="2" fill="{tone.pale}"/>
+    <rect x="{left}" y="0" width="{inside_width - left}" height="{plaque_height}" rx="5" fill="{tone.pale}" stroke="{tone.dark}"/>
     {words.draw(left, 7)}
     """
 
-  Card { width: inside_width, height: door_height, drawing }
+  Card { width: inside_width, height, drawing }
 }
 
 // An unfinished step, with a badge for the number of sales that it holds up.

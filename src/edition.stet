@@ -28,7 +28,7 @@ pub fn make(market: Market, real: Names, request: Request) -> Text {
 }
 
 fn plan_for(market: Market, request: Request) -> Plan {
-  claim result.market == market, result.start == request.start
+  claim result.market == market, result.start == request.start, result.today == request.today
   claim every sale in 0..market.sales.size {
     result.has_fallen(sale)
       == (request.withdrawn is some(party) and is_lost_with(market, sale, party))

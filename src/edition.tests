@@ -42,21 +42,21 @@ test "a client sees their own chain, with its dates and the kind of each step" {
     Your chain, Priya Shah
     Earliest workable dates from Mon 1 Mar 2027, if every step is finished in time
 
-    Chain 1: 5 sales, complete by Tue 30 Mar 2027
+    Chain 1: 5 sales, not before Tue 30 Mar 2027
       Wed 3 Mar 2027       Flat 4, Canal Wharf (your sale)
                            Priya Shah (you) -> Party 1
                            To do: Mortgage (due Wed 3 Mar 2027, holds up 5 sales)
       Thu 18 Mar 2027      Home 2
-                           Party 3 -> Party 2
+      or later             Party 3 -> Party 2
                            To do: Searches (due Tue 9 Mar 2027, holds up 4 sales)
       Thu 18 Mar 2027      Home 3 (your purchase)
-                           Party 4 and Party 5 -> Priya Shah (you) and Party 3
+      or later             Party 4 and Party 5 -> Priya Shah (you) and Party 3
                            To do: Survey (due Wed 10 Mar 2027, holds up 4 sales)
                            To do: Other step (holds up 4 sales)
       Thu 18 Mar 2027      Home 4
-                           Party 6 -> Party 5
+      or later             Party 6 -> Party 5
       Tue 30 Mar 2027      Home 5
-                           Party 7 -> Party 4
+      or later             Party 7 -> Party 4
                            To do: Other step (due Fri 26 Mar 2027, holds up 1 sale)
       One withdrawal would break the chain:
         Party 1 would stop 5 of 5 sales

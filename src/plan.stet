@@ -4,6 +4,7 @@ import ./chains { Chain, after_withdrawal, assemble, is_sound }
 import ./dependence {
   days_follow_dependence, dependence_is_transitive, depends_on, is_stopped, waiting_is_depending,
 }
+import ./doubts { is_unsure, unsure_sales }
 import ./grouping { are_tied }
 import ./market {
   Market, PartyId, Role, SaleId, Step, are_roles, is_buyer, is_seller, must_wait, roles_of,
@@ -16,17 +17,21 @@ pub type Outcome = dated(Day) | in_conflict | behind_conflict | falls_through
 pub type Plan {
   pub readonly market: Market,
   pub readonly start: Day,
-  today: Day,
+  pub readonly today: Day,
   pub readonly roles: List<Role>,
   pub readonly chains: List<Chain>,
   pub readonly risks: Risks,
   days: List<DayOrNone>,
   conflicting: Set<SaleId>,
+  unsure: Set<SaleId>,
   fallen: Set<SaleId> = Set(),
 }
   claim is_workable(@market, @start, @days), is_never_late(@market, @start, @days)
   claim @roles.size == @market.parties.size, are_roles(@market.sales, @roles)
   claim @risks.are_of(@market)
+  claim every sale in 0..@market.sales.size {
+    @unsure.has(sale) == is_unsure(@market, @start, @today, sale)
+  }
   claim every earlier in @fallen, later in 0..@market.sales.size {
     if depends_on(@market, later, earlier) { @fallen.has(later) }
   }
@@ -42,7 +47,7 @@ pub spec fn Plan.shows(self, sale: SaleId) -> Bool {
 pub spec fn Plan.has_fallen(self, sale: SaleId) -> Bool { @fallen.has(sale) }
 
 pub fn Plan.new(take market: Market, start: Day, today: Day) -> Plan {
-  claim result.market == old market, result.start == start
+  claim result.market == old market, result.start == start, result.today == today
   claim every sale: SaleId { not result.has_fallen(sale) }
   claim every sale in 0..result.market.sales.size { result.shows(sale) }
 
@@ -52,13 +57,11 @@ pub fn Plan.new(take market: Market, start: Day, today: Day) -> Plan {
   chains = assemble(market, start, roles, risks, days)
   conflicting =
     Set.of(chains.flat_map(chain => chain.conflicts.flat_map(conflict => conflict.sales)))
-  Plan { market, start, today, roles, chains, risks, days, conflicting }
+  unsure = unsure_sales(market, start, today, risks)
+  Plan { market, start, today, roles, chains, risks, days, conflicting, unsure }
 }
 
-// A plan that starts in the past shows things as they stood then.
-pub fn Plan.is_overdue(self, step: Step) -> Bool {
-  step.due is some(due) and due < min(@today, @start)
-}
+pub fn Plan.is_overdue(self, step: Step) -> Bool { doubts.is_overdue(step, @start, @today) }
 
 pub fn Plan.chain_of(self, party: PartyId) -> Chain {
   @chains.first_where(chain => chain.parties.has(party)) else panic("every party is in a chain")
@@ -70,7 +73,7 @@ pub fn Plan.keep_chain_of(edit self, party: PartyId) { @chains = [@chain_of(part
 // Supposes that a party withdraws. The sales that are left keep their days, since none of them
 // waits for one that falls through.
 pub fn Plan.withdraw(edit self, party: PartyId) {
-  claim @market == old @market, @start == old @start
+  claim @market == old @market, @start == old @start, @today == old @today
   claim every sale in 0..@market.sales.size {
     @has_fallen(sale) == ((old self).has_fallen(sale) or is_lost_with(@market, sale, party))
   }
@@ -102,6 +105,12 @@ pub fn Plan.outcome(self, sale: SaleId) -> Outcome {
   if @fallen.has(sale) { return :falls_through }
   if Day.of(@days[sale]) is some(day) { return :dated(day) }
   if @conflicting.has(sale) { :in_conflict } else { :behind_conflict }
+}
+
+pub fn Plan.has_unsure_date(self, sale: SaleId) -> Bool {
+  claim result == (@outcome(sale) is :dated(_) and is_unsure(@market, @start, @today, sale))
+
+  @outcome(sale) is :dated(_) and @unsure.has(sale)
 }
 
 fn Plan.closing_day(self, sale: SaleId) -> DayOrNone {

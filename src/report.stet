@@ -71,7 +71,11 @@ fn sale_lines(plan: Plan, names: Names, chain: Chain, id: SaleId) -> List<Text> 
     wording.parties_text(names, sale.buyers)
   }
 
-  var lines: List<Text> = [date_line(plan, names, id), "{indent}{sellers} -> {buyers}"]
+  caveat: Text = wording.caveat_text(plan, id) else ""
+  var lines: List<Text> = [
+    date_line(plan, names, id),
+    "  {caveat.pad_end(date_width)}{sellers} -> {buyers}",
+  ]
 
   for at, step in wording.steps_shown(plan, chain, id) {
     due: Text = wording.due_text(plan, step).map(text => "{text}, ") else ""

@@ -30,7 +30,9 @@ pub fn chain_text(plan: Plan, names: Names, chain: Chain) -> Text {
 
   undated = chain.sales.count(sale => plan.outcome(sale) is not :dated(_))
   if plan.outcome(chain.sales[chain.sales.size - 1]) is :dated(last) {
-    "{sales_text(chain.sales.size)}, complete by {day_text(last)}"
+    is_unsure = chain.sales.any(sale => plan.has_unsure_date(sale))
+    bound = if is_unsure { "not before" } else { "complete by" }
+    "{sales_text(chain.sales.size)}, {bound} {day_text(last)}"
   } else {
     "{sales_text(chain.sales.size)}, {undated} without a date"
   }
@@ -49,6 +51,11 @@ pub fn outcome_text(outcome: Outcome) -> Text {
     :behind_conflict => "Waits on a conflict"
     :falls_through => "Falls through"
   }
+}
+
+// What stands under a sale's date, if anything does.
+pub fn caveat_text(plan: Plan, sale: SaleId) -> Text? {
+  if plan.has_unsure_date(sale) { "or later" } else { none }
 }
 
 // Returns none for a step with no due date.

@@ -1,21 +1,21 @@
 Spring completions
 Earliest workable dates from Mon 1 Mar 2027, if every step is finished in time
 
-Chain 1: 5 sales, complete by Tue 30 Mar 2027
+Chain 1: 5 sales, not before Tue 30 Mar 2027
   Wed 3 Mar 2027       Flat 4, Canal Wharf
                        Priya Shah -> Noor Haddad
                        To do: Mortgage offer from Noor's bank (due Wed 3 Mar 2027, holds up 5 sales)
   Thu 18 Mar 2027      18 Tanner's Row
-                       Tom Okafor -> The Lindqvists
+  or later             Tom Okafor -> The Lindqvists
                        To do: Searches (due Tue 9 Mar 2027, holds up 4 sales)
   Thu 18 Mar 2027      7 Orchard Close
-                       Helen Brandt and Marcus Brandt -> Priya Shah and Tom Okafor
+  or later             Helen Brandt and Marcus Brandt -> Priya Shah and Tom Okafor
                        To do: Survey (due Wed 10 Mar 2027, holds up 4 sales)
                        To do: Agree who keeps the shed (holds up 4 sales)
   Thu 18 Mar 2027      Plot 9, Kestrel Rise
-                       Fieldgate Homes -> Marcus Brandt
+  or later             Fieldgate Homes -> Marcus Brandt
   Tue 30 Mar 2027      2 Mill Cottages
-                       Estate of Edith Crane -> Helen Brandt
+  or later             Estate of Edith Crane -> Helen Brandt
                        To do: Probate for Mrs Crane (due Fri 26 Mar 2027, holds up 1 sale)
   One withdrawal would break the chain:
     Noor Haddad would stop 5 of 5 sales
