@@ -114,9 +114,9 @@ fn household_words(expected: View, chain: [Int], person: Int) -> Text {
 
   weak_links = expected.weak_links(chain)
   if weak_links.has(person) {
-    stopped = truth.stopped_by(person).size
-    is_worst = weak_links.all(other => truth.stopped_by(other).size <= stopped)
-    alike = weak_links.count(other => truth.stopped_by(other).size == stopped)
+    stopped = truth.count_stopped_in(chain, person)
+    is_worst = weak_links.all(other => truth.count_stopped_in(chain, other) <= stopped)
+    alike = weak_links.count(other => truth.count_stopped_in(chain, other) == stopped)
     if is_worst and alike < truth.agency.people_in(chain).size { words.push("Weakest link") }
     words.push("withdrawal would stop {stopped} of {chain.size}")
   }
@@ -136,14 +136,14 @@ fn moves_of(expected: View, chain: [Int], person: Int) -> List<Move> {
   household = household_words(expected, chain, person)
   (must_sell, bought) = (made_up.people[person].must_sell, made_up.bought_by(person))
   var moves = List<Move>()
-  for home in made_up.sold_by(person) {
+  for home in made_up.sold_by(person).filter(sold => chain.has(sold)) {
     var style = line_style(expected, home, if must_sell.has(home) { bought } else { [] })
     is_loose = not must_sell.has(home) and bought.any(other => other != home)
     if is_loose and style == "solid" { style = "dashed" }
     moves.push((house_words(expected, home), household, style))
   }
 
-  for home in bought {
+  for home in bought.filter(purchase => chain.has(purchase)) {
     moves.push((household, house_words(expected, home), line_style(expected, home, must_sell)))
   }
 

@@ -4,11 +4,12 @@ import ./listing
 import ./samples { Diary, Mover, Movers, day_count, depends, hangs_on, homes, market_of }
 import ./truth { Truth }
 
-test "each sale is in one chain, with all that share a party, and after those it waits for" (
+test "each sale is in one chain, with all that a mover links to it, and after those it waits for" (
   movers: Movers,
 ) {
   var labels = homes()
   for mover in movers {
+    if mover.sells == [none, none] or mover.buys == [none, none] { continue }
     joined = homes().filter(home => mover.is_in(home)).map(home => labels[home])
     for edit label in labels {
       if joined.has(label) { label = joined[0] }

@@ -39,8 +39,8 @@ fn chain_lines(expected: View, chain: [Int], shown: Str) -> List<Text> {
   weak_links =
     in_order_of(shown, expected.weak_links(chain), person => " {expected.names[person]} would stop")
   if not weak_links.is_empty() { lines.push("One withdrawal would break the chain:") }
-  for person in weak_links.sorted_by(person => -truth.stopped_by(person).size) {
-    stopped = truth.stopped_by(person).size
+  for person in weak_links.sorted_by(person => -truth.count_stopped_in(chain, person)) {
+    stopped = truth.count_stopped_in(chain, person)
     lines.push("{expected.names[person]} would stop {stopped} of {chain.size} sales")
   }
 

@@ -59,6 +59,14 @@ pub fn Truth.stopped_with(self, homes: [Int]) -> List<Int> {
 
 pub fn Truth.stopped_by(self, person: Int) -> List<Int> { @stopped_with(@agency.homes_of(person)) }
 
+pub fn Truth.count_stopped_in(self, chain: [Int], person: Int) -> Int {
+  @stopped_by(person).count(home => chain.has(home))
+}
+
+pub fn Truth.breaks(self, chain: [Int], person: Int) -> Bool {
+  @stopped_by(person).any(home => chain.has(home) and not @agency.homes_of(person).has(home))
+}
+
 fn Agency.is_in_doubt(self, home: Int) -> Bool {
   @homes[home].buyers.is_empty() or @homes[home].tasks.any(task => match task.due {
     some(day) => day < @today and day < 0
@@ -76,12 +84,17 @@ pub fn Truth.ring_of(self, home: Int) -> List<Int> {
   @stopped_with([home]).filter(other => @hangs_on[home][other])
 }
 
+fn Agency.sells_and_buys(self, person: Int) -> Bool {
+  not @sold_by(person).is_empty() and not @bought_by(person).is_empty()
+}
+
 pub fn Truth.chain_of(self, home: Int) -> List<Int> {
   var chain: List<Int> = [home]
   for _ in @agency.homes {
-    people = @agency.people_in(chain)
-    chain = @agency.all_homes()
-      .filter(other => @agency.people_in([other]).any(person => people.has(person)))
+    links = @agency.people_in(chain).filter(person => @agency.sells_and_buys(person))
+    chain = @agency.all_homes().filter(other => {
+      other == home or @agency.people_in([other]).any(person => links.has(person))
+    })
   }
 
   chain
@@ -155,11 +168,26 @@ test "the usual seeds give every situation that the rules mention" {
       (sold, bought) = (made_up.sold_by(id).size, made_up.bought_by(id).size)
       if bought > 0 and 0 < person.must_sell.size < sold { seen.add("must sell only some") }
       if bought > 1 and sold > 0 { seen.add("two purchases") }
+
+      chains = Set.of(made_up.homes_of(id).map(home => truth.chain_of(home))).keys()
+      if chains.size > 1 {
+        seen.add(if sold > 0 { "sells in two chains" } else { "buys in two chains" })
+      }
+
+      if 0 < chains.count(chain => truth.breaks(chain, id)) < chains.size {
+        seen.add("breaks only some chains")
+      }
+
+      if chains.size < sold + bought and min(sold, bought) == 0 {
+        seen.add("twice in a chain that others link")
+      }
     }
   }
 
   expect seen.keys().sorted() == [
+    "breaks only some chains",
     "buying out",
+    "buys in two chains",
     "due after a start that is past",
     "due later, before the start",
     "due today, before the start",
@@ -177,7 +205,9 @@ test "the usual seeds give every situation that the rules mention" {
     "sale in conflict",
     "sale waiting",
     "sale with a date",
+    "sells in two chains",
     "sure",
+    "twice in a chain that others link",
     "two purchases",
     "unsure through another",
   ]

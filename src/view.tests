@@ -46,9 +46,10 @@ fn Agency.shows_address(self, client: Int, home: Int) -> Bool {
 // A client's aliases are numbered in the order of the agent's own report.
 pub fn View.for_client(self, client: Int, agents_report: Str) -> View {
   made_up = @truth.agency
-  chain = @truth.chain_of(made_up.homes_of(client)[0])
-  homes = in_order_of(agents_report, chain, home => "  {@addresses[home]}\n")
-  var edition = View { ..self, title: "Your chain, {@names[client]}", chains: [chain], client }
+  chains = @chains.filter(chain => made_up.people_in(chain).has(client))
+  homes =
+    chains.flat_map(chain => in_order_of(agents_report, chain, home => "  {@addresses[home]}\n"))
+  var edition = View { ..self, title: "Your chain, {@names[client]}", chains, client }
   edition.names[client] = "{@names[client]} (you)"
   for at, person in made_up.people_in(homes).filter(person => person != client) {
     edition.names[person] = "Party {at + 1}"
@@ -151,7 +152,8 @@ pub fn View.says_or_later(self, home: Int) -> Bool {
 pub fn View.summary(self, chain: [Int]) -> Text {
   sales = counted(chain.size, "sale")
   if @withdrawn is some(person) and @has_withdrawal(chain[0]) {
-    return "a withdrawal by {@names[person]} would stop {@truth.stopped_by(person).size} of {sales}"
+    stopped = @truth.count_stopped_in(chain, person)
+    return "a withdrawal by {@names[person]} would stop {stopped} of {sales}"
   }
 
   days = chain.filter_map(home => @truth.days[home])
@@ -189,8 +191,7 @@ pub fn View.todos(self, home: Int) -> List<Todo> {
 
 pub fn View.weak_links(self, chain: [Int]) -> List<Int> {
   if @has_withdrawal(chain[0]) { return [] }
-  made_up = @truth.agency
-  made_up.people_in(chain).filter(person => @truth.stopped_by(person) != made_up.homes_of(person))
+  @truth.agency.people_in(chain).filter(person => @truth.breaks(chain, person))
 }
 
 fn View.ring_addresses(self, home: Int) -> Text {
