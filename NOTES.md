@@ -6,9 +6,6 @@
   Lane" is shown that address.
 - **Does "spacing doesn't matter" cover a space that's left out?** Taken as no, as in the rest of
   the listing: any run of spaces is one space, but "BoLarsen" doesn't hold "Bo Larsen".
-- **Are sales that share a party one chain, even if neither waits for the other?** Taken as yes. So
-  a builder joins all its buyers' chains. Each of them sees the rest under aliases, and a "complete
-  by" date that may be for a stranger's plot.
 
 ## Rules that must always hold
 1. No purchase is dated before a sale that it depends on.
@@ -16,8 +13,10 @@
 3. Nobody is given a date on which they can't move.
 4. Every date is the earliest that works, and a sale is left without one only if none works.
 5. Outside the client's own name, a client's edition contains no other party's name or address.
-6. A withdrawal or an unfinished step is counted against every sale that it stops, and no other.
+6. An unfinished step is counted against every sale that it stops, and no other.
 7. A date says "or later" exactly when it's unsure.
+8. Every sale is in one chain, with all that it depends on, and a withdrawal is counted there
+   against every sale that it stops, and no other.
 
 ## Other rules
 - A sale doesn't fall through when its seller's purchase does, since the seller could still sell and
@@ -38,17 +37,19 @@
 - Being unsure moves no date. A sale without a date gets no mark, and the sales that survive
   `--withdraw` keep theirs.
 - The number of sales that a step holds up includes its own.
-- A withdrawal "breaks the chain" if it stops a sale that the party isn't in. Those of them that
-  stop the most are drawn as the weakest links, unless that's everyone in the chain.
-- `--withdraw` leaves the steps and the weak links out of that party's chain. It changes nothing in
-  the edition of a client who is in another chain.
+- A withdrawal "breaks the chain" if it stops a sale of that chain that the party isn't in. Those of
+  them that stop the most there are drawn as the weakest links, unless that's everyone in the chain.
+- `--withdraw` leaves the steps and the weak links out of that party's chains. It changes nothing in
+  the edition of a client who shares no chain with that party.
+- A client's chains are numbered from 1, and the title is "Your chain" even if there are several.
 - "Days between homes" runs from a party's last sale to its first purchase. A purchase that has no
   date or falls through is passed over. It isn't shown if none is left, or if any of the party's
   sales won't close.
 - A conflict names a set of parties who are never free together, of whom none could be left out.
   There may be other such sets.
 - A sale that has no date only because of an earlier conflict says "Waits on a conflict".
-- A party may be both a seller and a buyer of one home, as when buying out a joint owner.
+- A party may be both a seller and a buyer of one home, as when buying out a joint owner. It then
+  both sells and buys, so it links its sales.
 - Any kind of line break ends a line, including the soft ones in text pasted from a notes app.
 - Weekends are working days unless `closed` lists them.
 - Every seller and buyer needs a `party` entry with `available`, and every party has to be in a

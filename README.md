@@ -17,6 +17,11 @@ Build it with `stet build -o tmp/homechain`, and then:
 a bad option or a file that can't be read, and 3 if the output can't be written. A conflict of dates
 is shown in the output, and isn't an error.
 
+A party that both sells and buys links all its sales into one chain, whether or not they wait for
+each other. A party that buys nothing, such as a builder, or sells nothing, links none. It appears in
+each chain where it has a sale, and there only that chain's sales count toward what its withdrawal
+would stop. `--withdraw` acts on all of its chains. Chains are in the order of their first property.
+
 A date is unsure if its sale, or any sale that it depends on, has no buyer, an overdue step, or an
 unfinished step with no due date. It then says "or later", its house is amber instead of green, and
 its chain's heading says "not before" instead of "complete by".
@@ -59,10 +64,11 @@ its chain's heading says "not before" instead of "complete by".
 A line that begins with `#` is a comment, but a `#` later in a line is ordinary text. Indenting,
 spacing and capitals don't matter.
 
-A client's edition shows only their chain. Other people become "Party 2", and homes "Home 3" unless
-the client is the only seller. A step is shown only by its kind, if its first words are exactly Find
-a buyer, Mortgage, Valuation, Survey, Inspection, Searches, Enquiries, Repairs, Deposit or Contract,
-and otherwise as "Other step".
+A client's edition shows only the chains where they have a sale. Other people become "Party 2", and
+homes "Home 3" unless the client is the only seller. The numbers run on from one chain to the next,
+and someone who appears again keeps their alias. A step is shown only by its kind, if its first
+words are exactly Find a buyer, Mortgage, Valuation, Survey, Inspection, Searches, Enquiries,
+Repairs, Deposit or Contract, and otherwise as "Other step".
 
 The client's own home gets its alias too, as in "Home 1 (your sale)", if its address holds a `#`,
 the whole name of any other party in the listing, or the whole address of any home that the client
@@ -89,8 +95,8 @@ Proved, for any listing once it has been read:
   one of them. That day is the start, a step's due date or the date of a sale that they wait for.
 - **Steps and withdrawals.** The number that a step holds up is its own sale and all that depend on
   it, however indirectly. A withdrawal stops the party's sales, all that depend on them and no
-  others, both in its count and under `--withdraw`. It breaks the chain exactly when it stops a sale
-  that the party isn't in.
+  others, under `--withdraw`. Its count in each chain is the number of those that are in that chain.
+  It breaks a chain exactly when it stops a sale there that the party isn't in.
 - **Days between homes** are the nights on which a party has sold all its homes and is waiting for
   one that it will get, with or without a withdrawal.
 - **Nothing is left out.** The agent's edition has every sale in a chain. The report has a line for
@@ -107,8 +113,8 @@ They stop before the wording and the drawing.
 Only tested:
 - Reading the listing and the options, which includes finding the party that `--client` names.
 - Ignoring capitals and spacing in an address, and telling whether a letter or digit touches a name.
-- That sales are in one chain just when they're connected through their parties, that each sale and
-  party is listed there once and in order, and that a client gets their own chain.
+- That sales are in one chain just when they're connected through parties who sell and buy, that
+  each sale and party is listed there once and in order, and that a client gets their own chains.
 - Which steps are called overdue, choosing the weakest links, and saying "Waits on a conflict" and
   not "Dates conflict" of a sale that has no conflict of its own.
 - Putting the right dates, counts and words in the report, and all of the picture. The tests make up

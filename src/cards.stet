@@ -134,7 +134,7 @@ pub fn household(plan: Plan, names: Names, chain: Chain, party: PartyId, is_weak
     return pill(words, Tone.bad.pale, Tone.bad.dark, 3)
   }
 
-  withdrawal = plan.risks.withdrawals[party]
+  withdrawal = chain.withdrawals[party]
   if chain.withdrawn is not none or not withdrawal.breaks_chain() {
     return pill(words, Tone.plain.pale, Tone.plain.dark, 1)
   }

@@ -1,23 +1,25 @@
 // Assembles a market into chains, each with its rings and its conflicts.
 import ./calendar { Day, DayOrNone }
 import ./conflicts { Conflict, conflicts_among, is_explained, is_real }
-import ./dependence { depends_on, is_self_contained }
+import ./dependence { depends_on, stands_apart }
 import ./grouping { are_tied, connected_sales, groups_of, is_group }
 import ./market { Market, PartyId, Role, SaleId, parties_in }
 import ./risks { Risks }
 import ./schedule { is_never_late, is_workable }
+import ./withdrawals { Withdrawal, counts_withdrawals, withdrawals_among }
 
-// Sales that are connected through their parties. Each comes after those that it waits for, unless
-// they're in one ring.
+// Sales that are connected through parties who both sell and buy. Each comes after those that it
+// waits for, unless they're in one ring.
 pub data Chain {
   sales: List<SaleId>,
   parties: List<PartyId>,
-  rings: List<List<SaleId>> = [],  // In each, every sale waits for every other.
+  withdrawals: Map<PartyId, Withdrawal>,  // what each party would stop in this chain
+  rings: List<List<SaleId>> = [],         // In each, every sale waits for every other.
   conflicts: List<Conflict> = [],
   withdrawn: PartyId? = none,  // a party that's supposed to have withdrawn
 }
 
-// Whether a chain has the right rings and conflicts, once the `fallen` sales have fallen through.
+// Whether a chain has the right counts, rings and conflicts, once `fallen` have fallen through.
 pub spec fn is_sound(
   market: Market,
   start: Int,
@@ -25,7 +27,8 @@ pub spec fn is_sound(
   fallen: Set<SaleId>,
   chain: Chain,
 ) -> Bool {
-  is_self_contained(market, chain.sales)
+  stands_apart(market, chain.sales)
+    and counts_withdrawals(market, chain.sales, chain.withdrawals)
     and lists_rings(market, fallen, chain.sales, chain.rings)
     and (every conflict in chain.conflicts { is_real(market, start, days, conflict) })
     and every sale in chain.sales {
@@ -104,9 +107,8 @@ pub fn assemble(
 }
 
 fn in_order<K: Ordered + Plain>(market: Market, sales: [SaleId], keys: [K]) -> List<SaleId> {
-  proved require is_self_contained(market, sales)
-  claim is_self_contained(market, result),
-    every sale: SaleId { result.has(sale) == sales.has(sale) }
+  proved require stands_apart(market, sales)
+  claim stands_apart(market, result), every sale: SaleId { result.has(sale) == sales.has(sale) }
 
   sales.sorted_by(sale => keys[sale])
 }
@@ -119,7 +121,7 @@ fn chain_from(
   sales: [SaleId],
 ) -> Chain {
   proved require is_workable(market, start, days), is_never_late(market, start, days)
-  proved require risks.are_of(market), is_self_contained(market, sales)
+  proved require risks.are_of(market), stands_apart(market, sales)
   claim is_sound(market, start, days, Set(), result), every sale in sales { result.sales.has(sale) }
 
   groups = groups_of(market, risks, sales)
@@ -127,6 +129,7 @@ fn chain_from(
   Chain {
     sales: by_day,
     parties: parties_in(market, by_day),
+    withdrawals: withdrawals_among(market, risks, by_day),
     rings: rings_among(market, by_day, groups),
     conflicts: conflicts_among(market, start, days, risks, sales, groups),
   }
@@ -147,4 +150,23 @@ fn rings_among(market: Market, sales: [SaleId], groups: [List<SaleId>]) -> List<
   }
 
   groups.filter(group => group.size > 1)
+}
+
+// The parties whose withdrawal would do the most harm, or nobody if they're all alike.
+pub fn Chain.weakest_links(self) -> List<PartyId> {
+  weak_links = @weak_links()
+  worst = weak_links.first() else return []
+  weakest = weak_links.filter(party => @withdrawals[party].stopped == @withdrawals[worst].stopped)
+  if weakest.size == @parties.size { [] } else { weakest }
+}
+
+// The parties whose withdrawal would break the chain, beginning with the worst.
+pub fn Chain.weak_links(self) -> List<PartyId> {
+  claim every party: PartyId {
+    result.has(party) == (@parties.has(party) and @withdrawals[party].breaks_chain())
+  }
+
+  @parties
+    .filter(party => @withdrawals[party].breaks_chain())
+    .sorted_by(party => -@withdrawals[party].stopped)
 }

@@ -79,9 +79,8 @@ fn secrets_from(market: Market, real: Names, client: PartyId) -> Phrases {
   Phrases(names + addresses)
 }
 
-// Aliases are numbered along the client's chain, so they say nothing of the agent's other business.
+// Aliases are numbered along the chains that are shown, so they say nothing of any others.
 fn aliases(plan: Plan, client: PartyId, name: Str, addresses: [Text?]) -> Names {
-  chain = plan.chain_of(client)
   var shown = Names {
     title: "Your chain, {name}",
     parties: plan.market.parties.map(_ => "Another party"),
@@ -91,12 +90,13 @@ fn aliases(plan: Plan, client: PartyId, name: Str, addresses: [Text?]) -> Names 
   }
 
   shown.parties[client] = "{name} (you)"
-  for at, party in chain.parties.filter(party => party != client) {
+  parties = Set.of(plan.chains.flat_map(chain => chain.parties)).keys()
+  for at, party in parties.filter(party => party != client) {
     shown.parties[party] = "Party {at + 1}"
   }
 
   role = plan.roles[client]
-  for at, sale in chain.sales {
+  for at, sale in plan.chains.flat_map(chain => chain.sales) {
     home = addresses[sale] else "Home {at + 1}"
     shown.addresses[sale] = if role.buys.has(sale) {
       "{home} (your purchase)"

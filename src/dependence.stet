@@ -52,6 +52,13 @@ pub spec fn is_self_contained(market: Market, sales: [SaleId]) -> Bool {
   }
 }
 
+// Whether no sale among these waits for one outside them, or the other way round.
+pub spec fn stands_apart(market: Market, sales: [SaleId]) -> Bool {
+  is_self_contained(market, sales) and every earlier in sales, later in 0..market.sales.size {
+    if must_wait(market, earlier, later) { sales.has(later) }
+  }
+}
+
 pub type Dependence { waits_for: Graph, waited_for_by: Graph }
 
 pub spec fn Dependence.is_of(self, market: Market) -> Bool {

@@ -6,7 +6,7 @@ import ./names { Names }
 import ./picture
 import ./plan { Plan }
 import ./report
-import ./risks { is_lost_with }
+import ./withdrawals { is_lost_with }
 
 pub type Form = svg | text
 
@@ -38,7 +38,7 @@ fn plan_for(market: Market, request: Request) -> Plan {
 
   var dated = Plan(market, request.start, request.today)
   if request.withdrawn is some(party) { dated.withdraw(party) }
-  if request.client is some(reader) { dated.keep_chain_of(reader) }
+  if request.client is some(reader) { dated.keep_chains_of(reader) }
   dated
 }
 

@@ -6,7 +6,7 @@ import ./calendar { Day, DayOrNone }
 import ./counting { counts_subset }
 import ./dependence {
   days_follow_dependence, dependence_is_transitive, depends_by_a_wait, depends_on, graph_of,
-  holds_all_it_depends_on, is_self_contained, waiting_is_depending,
+  holds_all_it_depends_on, is_self_contained, stands_apart, waiting_is_depending,
 }
 import ./market { Market, Role, SaleId, must_wait }
 import ./risks { Risks, number_held_up }
@@ -35,9 +35,9 @@ pub spec fn are_groups_of(market: Market, sales: [SaleId], groups: [List<SaleId>
     }
 }
 
-// Splits the sales into those that are connected through their parties.
+// Splits the sales into those that are connected through parties who both sell and buy.
 pub fn connected_sales(market: Market, roles: [Role]) -> List<List<SaleId>> {
-  claim every sales in result { is_self_contained(market, sales) }
+  claim every sales in result { stands_apart(market, sales) }
   claim every sale in 0..market.sales.size {
     any sales in result { sales.has(sale) }
   }
@@ -59,8 +59,10 @@ pub fn connected_sales(market: Market, roles: [Role]) -> List<List<SaleId>> {
 }
 
 spec fn has_waits(links: Graph, market: Market) -> Bool {
-  links.node_count == market.sales.size and every later in 0..market.sales.size, earlier: u32 {
-    if must_wait(market, Int(earlier), later) { links.has_edge(later, earlier) }
+  links.node_count == market.sales.size and every sale in 0..market.sales.size, other: u32 {
+    if must_wait(market, Int(other), sale) or must_wait(market, sale, Int(other)) {
+      links.has_edge(sale, other)
+    }
   }
 }
 
@@ -70,23 +72,24 @@ fn links_of(market: Market, roles: [Role]) -> Graph {
 
   var edges = market.waits().map(wait => (Int(wait.later), Int(wait.earlier)))
   edges.append(roles.flat_map(role => edges_of(role)))
-  graph_of(market, edges)
+  graph_of(market, edges + edges.map(edge => (edge.1, edge.0)))
 }
 
 fn edges_of(role: Role) -> List<(Int, Int)> {
+  if not role.links_its_sales() { return [] }
   sales = role.sales()
-  sales.flat_map(sale => [(Int(sales[0]), Int(sale)), (Int(sale), Int(sales[0]))])
+  sales.map(sale => (Int(sales[0]), Int(sale)))
 }
 
 fn linked_with(market: Market, links: Graph, sale: SaleId) -> List<SaleId> {
   proved require has_waits(links, market)
-  claim result.has(sale), is_self_contained(market, result)
+  claim result.has(sale), stands_apart(market, result)
 
   // allow(slow-guard): it only checks the one sale.
   found = links.reachable([sale])
-  prove every later in found, earlier in 0..market.sales.size {
-    if must_wait(market, earlier, later) {
-      any each in found { each == earlier }
+  prove every member in found, other in 0..market.sales.size {
+    if must_wait(market, other, member) or must_wait(market, member, other) {
+      any each in found { each == other }
     }
   }
 

@@ -176,3 +176,6 @@ pub fn Role.sales(self) -> List<SaleId> {
 
 // Whether it sells one home and buys another.
 pub fn Role.is_moving(self) -> Bool { @sells.any(sold => @buys.any(bought => bought != sold)) }
+
+// A party that only sells, as a builder does, or only buys, may be in any number of chains.
+pub fn Role.links_its_sales(self) -> Bool { not @sells.is_empty() and not @buys.is_empty() }

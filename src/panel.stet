@@ -53,7 +53,7 @@ fn scene_of(plan: Plan, names: Names, chain: Chain) -> Card {
   }
 
   sketch = Diagram(plan, chain)
-  weakest = Set.of(plan.risks.weakest_links(chain.parties))
+  weakest = Set.of(chain.weakest_links())
   drawn = sketch.figures.map(figure => match figure {
     :house(sale) => cards.house(
       plan,

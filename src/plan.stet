@@ -9,8 +9,9 @@ import ./grouping { are_tied }
 import ./market {
   Market, PartyId, Role, SaleId, Step, are_roles, is_buyer, is_seller, must_wait, roles_of,
 }
-import ./risks { Risks, is_lost_with }
+import ./risks { Risks }
 import ./schedule { earliest_days, is_never_late, is_workable }
+import ./withdrawals { is_lost_with }
 
 pub type Outcome = dated(Day) | in_conflict | behind_conflict | falls_through
 
@@ -53,7 +54,7 @@ pub fn Plan.new(take market: Market, start: Day, today: Day) -> Plan {
 
   days = earliest_days(market, start)
   roles = roles_of(market.parties.size, market.sales)
-  risks = Risks(market, roles)
+  risks = Risks(market)
   chains = assemble(market, start, roles, risks, days)
   conflicting =
     Set.of(chains.flat_map(chain => chain.conflicts.flat_map(conflict => conflict.sales)))
@@ -63,12 +64,10 @@ pub fn Plan.new(take market: Market, start: Day, today: Day) -> Plan {
 
 pub fn Plan.is_overdue(self, step: Step) -> Bool { doubts.is_overdue(step, @start, @today) }
 
-pub fn Plan.chain_of(self, party: PartyId) -> Chain {
-  @chains.first_where(chain => chain.parties.has(party)) else panic("every party is in a chain")
+// Leaves every chain that the party has no sale in out of what's shown.
+pub fn Plan.keep_chains_of(edit self, party: PartyId) {
+  @chains = @chains.filter(chain => chain.parties.has(party))
 }
-
-// Leaves every other chain out of what's shown.
-pub fn Plan.keep_chain_of(edit self, party: PartyId) { @chains = [@chain_of(party)] }
 
 // Supposes that a party withdraws. The sales that are left keep their days, since none of them
 // waits for one that falls through.
@@ -147,6 +146,9 @@ pub fn Plan.days_between_homes(self, party: PartyId) -> Int? {
   } else {
     every day: Int { not @is_between_homes(party, day) }
   }
+
+  // A builder is drawn in each of its chains, so don't go through all its sales each time.
+  if not @roles[party].links_its_sales() { return none }
 
   sold = try @roles[party].sells.map(sale => @closing_day(sale)).max()
   bought = try @roles[party].buys.map(sale => @closing_day(sale)).min()

@@ -37,7 +37,7 @@ fn chain_body(plan: Plan, names: Names, chain: Chain) -> List<Text> {
   }
 
   chain.sales.flat_map(sale => sale_lines(plan, names, chain, sale))
-    + weak_link_lines(plan, names, chain)
+    + weak_link_lines(names, chain)
     + chain.rings.map(ring => ring_line(names, ring))
     + chain.conflicts.flat_map(conflict => conflict_lines(plan, names, conflict))
 }
@@ -85,13 +85,13 @@ fn sale_lines(plan: Plan, names: Names, chain: Chain, id: SaleId) -> List<Text> 
   lines
 }
 
-fn weak_link_lines(plan: Plan, names: Names, chain: Chain) -> List<Text> {
-  weak_links = plan.risks.weak_links(chain.parties)
+fn weak_link_lines(names: Names, chain: Chain) -> List<Text> {
+  weak_links = chain.weak_links()
   if weak_links.is_empty() or chain.withdrawn is not none { return [] }
 
   var lines: List<Text> = ["  One withdrawal would break the chain:"]
   for party in weak_links {
-    stopped = plan.risks.withdrawals[party].stopped
+    stopped = chain.withdrawals[party].stopped
     lines.push("    {names.parties[party]} would stop {stopped} of {chain.sales.size} sales")
   }
 

@@ -57,6 +57,10 @@ pub fn hangs_on(movers: [Mover], later: Int, earlier: Int, steps: Int = home_cou
       .any(next => depends(movers, later, next) and hangs_on(movers, next, earlier, steps - 1))
 }
 
+pub fn moving(from: Home, to: Home) -> Mover {
+  Mover { sells: [from, none], buys: [to, none], order: :sell_first, busy: [none, none] }
+}
+
 pub fn homes() -> List<Size> { List.filled_by(home_count, home => Size(home)) }
 
 pub fn market_of(movers: [Mover], diary: Diary = Diary {}) -> Market {

@@ -45,3 +45,15 @@ sed 's/Family 7$/Seven/' listing > renamed
 mv renamed listing
 expect_count 'Falls through' "$size" '--withdraw Seven --client Seven'
 if grep -E 'Family|Street [^7]' out; then exit 1; fi
+
+# A builder sells a plot to each family, so that each is a chain by itself.
+awk -v n="$size" 'BEGIN {
+  print "party: Builder\navailable: any day"
+  for (i = 1; i <= n; i++) {
+    print "property: Plot " i " for Family " i "\nseller: Builder\nbuyer: Family " i
+    print "party: Family " i "\navailable: any day"
+  }
+}' > listing
+expect_count 'Mon 1 Mar 2027( |<)' "$size" '--client Builder'
+if grep -E 'Family|Plot' out; then exit 1; fi
+expect_count 'Falls through' "$size" '--withdraw Builder'

@@ -89,6 +89,25 @@ proof fn holds_within(market: Market, sales: [SaleId], later: SaleId, earlier: S
   }
 }
 
+pub proof fn holds_all_that_depend_on_it(
+  market: Market,
+  sales: [SaleId],
+  later: SaleId,
+  earlier: SaleId,
+) {
+  require stands_apart(market, sales), sales.has(earlier)
+  require later < market.sales.size, depends_on(market, later, earlier)
+  claim sales.has(later)
+
+  spec rest: [SaleId] =
+    range_list(0, market.sales.size).map(sale => Size(sale)).filter(sale => not sales.has(sale))
+  prove every sale: SaleId {
+    rest.has(sale) == (sale < market.sales.size and not sales.has(sale))
+  }
+
+  if not sales.has(later) { holds_all_it_depends_on(market, rest, later, earlier) }
+}
+
 pub proof fn days_follow_dependence(
   market: Market,
   start: Day,
