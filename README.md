@@ -99,8 +99,11 @@ Proved, for any listing once it has been read:
   It breaks a chain exactly when it stops a sale there that the party isn't in.
 - **Days between homes** are the nights on which a party has sold all its homes and is waiting for
   one that it will get, with or without a withdrawal.
-- **Nothing is left out.** The agent's edition has every sale in a chain. The report has a line for
-  each sale and ring in its chains, and whatever lines were worded for each conflict.
+- **Chains.** The agent's edition has every sale in exactly one chain, with all that it depends on
+  and all that depend on it. A chain's parties are the sellers and buyers of its sales. A client's
+  edition keeps the chains where they have a sale, and no others.
+- **Nothing is left out.** The report has a line for each sale and ring in its chains, and whatever
+  lines were worded for each conflict.
 - **A client's edition,** as SVG or text, stays the same byte for byte whatever the title, the steps'
   wording (for the same kinds of step) and other people's names and addresses are, apart from
   whether the client's own home gets its address or its alias. The only words that it takes from the
@@ -114,7 +117,7 @@ Only tested:
 - Reading the listing and the options, which includes finding the party that `--client` names.
 - Ignoring capitals and spacing in an address, and telling whether a letter or digit touches a name.
 - That sales are in one chain just when they're connected through parties who sell and buy, that
-  each sale and party is listed there once and in order, and that a client gets their own chains.
+  each sale and party is listed there once and in order, and the order of chains and aliases.
 - Which steps are called overdue, choosing the weakest links, and saying "Waits on a conflict" and
   not "Dates conflict" of a sale that has no conflict of its own.
 - Putting the right dates, counts and words in the report, and all of the picture. The tests make up

@@ -3,7 +3,7 @@ import ./calendar { Day, DayOrNone }
 import ./conflicts { Conflict, conflicts_among, is_explained, is_real }
 import ./dependence { depends_on, stands_apart }
 import ./grouping { are_tied, connected_sales, groups_of, is_group }
-import ./market { Market, PartyId, Role, SaleId, parties_in }
+import ./market { Market, PartyId, Role, SaleId, is_involved, parties_in }
 import ./risks { Risks }
 import ./schedule { is_never_late, is_workable }
 import ./withdrawals { Withdrawal, counts_withdrawals, withdrawals_among }
@@ -19,7 +19,8 @@ pub data Chain {
   withdrawn: PartyId? = none,  // a party that's supposed to have withdrawn
 }
 
-// Whether a chain has the right counts, rings and conflicts, once `fallen` have fallen through.
+// Whether a chain has the right parties, counts, rings and conflicts, once the `fallen` sales have
+// fallen through.
 pub spec fn is_sound(
   market: Market,
   start: Int,
@@ -28,6 +29,9 @@ pub spec fn is_sound(
   chain: Chain,
 ) -> Bool {
   stands_apart(market, chain.sales)
+    and (every party: PartyId {
+      chain.parties.has(party) == is_involved(market, chain.sales, party)
+    })
     and counts_withdrawals(market, chain.sales, chain.withdrawals)
     and lists_rings(market, fallen, chain.sales, chain.rings)
     and (every conflict in chain.conflicts { is_real(market, start, days, conflict) })
@@ -49,6 +53,12 @@ spec fn lists_rings(
         any ring in rings { ring.has(sale) }
       }
     }
+}
+
+pub spec fn share_no_sale(chains: [Chain]) -> Bool {
+  every first in 0..chains.size, second in 0..first, sale in chains[first].sales {
+    not chains[second].sales.has(sale)
+  }
 }
 
 pub fn after_withdrawal(
@@ -100,6 +110,8 @@ pub fn assemble(
     any chain in result { chain.sales.has(sale) }
   }
 
+  claim share_no_sale(result)
+
   ranks = risks.dependence.ranks()
   connected_sales(market, roles).map(sales => {
     chain_from(market, start, risks, days, in_order(market, sales, ranks))
@@ -122,7 +134,8 @@ fn chain_from(
 ) -> Chain {
   proved require is_workable(market, start, days), is_never_late(market, start, days)
   proved require risks.are_of(market), stands_apart(market, sales)
-  claim is_sound(market, start, days, Set(), result), every sale in sales { result.sales.has(sale) }
+  claim is_sound(market, start, days, Set(), result)
+  claim every sale: SaleId { result.sales.has(sale) == sales.has(sale) }
 
   groups = groups_of(market, risks, sales)
   by_day = in_order(market, sales, days)

@@ -13,6 +13,7 @@ spec fn sells_alone(market: Market, client: Int, sale: Int) -> Bool {
 
 // Whether a client is shown a home's address in place of its alias.
 spec fn may_see(market: Market, real: Names, client: Int, sale: Int) -> Bool {
+  opaque
   sells_alone(market, client, sale)
     and real.addresses.get(sale) is some(address)
     and not address.has('#')

@@ -1,7 +1,7 @@
 // Makes the whole of what the command prints or saves.
 import ./calendar { Day }
 import ./client { agree_on_own, names_for }
-import ./market { Market, PartyId }
+import ./market { Market, PartyId, is_involved, takes_part }
 import ./names { Names }
 import ./picture
 import ./plan { Plan }
@@ -35,6 +35,12 @@ fn plan_for(market: Market, request: Request) -> Plan {
   }
 
   claim request.client is not none or every sale in 0..market.sales.size { result.shows(sale) }
+  claim if request.client is some(reader) {
+    (every chain in result.chains { is_involved(market, chain.sales, reader) })
+      and every sale in 0..market.sales.size {
+        if takes_part(market.sales, reader, sale) { result.shows(sale) }
+      }
+  }
 
   var dated = Plan(market, request.start, request.today)
   if request.withdrawn is some(party) { dated.withdraw(party) }

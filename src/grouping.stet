@@ -42,12 +42,19 @@ pub fn connected_sales(market: Market, roles: [Role]) -> List<List<SaleId>> {
     any sales in result { sales.has(sale) }
   }
 
+  claim every first in 0..result.size, second in 0..first, sale in result[first] {
+    not result[second].has(sale)
+  }
+
   links = links_of(market, roles)
   var found = List<List<SaleId>>(), seen = Set<SaleId>()
   for sale in 0..market.sales.size {
     invariant every done in seen {
       any sales in found { sales.has(done) }
     }
+
+    invariant every sales in found, done in sales { seen.has(done) }
+    invariant is_closed(links, seen)
 
     if seen.has(sale) { continue }
     sales = linked_with(market, links, sale)
@@ -66,9 +73,22 @@ spec fn has_waits(links: Graph, market: Market) -> Bool {
   }
 }
 
+spec fn goes_both_ways(links: Graph) -> Bool {
+  every from in 0..links.node_count, to in 0..links.node_count {
+    if links.has_edge(from, u32(to)) { links.has_edge(to, u32(from)) }
+  }
+}
+
+// Whether no link leads out of these sales.
+spec fn is_closed(links: Graph, sales: Set<SaleId>) -> Bool {
+  every from in 0..links.node_count, to in 0..links.node_count {
+    if sales.has(from) and links.has_edge(from, u32(to)) { sales.has(to) }
+  }
+}
+
 // Sales that wait for each other share a party in any listing, but a Market doesn't promise that.
 fn links_of(market: Market, roles: [Role]) -> Graph {
-  claim has_waits(result, market)
+  claim has_waits(result, market), goes_both_ways(result)
 
   var edges = market.waits().map(wait => (Int(wait.later), Int(wait.earlier)))
   edges.append(roles.flat_map(role => edges_of(role)))
@@ -84,6 +104,15 @@ fn edges_of(role: Role) -> List<(Int, Int)> {
 fn linked_with(market: Market, links: Graph, sale: SaleId) -> List<SaleId> {
   proved require has_waits(links, market)
   claim result.has(sale), stands_apart(market, result)
+  claim every from in result, to in 0..links.node_count {
+    if links.has_edge(from, u32(to)) { result.has(to) }
+  }
+
+  claim every seen: Set<SaleId> {
+    if goes_both_ways(links) and is_closed(links, seen) and not seen.has(sale) {
+      every member in result { not seen.has(member) }
+    }
+  }
 
   // allow(slow-guard): it only checks the one sale.
   found = links.reachable([sale])
@@ -91,6 +120,14 @@ fn linked_with(market: Market, links: Graph, sale: SaleId) -> List<SaleId> {
     if must_wait(market, other, member) or must_wait(market, member, other) {
       any each in found { each == other }
     }
+  }
+
+  prove every seen: Set<SaleId> {
+    if goes_both_ways(links) and is_closed(links, seen) and not seen.has(sale) {
+      every i in 0..found.size { not seen.has(found[i]) }
+    }
+  } by {
+    finds_none_seen(links, seen, sale, found, found.size)
   }
 
   found.map(each => Size(each)).sorted()

@@ -1,13 +1,14 @@
 // Holds all that is worked out about a market, and says what becomes of each sale.
 import ./calendar { Day, DayOrNone, no_day }
-import ./chains { Chain, after_withdrawal, assemble, is_sound }
+import ./chains { Chain, after_withdrawal, assemble, is_sound, share_no_sale }
 import ./dependence {
   days_follow_dependence, dependence_is_transitive, depends_on, is_stopped, waiting_is_depending,
 }
 import ./doubts { is_unsure, unsure_sales }
 import ./grouping { are_tied }
 import ./market {
-  Market, PartyId, Role, SaleId, Step, are_roles, is_buyer, is_seller, must_wait, roles_of,
+  Market, PartyId, Role, SaleId, Step, are_roles, is_buyer, is_involved, is_seller, must_wait,
+  roles_of, takes_part,
 }
 import ./risks { Risks }
 import ./schedule { earliest_days, is_never_late, is_workable }
@@ -37,6 +38,7 @@ pub type Plan {
     if depends_on(@market, later, earlier) { @fallen.has(later) }
   }
   claim every chain in @chains { is_sound(@market, @start, @days, @fallen, chain) }
+  claim share_no_sale(@chains)
   claim every chain in @chains, conflict in chain.conflicts, sale in conflict.sales {
     @conflicting.has(sale)
   }
@@ -66,6 +68,15 @@ pub fn Plan.is_overdue(self, step: Step) -> Bool { doubts.is_overdue(step, @star
 
 // Leaves every chain that the party has no sale in out of what's shown.
 pub fn Plan.keep_chains_of(edit self, party: PartyId) {
+  claim every chain in @chains { is_involved(@market, chain.sales, party) }
+  claim every chain in old @chains {
+    if is_involved(@market, chain.sales, party) { @chains.has(chain) }
+  }
+
+  claim every sale: SaleId {
+    if (old self).shows(sale) and takes_part(@market.sales, party, sale) { @shows(sale) }
+  }
+
   @chains = @chains.filter(chain => chain.parties.has(party))
 }
 

@@ -71,3 +71,19 @@ pub proof fn group_shares_a_day(market: Market, start: Day, days: [DayOrNone], g
     days_follow_dependence(market, start, days, group[0], sale)
   }
 }
+
+// A search that begins outside the sales that were seen never enters them, as no link leads out.
+proof fn finds_none_seen(links: Graph, seen: Set<SaleId>, sale: SaleId, found: [u32], count: Int) {
+  require goes_both_ways(links),
+    is_closed(links, seen),
+    not seen.has(sale),
+    0 <= count <= found.size
+  require every i in 0..found.size {
+    found[i] < links.node_count
+      and (found[i] == sale or any j in 0..i { links.has_edge(found[j], found[i]) })
+  }
+
+  claim every i in 0..count { not seen.has(found[i]) }
+
+  if count > 0 { finds_none_seen(links, seen, sale, found, count - 1) }
+}
