@@ -583,6 +583,33 @@ test "a builder's edition has all its chains, and aliases run on through them" w
   )
 }
 
+test "a name that was pasted with direction marks is found, and prints without them"
+    with scenarios {
+  listed = """
+    property: 12 Elm Road\u{200f}
+      seller: Ann Shah
+      buyer: \u{2068}Bo Larsen\u{2069}
+    party: \u{200e}Ann Shah
+      available: any day
+    party: Bo Larsen
+      available: any day
+    """
+
+  expect_printed(
+    listed,
+    "--from 2027-03-01 --client '\u{202a}Ann Shah\u{202c}'",
+    """
+      Your chain, Ann Shah
+      Earliest workable dates from Mon 1 Mar 2027, if every step is finished in time
+
+      Chain 1: 1 sale, complete by Mon 1 Mar 2027
+        Mon 1 Mar 2027       12 Elm Road (your sale)
+                             Ann Shah (you) -> Party 1
+
+      """,
+  )
+}
+
 test "each way to fail has its exit code" with scenarios {
   with_tool(() => {
     write_file("bad", "property: Elm\nseller: Ann")
