@@ -72,6 +72,11 @@ test "a listing has the same entries, on the same lines, however each line ends"
   expect read(pasted.join("")) == read(lines.join("\n"))
 }
 
+test "the joiners that some names are spelled with are kept" {
+  name = "A\u{200c}n\u{200d}n"
+  expect read("party: {name}").households[0].name.value == name
+}
+
 test "a due date belongs to the step above it" {
   entries = read("property: A\ntodo: Survey\ndue: 2027-03-05\ndone: Searches\ntodo: Contract")
   expect entries.properties[0].todos

@@ -1,4 +1,5 @@
 // These tests run the real main on a simulated machine.
+import random { Rng }
 import server/scenarios { CommandResult, move_clock, read_file, run_command, write_file }
 import ./agency { Agency, seed_count }
 import ./picture { expect_picture }
@@ -665,4 +666,50 @@ test "a client is shown the truth of their chain, and no word of anyone else's" 
 test "no note in an address tells a client of anyone else" with scenarios {
   seed = each(0..seed_count)
   expect_clients_edition(Agency(seed).with_notes(seed), seed)
+}
+
+const marks =
+  "\u{61c}\u{200e}\u{200f}\u{202a}\u{202b}\u{202c}\u{202d}\u{202e}\u{2066}\u{2067}\u{2068}\u{2069}"
+
+// Puts direction marks at both ends of the text, and at random places in it.
+fn with_marks(text: Str, edit rng: Rng) -> Text {
+  choices = marks.char_list()
+  var marked = ""
+  for c in text.chars {
+    while marked.is_empty() or rng.chance(0.2) {
+      marked.push_char(choices[rng.below(choices.size)])
+    }
+
+    marked.push_char(c)
+  }
+
+  marked.push_char(choices[rng.below(choices.size)])
+  marked
+}
+
+test "direction marks change nothing, wherever they are in the listing or in a name"
+    with scenarios {
+  seed = each(0..seed_count)
+  made_up = Agency(seed).with_notes(seed)
+  var rng = random.new(seed)
+
+  // Some runs end in a mistake, whose message and line number have to be the same too.
+  listed = "\u{feff}"
+    + made_up.listing().replace("\n", "\r\n")
+    + if seed % 10 == 0 { "\r\nbuyer: Bo" } else { "" }
+  name: Text = if seed % 10 == 1 {
+    "No One"
+  } else {
+    made_up.people[seed % made_up.people.size].name
+  }
+
+  (marked_listing, marked_name) = (with_marks(listed, edit rng), with_marks(name, edit rng))
+  with_tool(() => {
+    write_file("plain", listed)
+    write_file("marked", marked_listing)
+    for (command, option) in [("report", "--client"), ("draw", "--withdraw")] {
+      expect run_command("{command} marked --from {made_up.start} {option} \"{marked_name}\"")
+        == run_command("{command} plain --from {made_up.start} {option} \"{name}\"")
+    }
+  })
 }
