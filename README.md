@@ -62,7 +62,8 @@ its chain's heading says "not before" instead of "complete by".
 | `same day` | `yes` if the party can't be between homes, so that those sales and its purchases must close together. |
 
 A line that begins with `#` is a comment, but a `#` later in a line is ordinary text. Indenting,
-spacing and capitals don't matter.
+spacing and capitals don't matter. Invisible direction marks (U+061C, U+200E, U+200F, U+202A to
+U+202E and U+2066 to U+2069) are ignored, here and in the names given to `--client` and `--withdraw`.
 
 A client's edition shows only the chains where they have a sale. Other people become "Party 2", and
 homes "Home 3" unless the client is the only seller. The numbers run on from one chain to the next,

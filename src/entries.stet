@@ -36,7 +36,7 @@ pub fn Field.mistake(self, message: Str) -> Mistake { Mistake { line: @line, mes
 
 pub fn read(text: Str) -> Entries {
   var entries = Entries {}, section = Section.top, previous_key = ""
-  for index, line in lines_of(text) {
+  for index, line in lines_of(without_direction_marks(text)) {
     content = unicode.trim(line)
     if content.is_empty() or content.starts_with("#") { continue }
 
@@ -59,6 +59,15 @@ pub fn read(text: Str) -> Entries {
   }
 
   entries
+}
+
+// These marks can't be seen, and often come along with a name that's pasted.
+pub fn without_direction_marks(text: Str) -> Text {
+  unicode.split_where(text, is_direction_mark).join("")
+}
+
+fn is_direction_mark(c: Char) -> Bool {
+  c is '\u{61c}' | '\u{200e}' | '\u{200f}' | '\u{202a}'..='\u{202e}' | '\u{2066}'..='\u{2069}'
 }
 
 // Whatever an editor shows as a new line is one, so that no line can hide inside another.

@@ -6,6 +6,7 @@ import time
 import zone
 import ./calendar { Day }
 import ./edition { Form, Request }
+import ./entries { without_direction_marks }
 import ./listing
 import ./market { PartyId }
 
@@ -69,7 +70,7 @@ fn write(output: Str, out: cli.File?, input: cli.File) {
 }
 
 fn find_party(listed: listing.Listing, name: Text?) -> PartyId? {
-  wanted = try name
+  wanted = without_direction_marks(try name)
   listed.names.find_party(wanted) else fail Failure {
     exit_code: bad_request,
     message: "there's no 'party: {wanted}' in the listing",
