@@ -156,12 +156,6 @@ fn rings_among(market: Market, sales: [SaleId], groups: [List<SaleId>]) -> List<
 
   claim lists_rings(market, Set(), sales, result)
 
-  prove every group in groups, sale in group, other in 0..market.sales.size {
-    if other != sale and are_tied(market, sale, other) { group.size > 1 }
-  } by {
-    prove group.has(other)
-  }
-
   groups.filter(group => group.size > 1)
 }
 

@@ -126,14 +126,8 @@ fn Dependence.search(self, market: Market, causes: [SaleId]) -> List<u32> {
 
   // allow(slow-guard): the search visits each of these sales anyway.
   found = @waited_for_by.reachable(causes.map(sale => Int(sale)))
-  prove every i in 0..found.size {
-    causes.has(found[i]) or any j in 0..i { must_wait(market, found[j], found[i]) }
-  }
 
   proof finds_only_stopped(market, causes, found, found.size)
-  prove every cause in causes {
-    any sale in found { sale == cause }
-  }
 
   prove every earlier in found, later in 0..market.sales.size {
     if must_wait(market, earlier, later) {

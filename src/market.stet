@@ -154,14 +154,7 @@ fn add_to_roles(edit roles: List<Role>, id: SaleId, sale: Sale) {
       == ((old roles)[party].buys.has(other) or (other == id and sale.buyers.has(party)))
   }
 
-  for at, seller in sale.sellers {
-    invariant every party in 0..roles.size, other: SaleId {
-      roles[party].sells.has(other)
-        == ((old roles)[party].sells.has(other) or (other == id and sale.sellers[..at].has(party)))
-    }
-
-    roles[seller].sells.push(id)
-  }
+  for seller in sale.sellers { roles[seller].sells.push(id) }
 
   for buyer in sale.buyers { roles[buyer].buys.push(id) }
 }

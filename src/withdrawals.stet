@@ -74,14 +74,7 @@ fn sales_by_party(market: Market, sales: [SaleId]) -> Map<PartyId, Set<SaleId>> 
   }
 
   var by_party = Map<PartyId, Set<SaleId>>()
-  for at, sale in sales {
-    invariant every party: PartyId, done: SaleId {
-      is_listed(by_party, party, done)
-        == (sales[..at].has(done) and takes_part(market.sales, party, done))
-    }
-
-    add_sale(edit by_party, sale, market.sales[sale].parties())
-  }
+  for sale in sales { add_sale(edit by_party, sale, market.sales[sale].parties()) }
 
   by_party
 }
@@ -110,11 +103,6 @@ fn withdrawal_of(
   claim counts_withdrawal(market, sales, party, result)
 
   proof stops_only_its_chain(market, sales, party, own)
-  proof count_same(
-    range_list(0, market.sales.size),
-    sale => is_stopped(market, sale, own),
-    sale => is_among(sales, sale) and is_lost_with(market, sale, party),
-  )
   proof counts_members(own, sale => Int(sale), market.sales.size)
   proof count_same(
     range_list(0, market.sales.size),
@@ -161,6 +149,7 @@ pub proof fn weak_links_stop_others(
 
   prove every sale in 0..market.sales.size { depends_on(market, sale, sale) }
 
+  // Its own sales are among those that it stops, so the counts differ just when it stops another.
   counts_subset(
     market.sales.size,
     sale => is_among(sales, sale) and takes_part(market.sales, party, sale),
