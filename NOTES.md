@@ -2,8 +2,8 @@
 
 ## Open questions about the spec
 - **Is a note part of another home's "whole address"?** Taken as yes, since a `#` later in a line is
-  ordinary text. So if the other home is listed as `3 Oak Lane # empty`, the seller of "Flat 2, 3 Oak
-  Lane" is shown that address.
+  ordinary text. So if the other home is listed as `3 Oak Lane # empty`, the seller of
+  "Flat 2, 3 Oak Lane" is shown that address.
 - **Does "spacing doesn't matter" cover a space that's left out?** Taken as no, as in the rest of
   the listing: any run of spaces is one space, but "BoLarsen" doesn't hold "Bo Larsen".
 

@@ -18,9 +18,10 @@ a bad option or a file that can't be read, and 3 if the output can't be written.
 is shown in the output, and isn't an error.
 
 A party that both sells and buys links all its sales into one chain, whether or not they wait for
-each other. A party that buys nothing, such as a builder, or sells nothing, links none. It appears in
-each chain where it has a sale, and there only that chain's sales count toward what its withdrawal
-would stop. `--withdraw` acts on all of its chains. Chains are in the order of their first property.
+each other. A party that buys nothing, such as a builder, or sells nothing, links none. It appears
+in each chain where it has a sale, and there only that chain's sales count toward what its
+withdrawal would stop. `--withdraw` acts on all of its chains. Chains are in the order of their
+first property in the listing.
 
 A date is unsure if its sale, or any sale that it depends on, has no buyer, an overdue step, or an
 unfinished step with no due date. It then says "or later", its house is amber instead of green, and
@@ -95,9 +96,9 @@ Proved, for any listing once it has been read:
   sales, and are never free together from the day that it gives, though they would be without any
   one of them. That day is the start, a step's due date or the date of a sale that they wait for.
 - **Steps and withdrawals.** The number that a step holds up is its own sale and all that depend on
-  it, however indirectly. A withdrawal stops the party's sales, all that depend on them and no
-  others, under `--withdraw`. Its count in each chain is the number of those that are in that chain.
-  It breaks a chain exactly when it stops a sale there that the party isn't in.
+  it, however indirectly. `--withdraw` stops the party's sales, all that depend on them and no
+  others. In each chain, a withdrawal is counted against just those that are in that chain, and it
+  breaks the chain exactly when any of them is a sale that the party isn't in.
 - **Days between homes** are the nights on which a party has sold all its homes and is waiting for
   one that it will get, with or without a withdrawal.
 - **Chains.** The agent's edition has every sale in exactly one chain, with all that it depends on
