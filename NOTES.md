@@ -1,11 +1,9 @@
 # Notes
 
 ## Open questions about the spec
-- **Is a note part of another home's "whole address"?** Taken as yes, since a `#` later in a line is
-  ordinary text. So if the other home is listed as `3 Oak Lane # empty`, the seller of
-  "Flat 2, 3 Oak Lane" is shown that address.
-- **Does "spacing doesn't matter" cover a space that's left out?** Taken as no, as in the rest of
-  the listing: any run of spaces is one space, but "BoLarsen" doesn't hold "Bo Larsen".
+- **Does "any later day would do" reach the calendar's last day?** Dates stop at Fri 31 Dec 9999, so
+  an office that's closed on Fridays would give every step a last chance of the day before. Taken as
+  no: a step has no last chance if only closed weekdays are left after it.
 
 ## Rules that must always hold
 1. No purchase is dated before a sale that it depends on.
@@ -13,10 +11,14 @@
 3. Nobody is given a date on which they can't move.
 4. Every date is the earliest that works, and a sale is left without one only if none works.
 5. Outside the client's own name, a client's edition contains no other party's name or address.
+   That goes for `draw`, `report` and `chase`.
 6. An unfinished step is counted against every sale that it stops, and no other.
 7. A date says "or later" exactly when it's unsure.
 8. Every sale is in one chain, with all that it depends on, and a withdrawal is counted there
    against every sale that it stops, and no other.
+9. A step due on its needed-by day never delays its chain's end or costs a sale its date, and one due
+   a day later always does one or the other.
+10. A step due on its last chance costs no sale its date, and one due a day later does.
 
 ## Other rules
 - A sale doesn't fall through when its seller's purchase does, since the seller could still sell and
@@ -26,6 +28,9 @@
   swap homes may get different dates, with no conflict, if one has `sell first: no`.
 - The home that a client is buying is another party's address, and so is a home that the client
   sells with someone else.
+- Another's name or address also counts by the part before its first `#`, unless that's blank. So
+  "3 Oak Lane # empty" hides "Flat 2, 3 Oak Lane", and "Flat #2, Mill Lane" hides "Flat 4, Elm Road".
+- A space that's left out isn't spacing, so "BoLarsen" doesn't hold "Bo Larsen".
 - A client may see other parties' dates: a conflict gives the available dates of those that it
   names, under their aliases.
 - A purchase may close on the same day as the sale that it depends on, and a sale on the day that
@@ -39,8 +44,13 @@
 - The number of sales that a step holds up includes its own.
 - A withdrawal "breaks the chain" if it stops a sale of that chain that the party isn't in. Those of
   them that stop the most there are drawn as the weakest links, unless that's everyone in the chain.
-- `--withdraw` leaves the steps and the weak links out of that party's chains. It changes nothing in
-  the edition of a client who shares no chain with that party.
+- `--withdraw` leaves the steps and the weak links out of that party's chains in `draw` and `report`,
+  but `chase` lists the survivors' steps. It changes nothing in the edition of a client who shares no
+  chain with that party.
+- A chain in which some sales have no date still has an end, which is the latest date of the others.
+- In the picture, days to spare are red only if there are 0, even on an overdue step.
+- If the time zone can't be told, `--from` is needed, and today is the date in the last zone to reach
+  it. So a step that counts from today may show a day more to spare than it has.
 - A client's chains are numbered from 1, and the title is "Your chain" even if there are several.
 - "Days between homes" runs from a party's last sale to its first purchase. A purchase that has no
   date or falls through is passed over. It isn't shown if none is left, or if any of the party's
