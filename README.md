@@ -74,9 +74,10 @@ Repairs, Deposit or Contract, and otherwise as "Other step".
 
 The client's own home gets its alias too, as in "Home 1 (your sale)", if its address holds a `#`,
 the whole name of any other party in the listing, or the whole address of any home that the client
-doesn't sell alone. A name or address doesn't count if a letter or digit touches it, so "13 Oak
-Lane" doesn't hold "3 Oak Lane". **Any other note in the address, and the client's own name, print
-as typed,** so "12 Elm Road (chase Bo)" would show Bo Larsen's first name.
+doesn't sell alone. Such a name or address also counts by the part before its first `#`, unless
+that's blank. It doesn't count if a letter or digit touches it, so "13 Oak Lane" doesn't hold "3 Oak
+Lane". **Any other note in the address, and the client's own name, print as typed,** so "12 Elm Road
+(chase Bo)" would show Bo Larsen's first name.
 
 ## What's proved, and what's tested
 
@@ -110,7 +111,7 @@ Proved, for any listing once it has been read:
   wording (for the same kinds of step) and other people's names and addresses are, apart from
   whether the client's own home gets its address or its alias. The only words that it takes from the
   listing are the client's name, whoever that mentions, and the address of a home they sell alone
-  that holds no `#` and nobody else's whole name or address.
+  that holds no `#` and nobody else's name or address, either whole or up to its first `#`.
 
 The proofs rely on those that come with Stet's graph library, and say nothing of a run that panics.
 They stop before the wording and the drawing.

@@ -11,17 +11,21 @@ spec fn sells_alone(market: Market, client: Int, sale: Int) -> Bool {
     and market.sales[sale].sellers[0] == client
 }
 
+// Whether an address holds the whole of a name or address, or what comes before its first #.
+spec fn mentions(address: Str, words: Str) -> Bool {
+  before_note = key(words.cut('#').0)
+  holds(key(address), key(words)) or (before_note.size > 0 and holds(key(address), before_note))
+}
+
 // Whether a client is shown a home's address in place of its alias.
 spec fn may_see(market: Market, real: Names, client: Int, sale: Int) -> Bool {
   opaque
   sells_alone(market, client, sale)
     and real.addresses.get(sale) is some(address)
     and not address.has('#')
-    and (every party, name in real.parties {
-      party == client or not holds(key(address), key(name))
-    })
+    and (every party, name in real.parties { party == client or not mentions(address, name) })
     and every other, elsewhere in real.addresses {
-      sells_alone(market, client, other) or not holds(key(address), key(elsewhere))
+      sells_alone(market, client, other) or not mentions(address, elsewhere)
     }
 }
 
@@ -57,27 +61,43 @@ fn own_addresses(market: Market, real: Names, client: PartyId) -> List<Text?> {
 
 // Every other party's name, and the address of each home that the client doesn't sell alone.
 fn secrets_from(market: Market, real: Names, client: PartyId) -> Phrases {
-  claim every party, name in real.parties { party == client or result.all.has(key(name)) }
+  claim every party, name in real.parties { party == client or has_keys_of(result.all, name) }
   claim every sale, address in real.addresses {
-    sells_alone(market, client, sale) or result.all.has(key(address))
+    sells_alone(market, client, sale) or has_keys_of(result.all, address)
   }
 
   claim every secret in result.all {
-    (any party, name in real.parties { party != client and secret == key(name) })
+    (any party, name in real.parties { party != client and is_key_of(secret, name) })
       or any sale, address in real.addresses {
-        not sells_alone(market, client, sale) and secret == key(address)
+        not sells_alone(market, client, sale) and is_key_of(secret, address)
       }
   }
 
   names = List
     .filled_by(real.parties.size, party => party)
     .filter(party => party != client)
-    .map(party => key(real.parties[party]))
+    .flat_map(party => keys_of(real.parties[party]))
   addresses = List
     .filled_by(real.addresses.size, sale => sale)
     .filter(sale => market.sales[sale].sellers != [client])
-    .map(sale => key(real.addresses[sale]))
+    .flat_map(sale => keys_of(real.addresses[sale]))
   Phrases(names + addresses)
+}
+
+spec fn is_key_of(secret: Str, words: Str) -> Bool {
+  secret == key(words) or (secret.size > 0 and secret == key(words.cut('#').0))
+}
+
+spec fn has_keys_of(secrets: Set<Text>, words: Str) -> Bool {
+  before_note = key(words.cut('#').0)
+  secrets.has(key(words)) and (before_note.size == 0 or secrets.has(before_note))
+}
+
+// A name or address counts as a whole, and by the part before its first # unless that's blank.
+fn keys_of(words: Str) -> List<Text> {
+  (before, some(_)) = words.cut('#') else return [key(words)]
+  before_note = key(before)
+  if before_note.is_empty() { [key(words)] } else { [key(words), before_note] }
 }
 
 // Aliases are numbered along the chains that are shown, so they say nothing of any others.

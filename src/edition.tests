@@ -144,6 +144,37 @@ test "an address is hidden wherever it has a #" {
   expect anns_report(address) == anns_report("Elm").replace("Elm", "Home 1")
 }
 
+// Ann sells one home, and buys the other from its owner.
+fn is_hidden_from_ann(own: Str, other: Str, owner: Str) -> Bool {
+  listed = listing.read("""
+    property: {own}
+    seller: Ann
+    property: {other}
+    seller: {owner}
+    buyer: Ann
+    party: Ann
+    available: any day
+    sell first: yes
+    party: {owner}
+    available: any day
+    """)
+
+  request = Request { form: each(Form.all), start: 0, today: 0, client: 0 }
+  make(listed.market, listed.names, request).contains("Home 1 (your sale)")
+}
+
+test "another's name or address counts by the part before its first #" {
+  note = each(" # empty", "#empty", "\u{a0} #", " # keys # at 5")
+  expect is_hidden_from_ann("Flat 2, 3 OAK Lane", "3 Oak Lane{note}", "Bo")
+  expect is_hidden_from_ann("Elm (ring Bo Larsen)", "Oak", "Bo Larsen{note}")
+  expect not is_hidden_from_ann("13 Oak Lane", "3 Oak Lane{note}", "Bo")
+  expect not is_hidden_from_ann("Elm (empty, BoLarsen)", "Oak{note}", "Bo Larsen{note}")
+}
+
+test "a blank before a # hides nothing" {
+  expect not is_hidden_from_ann("Flat 2, (Elm)", "#4 Fir Road", "# cash")
+}
+
 test "a conflict is explained to a client without names" {
   expect spring_for(8, :text).contains("suits both Party 1 and The Costas (you) on or after")
 }

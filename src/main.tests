@@ -338,6 +338,67 @@ test "a client isn't shown an address that holds another's whole name or address
   )
 }
 
+test "a client isn't shown an address that holds another's name or address up to its #"
+    with scenarios {
+  listed = """
+    property: Flat 2, 3 Oak Lane
+      seller: Ann
+      buyer: Bo
+    property: 8 Elm Road (ring Di Moore)
+      seller: Ann
+      buyer: Bo
+      todo: Survey
+      due: 2026-03-03
+    property: 13 Oak Lane
+      seller: Ann
+      buyer: Bo
+      todo: Searches
+      due: 2026-03-04
+    property: 3 Oak Lane # empty
+      seller: Cy
+      buyer: Ann
+      todo: Contract
+      due: 2026-03-05
+    property: #4 Fir Road
+      seller: Di Moore # cash
+      buyer: Ed
+    party: Ann
+      available: any day
+      sell first: no
+    party: Bo
+      available: any day
+    party: Cy
+      available: any day
+    party: Di Moore # cash
+      available: any day
+    party: Ed
+      available: any day
+    """
+
+  expect_printed(
+    listed,
+    "--from 2026-03-02 --client Ann",
+    """
+      Your chain, Ann
+      Earliest workable dates from Mon 2 Mar 2026, if every step is finished in time
+
+      Chain 1: 4 sales, complete by Thu 5 Mar 2026
+        Mon 2 Mar 2026       Home 1 (your sale)
+                             Ann (you) -> Party 1
+        Tue 3 Mar 2026       Home 2 (your sale)
+                             Ann (you) -> Party 1
+                             To do: Survey (due Tue 3 Mar 2026, holds up 1 sale)
+        Wed 4 Mar 2026       13 Oak Lane (your sale)
+                             Ann (you) -> Party 1
+                             To do: Searches (due Wed 4 Mar 2026, holds up 1 sale)
+        Thu 5 Mar 2026       Home 4 (your purchase)
+                             Party 2 -> Ann (you)
+                             To do: Contract (due Thu 5 Mar 2026, holds up 1 sale)
+
+      """,
+  )
+}
+
 test "a date that hangs on an unsold home, or an overdue or undated step, says 'or later'"
     with scenarios {
   listed = """

@@ -35,12 +35,17 @@ fn holds(address: Str, words: Str) -> Bool {
   }
 }
 
+fn mentions(address: Str, words: Str) -> Bool {
+  before_note = words.cut('#').0.trim()
+  holds(address, words) or (before_note != "" and holds(address, before_note))
+}
+
 fn Agency.shows_address(self, client: Int, home: Int) -> Bool {
   address = @homes[home].address
   @homes[home].sellers == [client]
     and not address.contains("#")
-    and @people.all(person => person == @people[client] or not holds(address, person.name))
-    and @homes.all(other => other.sellers == [client] or not holds(address, other.address))
+    and @people.all(person => person == @people[client] or not mentions(address, person.name))
+    and @homes.all(other => other.sellers == [client] or not mentions(address, other.address))
 }
 
 // A client's aliases are numbered in the order of the agent's own report.
