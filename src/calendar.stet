@@ -60,7 +60,41 @@ pub fn Closures.skip(self, day: Day) -> DayOrNone {
     if span.first <= day <= span.last { return span.last + 1 }
   }
 
-  if @weekdays.any(weekday => Int(weekday) == (day + 3).floor_mod(7)) { day + 1 } else { day }
+  if @has_weekday_of(day) { day + 1 } else { day }
+}
+
+// A search that goes backward ends on the day before the first if it finds nothing.
+pub type DayOrEarlier = Int where first_day - 1 <= it <= last_day
+
+// Returns the last day that's in one of the spans and isn't after `until`.
+pub fn last_within(spans: [Span], until: Day) -> DayOrEarlier {
+  claim result <= until
+  claim result < first_day or covers(spans, result)
+  claim every day in result + 1..=until { not covers(spans, day) }
+
+  var last: DayOrEarlier = first_day - 1
+  for span in spans {
+    if span.first <= until { last = max(last, min(span.last, until)) }
+  }
+
+  last
+}
+
+// Returns `day` if it's open, and otherwise the day before the closure that it's in.
+pub fn Closures.skip_back(self, day: Day) -> DayOrEarlier {
+  claim result <= day
+  claim (result == day) == not is_closed(self, day)
+  claim every skipped in result + 1..=day { is_closed(self, skipped) }
+
+  for span in @spans {
+    if span.first <= day <= span.last { return span.first - 1 }
+  }
+
+  if @has_weekday_of(day) { day - 1 } else { day }
+}
+
+pub fn Closures.has_weekday_of(self, day: Day) -> Bool {
+  @weekdays.any(weekday => Int(weekday) == (day + 3).floor_mod(7))
 }
 
 // Reads a date such as 2027-03-05.

@@ -22,3 +22,13 @@ test "a holiday is skipped whole" {
   expect easter.skip(on("2027-03-25")) == on("2027-03-25")
   expect easter.skip(on("2027-03-26")) == on("2027-03-30")
 }
+
+test "the last day is found among unsorted spans" {
+  spans = [Span { first: 20, last: 25 }, Span { first: 5, last: 9 }]
+  expect [30, 20, 19, 4].map(day => Int(last_within(spans, Day(day)))) == [25, 20, 9, first_day - 1]
+}
+
+test "a closure is skipped backward too" {
+  closures = Closures { weekdays: [:thursday], spans: [Span { first: 3, last: 5 }] }
+  expect [7, 6, 5, 3].map(day => Int(closures.skip_back(Day(day)))) == [6, 6, 2, 2]
+}

@@ -96,6 +96,17 @@ pub fn Dependence.needed_by(self, market: Market, sale: SaleId) -> List<SaleId> 
 // library doesn't prove that, so it only decides the order in which sales are listed.
 pub fn Dependence.ranks(self) -> List<u32> { @waits_for.strongly_connected_components().labels }
 
+// A number for each sale, which is lower than for those that it depends on, and runs backward round
+// a ring. That only decides how soon a search settles.
+pub fn Dependence.backward_order(self) -> List<Int> {
+  var places = List.filled(@waited_for_by.node_count, 0)
+  for place, sale in @waited_for_by.postorder(List.filled_by(places.size, sale => sale)) {
+    places[sale] = place
+  }
+
+  places
+}
+
 // These sales, and every sale that waits for one of them, however indirectly.
 pub fn Dependence.stopped_with(self, market: Market, causes: [SaleId]) -> List<SaleId> {
   proved require @is_of(market)

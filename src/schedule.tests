@@ -3,7 +3,7 @@ import ./market { Party }
 import ./samples { Diary, Mover, Movers, day_count, depends, home_count, market_of }
 
 // In the model, `day_count` stands for no day.
-fn breaks_no_rule(movers: [Mover], diary: Diary, days: [Int]) -> Bool {
+pub fn breaks_no_rule(movers: [Mover], diary: Diary, days: [Int]) -> Bool {
   for home, day in days {
     if day == day_count { continue }
     if not diary.is_open(day) { return false }
