@@ -92,6 +92,16 @@ pub fn Agency.homes_of(self, person: Int) -> List<Int> {
   @all_homes().filter(home => @people_in([home]).has(person))
 }
 
+// A home's unfinished steps, which begin with finding a buyer if it has none.
+pub fn Agency.steps_of(self, home: Int) -> List<Task> {
+  var steps = @homes[home].tasks
+  if @homes[home].buyers.is_empty() {
+    steps.insert(0, Task { text: "Find a buyer", kind: "Find a buyer" })
+  }
+
+  steps
+}
+
 fn Agency.pays_with(self, purchase: Int, sale: Int) -> List<Int> {
   @homes[purchase].buyers.filter(buyer => @people[buyer].must_sell.has(sale))
 }

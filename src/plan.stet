@@ -123,7 +123,7 @@ pub fn Plan.has_unsure_date(self, sale: SaleId) -> Bool {
   @outcome(sale) is :dated(_) and @unsure.has(sale)
 }
 
-fn Plan.closing_day(self, sale: SaleId) -> DayOrNone {
+pub fn Plan.closing_day(self, sale: SaleId) -> DayOrNone {
   if @fallen.has(sale) { no_day } else { @days[sale] }
 }
 

@@ -22,7 +22,8 @@ fn Agency.ready_day(self, home: Int) -> Int {
 // Goes through the calendar, and on each day closes every sale that can close.
 fn Agency.closing_days(self) -> List<Int?> {
   var days: List<Int?> = @homes.map(_ => none)
-  for day in 0..horizon {
+  last_ready = @all_homes().map(home => @ready_day(home)).max() else 0
+  for day in 0..max(horizon, last_ready + 7) {
     var closing = @all_homes().filter(home => {
       days[home] is none and @ready_day(home) <= day and @can_move(@people_in([home]), day)
     })
@@ -130,6 +131,46 @@ pub fn Truth.nights_between_homes(self, person: Int, fallen: [Int]) -> Int {
 
 fn Truth.has_closed(self, home: Int, night: Int, fallen: [Int]) -> Bool {
   not fallen.has(home) and @days[home] is some(day) and day <= night
+}
+
+// What would be true if only this step's due date were changed.
+fn Truth.if_due(self, home: Int, step: Int, due: Int) -> Truth {
+  var changed = @agency
+  changed.homes[home].tasks = @agency.steps_of(home)
+  changed.homes[home].tasks[step].due = due
+  Truth { ..self, agency: changed, days: changed.closing_days() }
+}
+
+fn Truth.end_of(self, homes: [Int]) -> Int? { homes.filter_map(home => @days[home]).max() }
+
+pub data LastChance { day: Int, conflict_at: Int }
+pub data StepLimits { needed_by: Int, to_spare: Int, last_chance: LastChance? }
+
+// Tries each later due date in turn. Returns none if the step's sale has fallen or has no date.
+pub fn Truth.limits_of(self, home: Int, step: Int, fallen: [Int]) -> StepLimits? {
+  dated = @agency.all_homes().filter(other => @days[other] is not none and not fallen.has(other))
+  if not dated.has(home) { return none }
+
+  chain = @chain_of(home).filter(other => dated.has(other))
+  var needed_by = try @days[home], last_chance: LastChance? = none
+  for due in needed_by + 1..=horizon {
+    then = @if_due(home, step, due)
+    lost = dated.filter(other => then.days[other] is none)
+    if not lost.is_empty() {
+      conflict_at = lost.first_where(other => then.is_in_conflict(other)) else panic("one does")
+      last_chance = LastChance { day: due - 1, conflict_at }
+      break
+    }
+
+    if then.end_of(chain) == @end_of(chain) { needed_by = due }
+  }
+
+  from = match @agency.steps_of(home)[step].due {
+    some(due) if due >= @agency.today or due >= 0 => due
+    else => if @agency.today > 0 { 0 } else { @agency.today }
+  }
+
+  StepLimits { needed_by, to_spare: needed_by - from, last_chance }
 }
 
 // A test of made-up agencies is only as good as they are varied.

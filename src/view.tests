@@ -1,7 +1,7 @@
 // What an edition of a made-up agency has to say, in either form. Like the Truth that it's worded
 // from, it calls none of the program's code.
 import unicode
-import ./agency { Agency, Period, Task }
+import ./agency { Agency, Period }
 import ./truth { Truth }
 
 pub data View {
@@ -176,13 +176,8 @@ pub data Todo { text: Text, remarks: List<Text>, held_up: Int }
 pub fn View.todos(self, home: Int) -> List<Todo> {
   if @has_withdrawal(home) { return [] }
 
-  var tasks = @truth.agency.homes[home].tasks
-  if @truth.agency.homes[home].buyers.is_empty() {
-    tasks.insert(0, Task { text: "Find a buyer", kind: "Find a buyer" })
-  }
-
   held_up = @truth.stopped_with([home]).size
-  tasks.map(task => {
+  @truth.agency.steps_of(home).map(task => {
     var remarks = List<Text>()
     if task.due is some(day) {
       is_overdue = day < @truth.agency.today and day < 0
