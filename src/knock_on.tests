@@ -1,0 +1,48 @@
+import ./agency { Agency, seed_count }
+import ./listing
+import ./truth { Truth }
+
+test "the sale that's named is the first that would be in conflict a day later" {
+  made_up = Agency(each(0..seed_count))
+  truth = Truth(made_up)
+  start = made_up.start.day_number()
+  plan = Plan(listing.read(made_up.listing()).market, start, today: start)
+  slack = Slack(plan)
+  for chain in plan.chains {
+    named = first_conflicts(plan, slack, chain)
+    for home in chain.sales {
+      for step in 0..plan.market.sales[home].steps.size {
+        expect named.get(home).map(sale => Int(sale))
+          == truth.limits_of(home, step, [])?.last_chance?.conflict_at
+      }
+    }
+  }
+}
+
+// Ann's sale pays for Ash and Birch. Bo sells Ash to buy Cedar, and Cy sells Birch to buy it too.
+// The homes are listed backward, and only Elm has a step.
+fn named_with(bo_until: Str, birch_buyer_until: Str) -> Text {
+  listed = listing.read("""
+    property: Cedar\nseller: Di\nbuyer: Bo\nbuyer: Cy
+    property: Birch\nseller: Cy\nbuyer: Ann\nbuyer: Ed
+    property: Ash\nseller: Bo\nbuyer: Ann
+    property: Elm\nseller: Ann\nbuyer: Al\ntodo: Survey
+    party: Al\navailable: any day
+    party: Ann\navailable: any day\nsell first: yes
+    party: Bo\navailable: until {bo_until}\nsell first: yes
+    party: Cy\navailable: any day\nsell first: yes
+    party: Di\navailable: any day
+    party: Ed\navailable: until {birch_buyer_until}
+    """)
+
+  plan = Plan(listed.market, 0, today: 0)
+  listed.names.addresses[first_conflicts(plan, Slack(plan), plan.chains[0])[3]]
+}
+
+test "a sale behind a conflict is named only if it would have a conflict of its own" {
+  // Birch would still close, too late for Bo to buy Cedar.
+  expect named_with("2027-03-10", "2027-03-31") == "Cedar"
+
+  // Neither Ash nor Birch would close, so no date would put Cedar back.
+  expect named_with("2027-03-10", "2027-03-10") == "Birch"
+}
