@@ -11,11 +11,12 @@ Build it with `stet build -o tmp/homechain`, and then:
     tmp/homechain draw examples/spring.txt --from 2027-03-01 --client "Priya Shah" --out tmp/priya.svg
     tmp/homechain draw examples/spring.txt --from 2027-03-01 --withdraw "Tom Okafor" --out tmp/if.svg
     tmp/homechain report examples/spring.txt --from 2027-03-01
+    tmp/homechain chase examples/spring.txt --from 2027-03-01
 
-`draw` makes an SVG and `report` makes text. Both take every option, once each, and print unless there's an
-`--out`. Without `--from`, dates begin today. The exit code is 1 for a mistake in the listing, 2 for
-a bad option or a file that can't be read, and 3 if the output can't be written. A conflict of dates
-is shown in the output, and isn't an error.
+`draw` makes an SVG, and `report` and `chase` make text. All take every option, once each, and print
+unless there's an `--out`. Without `--from`, dates begin today. The exit code is 1 for a mistake in
+the listing, 2 for a bad option or a file that can't be read, and 3 if the output can't be written.
+A conflict of dates is shown in the output, and isn't an error.
 
 A party that both sells and buys links all its sales into one chain, whether or not they wait for
 each other. A party that buys nothing, such as a builder, or sells nothing, links none. It appears
@@ -26,6 +27,27 @@ first property in the listing.
 A date is unsure if its sale, or any sale that it depends on, has no buyer, an overdue step, or an
 unfinished step with no due date. It then says "or later", its house is amber instead of green, and
 its chain's heading says "not before" instead of "complete by".
+
+## Which step to chase
+
+`chase` lists each chain's unfinished steps, beginning with those that have the fewest days to spare:
+
+      1 day to spare       1 Ash Road: Mortgage offer
+                           due Thu 12 Mar 2026, needed by Fri 13 Mar 2026
+                           last chance Fri 13 Mar 2026, or dates conflict at 3 Cedar Road
+
+Each limit supposes that only that step's due date changes. A chain's end is its latest sale's date.
+- **Needed by** is the latest due date with which no sale loses its date and the chain ends no later.
+  **Sales may still move within the chain,** so a step that's in time for the chain can put back its
+  own sale, and those that wait for it.
+- **Days to spare** are the calendar days from its due date to that day. If it's overdue or has no
+  due date, they count from today, or from `--from` if that's past.
+- **Last chance** is the latest due date with which no sale loses its date, and is left out if any
+  later day would do. It names the sale that a day later would lose its date and say "Dates
+  conflict", or the first in the listing if several would.
+
+Rings, closed days and gaps in availability all count. A sale that has no date limits nothing, and
+its steps come last, with no limits. With `--withdraw`, the sales that fall through are left out.
 
 ## The listing
 

@@ -1,5 +1,6 @@
 // Makes the whole of what the command prints or saves.
 import ./calendar { Day }
+import ./chase
 import ./client { agree_on_own, names_for }
 import ./market { Market, PartyId, is_involved, takes_part }
 import ./names { Names }
@@ -8,7 +9,7 @@ import ./plan { Plan }
 import ./report
 import ./withdrawals { is_lost_with }
 
-pub type Form = svg | text
+pub type Form = svg | text | chase
 
 pub data Request {
   form: Form,
@@ -52,6 +53,7 @@ fn write(dated: Plan, shown: Names, form: Form) -> Text {
   match form {
     :svg => picture.svg(dated, shown)
     :text => report.text(dated, shown)
+    :chase => chase.text(dated, shown)
   }
 }
 

@@ -22,6 +22,7 @@ data Options {
 type Command =
   | draw(listing: cli.File)    // draw the chains as SVG
   | report(listing: cli.File)  // list the chains as text
+  | chase(listing: cli.File)   // list the unfinished steps by how long each can slip
 
 Options is cli.Cli {
   from as "--from DATE",
@@ -49,7 +50,7 @@ fn read_listing(file: cli.File) -> listing.Listing {
 
 fn today(has_start: Bool) -> Day {
   local = zone.local(system.time_zone()) catch e {
-    // Then it only decides what's overdue. This is the date in the last time zone to reach it.
+    // Then it moves no sale's date. This is the date in the last time zone to reach it.
     if has_start { return time.date(Clock.now() - 12h).day_number() }
     fail Failure { exit_code: bad_request, message: "can't tell today's date, so give --from: {e}" }
   }
@@ -81,6 +82,7 @@ fn run(options: Options) {
   (form, file) = match options.command {
     :draw(named) => (Form.svg, named)
     :report(named) => (Form.text, named)
+    :chase(named) => (Form.chase, named)
   }
 
   listed = read_listing(file)

@@ -2,6 +2,7 @@
 import random { Rng }
 import server/scenarios { CommandResult, move_clock, read_file, run_command, write_file }
 import ./agency { Agency, seed_count }
+import ./chase { expect_chase }
 import ./picture { expect_picture }
 import ./report { expect_report }
 import ./truth { Truth }
@@ -691,10 +692,12 @@ fn expect_edition(expected: View) {
   write_file("made-up", made_up.listing())
   printed = run_command("report made-up {expected.options()}").stdout
   drawn = run_command("draw made-up {expected.options()}").stdout
+  chased = run_command("chase made-up {expected.options()}").stdout
   expect_report(expected, printed)
+  expect_chase(expected, chased, printed)
   expect_picture(expected, drawn)
   for word in expected.secrets() {
-    expect not printed.contains(word) and not drawn.contains(word)
+    expect not printed.contains(word) and not drawn.contains(word) and not chased.contains(word)
   }
 }
 

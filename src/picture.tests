@@ -88,7 +88,7 @@ fn house_words(expected: View, home: Int) -> Text {
   }
 
   for todo in expected.todos(home) {
-    words.push("{todo.held_up} {todo.text} {todo.remarks.join(" ")}")
+    words.push("{todo.held_up} {todo.text} {todo.remarks().join(" ")}")
   }
 
   words.push(expected.outcome(home))

@@ -7,8 +7,14 @@ import ./names { Names }
 import ./plan { Plan }
 import ./wording
 
-pub fn text(plan: Plan, names: Names) -> Text {
-  all_lines(plan, names).map(line => "{printf.replace_control_chars(line)}\n").join("")
+pub fn text(plan: Plan, names: Names) -> Text { printable(all_lines(plan, names)) }
+
+pub fn printable(lines: [Text]) -> Text {
+  lines.map(line => "{printf.replace_control_chars(line)}\n").join("")
+}
+
+pub fn chain_heading(plan: Plan, names: Names, chain: Chain, number: Int) -> Text {
+  "Chain {number}: {wording.chain_text(plan, names, chain)}"
 }
 
 fn all_lines(plan: Plan, names: Names) -> List<Text> {
@@ -22,7 +28,7 @@ fn all_lines(plan: Plan, names: Names) -> List<Text> {
 
   var lines: List<Text> = [names.title, wording.start_text(plan)]
   for index, chain in plan.chains {
-    lines.extend(["", "Chain {index + 1}: {wording.chain_text(plan, names, chain)}"])
+    lines.extend(["", chain_heading(plan, names, chain, index + 1)])
     lines.append(chain_body(plan, names, chain))
   }
 
@@ -53,7 +59,7 @@ fn conflict_lines(plan: Plan, names: Names, conflict: Conflict) -> List<Text> {
   })
 }
 
-const date_width = 21
+pub const date_width = 21
 
 fn date_line(plan: Plan, names: Names, sale: SaleId) -> Text {
   "  {wording.outcome_text(plan.outcome(sale)).pad_end(date_width)}{names.addresses[sale]}"

@@ -32,7 +32,7 @@ fn chain_lines(expected: View, chain: [Int], shown: Str) -> List<Text> {
     lines.push(first_line(expected, home))
     lines.push("{mark}{expected.named(listed.sellers)} -> {buyers}")
     for todo in expected.todos(home) {
-      lines.push("To do: {todo.text} ({todo.remarks.join(", ")})")
+      lines.push("To do: {todo.text} ({todo.remarks().join(", ")})")
     }
   }
 

@@ -2,7 +2,7 @@
 // from, it calls none of the program's code.
 import unicode
 import ./agency { Agency, Period }
-import ./truth { Truth }
+import ./truth { StepLimits, Truth }
 
 pub data View {
   truth: Truth,
@@ -10,17 +10,22 @@ pub data View {
   chains: List<List<Int>>,
   names: List<Text>,
   addresses: List<Text>,
+  limits: List<List<StepLimits?>>,  // for each step of each home
   withdrawn: Int? = none,
   client: Int? = none,
 }
 
 pub fn View.new(truth: Truth, withdrawn: Int? = none) -> View {
+  fallen: List<Int> = withdrawn.map(person => truth.stopped_by(person)) else []
   View {
     truth,
     title: agency.title,
     chains: Set.of(truth.agency.all_homes().map(home => truth.chain_of(home))).keys(),
     names: truth.agency.people.map(person => person.name),
     addresses: truth.agency.homes.map(home => home.address),
+    limits: truth.agency.all_homes().map(home => {
+      List.filled_by(truth.agency.steps_of(home).size, step => truth.limits_of(home, step, fallen))
+    }),
     withdrawn,
   }
 }
@@ -126,7 +131,7 @@ fn joined(items: [Text]) -> Text {
 
 pub fn View.named(self, people: [Int]) -> Text { joined(people.map(person => @names[person])) }
 
-fn View.day(self, day: Int) -> Text {
+pub fn View.day(self, day: Int) -> Text {
   date = @truth.agency.date(day)
   month = "JanFebMarAprMayJunJulAugSepOctNovDec"[3 * date.month - 3..3 * date.month]
   "{@truth.agency.weekday(day)[..3]} {date.day} {month} {date.year}"
@@ -171,22 +176,31 @@ pub fn View.summary(self, chain: [Int]) -> Text {
 }
 
 // An unfinished step's wording, and what's said of it.
-pub data Todo { text: Text, remarks: List<Text>, held_up: Int }
+pub data Todo { text: Text, due: Text?, held_up: Int, limits: StepLimits? }
 
-pub fn View.todos(self, home: Int) -> List<Todo> {
-  if @has_withdrawal(home) { return [] }
+pub fn Todo.remarks(self) -> List<Text> {
+  holds_up = "holds up {counted(@held_up, "sale")}"
+  if @due is some(due) { [due, holds_up] } else { [holds_up] }
+}
 
+pub fn View.steps(self, home: Int) -> List<Todo> {
   held_up = @truth.stopped_with([home]).size
-  @truth.agency.steps_of(home).map(task => {
-    var remarks = List<Text>()
-    if task.due is some(day) {
+  tasks = @truth.agency.steps_of(home)
+  List.filled_by(tasks.size, at => {
+    task = tasks[at]
+    due = task.due.map(day => {
       is_overdue = day < @truth.agency.today and day < 0
-      remarks.push(if is_overdue { "overdue since {@day(day)}" } else { "due {@day(day)}" })
-    }
+      if is_overdue { "overdue since {@day(day)}" } else { "due {@day(day)}" }
+    })
 
-    remarks.push("holds up {counted(held_up, "sale")}")
-    Todo { text: if @client is none { task.text } else { task.kind }, remarks, held_up }
+    text = if @client is none { task.text } else { task.kind }
+    Todo { text, due, held_up, limits: @limits[home][at] }
   })
+}
+
+// The steps that a report or a picture shows.
+pub fn View.todos(self, home: Int) -> List<Todo> {
+  if @has_withdrawal(home) { [] } else { @steps(home) }
 }
 
 pub fn View.weak_links(self, chain: [Int]) -> List<Int> {

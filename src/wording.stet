@@ -1,5 +1,5 @@
 // The phrases that say what a plan means.
-import ./calendar { Span, day_text, first_day, last_day }
+import ./calendar { Day, Span, day_text, first_day, last_day }
 import ./chains { Chain }
 import ./conflicts { Conflict }
 import ./market { PartyId, SaleId, Step }
@@ -67,6 +67,10 @@ pub fn due_text(plan: Plan, step: Step) -> Text? {
 pub fn held_up_text(plan: Plan, sale: SaleId) -> Text {
   "holds up {sales_text(plan.risks.held_up[sale])}"
 }
+
+pub fn spare_text(days: Int) -> Text { "{days.with_noun("day", "days")} to spare" }
+
+pub fn last_chance_text(day: Day) -> Text { "last chance {day_text(day)}" }
 
 pub fn role_text(plan: Plan, id: PartyId) -> Str {
   role = plan.roles[id]
