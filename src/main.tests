@@ -1047,15 +1047,45 @@ test "the survivors of a withdrawal have their steps listed" with scenarios {
   )
 }
 
+// Returns what `chase` says of a survey at Elm, on 1 March 2027.
+fn chased_survey(due: Str, options: Str) -> Text {
+  set_today(march(1))
+  write_file("listed", one_sale.replace("buyer: Bo", "buyer: Bo\ntodo: Survey\n{due}"))
+  run_command("chase listed {options}").stdout.lines()[4].trim()
+}
+
+test "a step that's overdue or has no due date counts from today, however late --from is"
+    with scenarios {
+  with_tool(() => {
+    for due in ["", "due: 2027-02-01", "due: 2027-03-01"] {
+      expect chased_survey(due, "--from 2027-03-11") == "10 days to spare     Elm: Survey"
+      expect chased_survey(due, "") == "0 days to spare      Elm: Survey"
+    }
+
+    expect chased_survey("due: 2027-03-04", "--from 2027-03-11")
+      == "7 days to spare      Elm: Survey"
+    expect chased_survey("", "--from 9999-12-31") == "2,912,018 days to spare Elm: Survey"
+  })
+}
+
+test "a step to chase can't send commands to the terminal" with scenarios {
+  with_tool(() => {
+    write_file("odd", one_sale.replace("buyer: Bo", "buyer: Bo\ntodo: A\u{1b}[2J"))
+    expect run_command("chase odd --out saved") == CommandResult {}
+    expect read_file("saved") is some(saved) and saved.contains("[2J") and not saved.has('\u{1b}')
+  })
+}
+
 test "each way to fail has its exit code" with scenarios {
+  command = each("report", "chase")
   with_tool(() => {
     write_file("bad", "property: Elm\nseller: Ann")
-    expect run_command("report bad") == refusal(1, "line 2: there's no 'party: Ann'")
-    expect run_command("report gone") == refusal(2, `"gone": no such file or folder`)
-    expect run_command("report one -o one") == refusal(2, "--out would overwrite the listing")
+    expect run_command("{command} bad") == refusal(1, "line 2: there's no 'party: Ann'")
+    expect run_command("{command} gone") == refusal(2, `"gone": no such file or folder`)
+    expect run_command("{command} one -o one") == refusal(2, "--out would overwrite the listing")
     expect read_file("one") == one_sale
-    expect run_command("report one --from March").exit_code == 2
-    expect run_command("report one -o gone/saved")
+    expect run_command("{command} one --from March").exit_code == 2
+    expect run_command("{command} one -o gone/saved")
       == refusal(3, `"gone/saved": no such file or folder`)
   })
 }
