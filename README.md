@@ -49,6 +49,9 @@ Each limit supposes that only that step's due date changes. A chain's end is its
 Rings, closed days and gaps in availability all count. A sale that has no date limits nothing, and
 its steps come last, with no limits. With `--withdraw`, the sales that fall through are left out.
 
+In the picture, each step on a dated house gives its days to spare, in red if there are 0, and its
+last chance if it has one.
+
 ## The listing
 
     title: Elm Road

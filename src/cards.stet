@@ -5,6 +5,7 @@ import ./market { PartyId, SaleId }
 import ./names { Names }
 import ./palette { Tone }
 import ./plan { Plan }
+import ./slack { Limits, Slack }
 import ./typeset { Column }
 import ./wording
 
@@ -21,7 +22,14 @@ const household_width = 196
 // How far the roof is below the top of a house's card, at `x` from its left.
 pub fn roof_depth(x: Int) -> Int { (2 * x - house_width).abs() * roof_height / house_width }
 
-pub fn house(plan: Plan, names: Names, chain: Chain, sale: SaleId, ring_size: Int) -> Card {
+pub fn house(
+  plan: Plan,
+  names: Names,
+  slack: Slack,
+  chain: Chain,
+  sale: SaleId,
+  ring_size: Int,
+) -> Card {
   var heading = Column(inside_width, :middle)
   heading.add(names.addresses[sale], :heading, palette.ink)
   if ring_size > 1 {
@@ -35,7 +43,7 @@ pub fn house(plan: Plan, names: Names, chain: Chain, sale: SaleId, ring_size: In
   var parts: List<Html> = [heading.draw(inside_left, roof_height + 8)]
   var y = roof_height + heading.height() + 16
   for at in 0..wording.steps_shown(plan, chain, sale).size {
-    note = step_note(plan, names, sale, at)
+    note = step_note(plan, names, sale, at, slack.limits(sale))
     parts.push(note.at(inside_left, y))
     y += note.height + 6
   }
@@ -101,8 +109,9 @@ fn ground_floor(plaque: Str, caveat: Text?, tone: Tone) -> Card {
   Card { width: inside_width, height, drawing }
 }
 
-// An unfinished step, with a badge for the number of sales that it holds up.
-fn step_note(plan: Plan, names: Names, sale: SaleId, at: Int) -> Card {
+// An unfinished step, with a badge for the number of sales that it holds up. Its limits go below
+// the badge, where a date fits on one line.
+fn step_note(plan: Plan, names: Names, sale: SaleId, at: Int, limits: Limits?) -> Card {
   step = plan.market.sales[sale].steps[at]
   tone: Tone = if plan.is_overdue(step) { :bad } else { :pending }
   var words = Column(inside_width - 48, :start), badge = Column(44, :middle)
@@ -111,11 +120,22 @@ fn step_note(plan: Plan, names: Names, sale: SaleId, at: Int) -> Card {
   words.add(wording.held_up_text(plan, sale), :small, tone.dark)
   badge.add("{plan.risks.held_up[sale]}", :strong, palette.paper)
 
-  height = words.height() + 10
+  var below = Column(inside_width - 14, :start)
+  if limits is some(known) {
+    to_spare = known.days_to_spare(plan, step)
+    color = if to_spare == 0 { Tone.bad.dark } else { palette.ink }
+    below.add(wording.spare_text(to_spare), :small_strong, color)
+    if known.last_chance is some(day) {
+      below.add(wording.last_chance_text(day), :small, palette.ink)
+    }
+  }
+
+  top_height = words.height() + 10
+  height = top_height + below.height()
   drawing: Html = """
     <rect width="{inside_width}" height="{height}" rx="5" fill="{tone.pale}"/>
-    <circle cx="22" cy="{height / 2}" r="15" fill="{tone.dark}"/>
-    {badge.draw(0, (height - badge.height()) / 2)}{words.draw(44, 5)}
+    <circle cx="22" cy="{top_height / 2}" r="15" fill="{tone.dark}"/>
+    {badge.draw(0, (top_height - badge.height()) / 2)}{words.draw(44, 5)}{below.draw(7, top_height - 5)}
     """
 
   Card { width: inside_width, height, drawing }

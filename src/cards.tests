@@ -20,9 +20,9 @@ fn spring_plan(start: Str) -> (Plan, Names) {
 
 test "a house shows its address, its ring, its unfinished steps and its date" {
   (plan, names) = spring_plan("2027-03-01")
-  expect words_on(house(plan, names, plan.chains[0], 1, 2))
-    == "18 Tanner&#39;s Row|Must close with 1 other|4|Searches|due Tue 9 Mar 2027|holds up 4 sales|Thu 18 Mar 2027|or later"
-  expect words_on(house(plan, names, plan.chains[1], 5, 3))
+  expect words_on(house(plan, names, Slack(plan), plan.chains[0], 1, 2))
+    == "18 Tanner&#39;s Row|Must close with 1 other|4|Searches|due Tue 9 Mar 2027|holds up 4 sales|10 days to spare|last chance Fri 19 Mar 2027|Thu 18 Mar 2027|or later"
+  expect words_on(house(plan, names, Slack(plan), plan.chains[1], 5, 3))
     == "31 Beacon Hill|Must close with 2 others|Dates conflict"
 }
 

@@ -9,6 +9,7 @@ import ./market { SaleId }
 import ./names { Names }
 import ./palette { Tone }
 import ./plan { Plan }
+import ./slack { Slack }
 import ./typeset { Column }
 import ./wording
 
@@ -18,8 +19,8 @@ const least_width = 400
 // The ring that each sale is in, if it's in one, as a position in Chain.rings.
 type RingOf = Map<SaleId, Int>
 
-pub fn draw(plan: Plan, names: Names, chain: Chain, number: Int) -> Card {
-  scene = scene_of(plan, names, chain)
+pub fn draw(plan: Plan, names: Names, slack: Slack, chain: Chain, number: Int) -> Card {
+  scene = scene_of(plan, names, slack, chain)
   width = max(scene.width, least_width)
 
   var heading = Column(width, :start), notes = Column(width, :start)
@@ -46,7 +47,7 @@ pub fn draw(plan: Plan, names: Names, chain: Chain, number: Int) -> Card {
   Card { width: width + 2 * padding, height, drawing }
 }
 
-fn scene_of(plan: Plan, names: Names, chain: Chain) -> Card {
+fn scene_of(plan: Plan, names: Names, slack: Slack, chain: Chain) -> Card {
   var ring_of: RingOf = Map()
   for index, ring in chain.rings {
     for sale in ring { ring_of[sale] = index }
@@ -58,6 +59,7 @@ fn scene_of(plan: Plan, names: Names, chain: Chain) -> Card {
     :house(sale) => cards.house(
       plan,
       names,
+      slack,
       chain,
       sale,
       ring_of.get(sale).map(ring => chain.rings[ring].size) else 1,

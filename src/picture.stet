@@ -6,6 +6,7 @@ import ./names { Names }
 import ./palette { Tone }
 import ./panel
 import ./plan { Plan }
+import ./slack { Slack }
 import ./typeset { Column }
 import ./wording
 
@@ -14,7 +15,11 @@ const gutter = 20
 const usual_width = 1500  // Chains go side by side while they fit in this.
 
 pub fn svg(plan: Plan, names: Names) -> Text {
-  panels = List.filled_by(plan.chains.size, at => panel.draw(plan, names, plan.chains[at], at + 1))
+  slack = Slack(plan)
+  panels = List.filled_by(plan.chains.size, at => {
+    panel.draw(plan, names, slack, plan.chains[at], at + 1)
+  })
+
   chains = shelve(panels, usual_width, gutter)
 
   var heading = Column(chains.width, :start)
@@ -62,6 +67,12 @@ fn key_items(plan: Plan) -> List<Card> {
   outline: Html = "<rect x='2' y='3' width='28' height='14' rx='7' fill='{palette.paper}' stroke='{Tone.bad.dark}'/>"
   items.push(key_item(badge, "sales that a step holds up, counting its own"))
   items.push(key_item(outline, "a withdrawal here would stop other people's sales"))
+
+  amber: Html = "<rect x='2' y='3' width='28' height='14' rx='3' fill='{Tone.pending.pale}' stroke='{Tone.pending.dark}'/>"
+  zero: Html = "<ellipse cx='16' cy='10' rx='4' ry='6' fill='none' stroke='{Tone.bad.dark}' stroke-width='2.5'/>"
+  items.push(key_item(amber, "amber date: unsure, so the sale may close later"))
+  items.push(key_item(zero, "days to spare before a step delays its chain, in red if 0"))
+  items.push(key_item("", "last chance: if the step is any later, a sale loses its date"))
   items
 }
 

@@ -89,6 +89,9 @@ fn house_words(expected: View, home: Int) -> Text {
 
   for todo in expected.todos(home) {
     words.push("{todo.held_up} {todo.text} {todo.remarks().join(" ")}")
+    limits = todo.limits else continue
+    words.push("{counted(limits.to_spare, "day")} to spare")
+    if limits.last_chance is some(last) { words.push("last chance {expected.day(last.day)}") }
   }
 
   words.push(expected.outcome(home))
@@ -153,6 +156,18 @@ fn moves_of(expected: View, chain: [Int], person: Int) -> List<Move> {
 pub fn expect_picture(expected: View, output: Str) {
   page = read_groups(output)
   expect page.words.starts_with("{expected.title} {expected.subtitle()} Chain 1 ")
+  for piece in output.split_text("<text ").filter(each => each.contains(" to spare</text>")) {
+    expect (attribute(piece, "fill") == Tone.bad.dark) == piece.contains(">0 days")
+  }
+
+  // The key explains the limits and the amber, and none of it runs off the page.
+  key = page.inside[1]
+  for start in ["days to spare ", "last chance: ", "amber date: "] {
+    item =
+      key.inside.first_where(each => each.words.starts_with(start)) else panic("it's explained")
+    expect item.x + 40 + typeset.width_of(item.words, :small) <= numbers(output, "width")[0]
+  }
+
   panels = page.inside[0].inside
   expect panels.size == expected.chains.size
   for at, chain in expected.chains {
