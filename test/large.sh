@@ -57,3 +57,30 @@ awk -v n="$size" 'BEGIN {
 expect_count 'Mon 1 Mar 2027( |<)' "$size" '--client Builder'
 if grep -E 'Family|Plot' out; then exit 1; fi
 expect_count 'Falls through' "$size" '--withdraw Builder'
+
+# Checks that `chase` prints this text the given number of times.
+expect_chased() {
+  "$PROGRAM" chase listing --from 2027-03-01 --out out
+  count=$(grep -c -F -- "$1" out)
+  [ "$count" = "$2" ] || { echo "chase: expected '$1' $2 times, but got $count"; exit 1; }
+}
+
+# Every step's delay has to be followed to the top of the chain. Street 1 has a buyer to find too.
+listing no no 'until 2027-06-30'
+expect_chased 'needed by Tue 1 Jun 2027' "$((size + 1))"
+expect_chased "last chance Wed 30 Jun 2027, or dates conflict at Street $size" "$((size + 1))"
+
+listing yes no 'until 2027-06-30'
+expect_chased 'needed by Tue 1 Jun 2027' "$size"
+expect_chased "last chance Wed 30 Jun 2027, or dates conflict at Street $size" "$size"
+
+# A builder has until July to sell five times as many plots, each of which is a chain.
+awk -v n="$((5 * size))" 'BEGIN {
+  print "party: Builder\navailable: until 2027-06-30"
+  for (i = 1; i <= n; i++) {
+    print "property: Plot " i "\nseller: Builder\nbuyer: Family " i "\ntodo: Roof\ndue: 2027-04-01"
+    print "party: Family " i "\navailable: any day"
+  }
+}' > listing
+expect_chased '  0 days to spare' "$((5 * size))"
+expect_chased 'last chance Wed 30 Jun 2027' "$((5 * size))"
