@@ -127,16 +127,24 @@ Proved, for any listing once it has been read:
   breaks the chain exactly when any of them is a sale that the party isn't in.
 - **Days between homes** are the nights on which a party has sold all its homes and is waiting for
   one that it will get, with or without a withdrawal.
+- **Needed by.** Change one step's due date and date the sales afresh. No sale loses its date and the
+  chain ends no later exactly when the new date is on or before the step's needed-by day. Every step
+  of a dated sale has one, and its days to spare count up to it as described above.
+- **Last chance.** No sale loses its date exactly when the new date is on or before the step's last
+  chance. If it has none, any date before the calendar's last week, in December 9999, will do. Both
+  limits hold after a withdrawal too, for the sales that survive. The sale that a last chance names,
+  and the order of the steps, are only tested.
 - **Chains.** The agent's edition has every sale in exactly one chain, with all that it depends on
   and all that depend on it. A chain's parties are the sellers and buyers of its sales. A client's
   edition keeps the chains where they have a sale, and no others.
 - **Nothing is left out.** The report has a line for each sale and ring in its chains, and whatever
   lines were worded for each conflict.
-- **A client's edition,** as SVG or text, stays the same byte for byte whatever the title, the steps'
-  wording (for the same kinds of step) and other people's names and addresses are, apart from
-  whether the client's own home gets its address or its alias. The only words that it takes from the
-  listing are the client's name, whoever that mentions, and the address of a home they sell alone
-  that holds no `#` and nobody else's name or address, either whole or up to its first `#`.
+- **A client's edition,** from any of the three commands, stays the same byte for byte whatever the
+  title, the steps' wording (for the same kinds of step) and other people's names and addresses are,
+  apart from whether the client's own home gets its address or its alias. The only words that it
+  takes from the listing are the client's name, whoever that mentions, and the address of a home
+  they sell alone that holds no `#` and nobody else's name or address, either whole or up to its
+  first `#`.
 
 The proofs rely on those that come with Stet's graph library, and say nothing of a run that panics.
 They stop before the wording and the drawing.
@@ -148,10 +156,11 @@ Only tested:
   each sale and party is listed there once and in order, and the order of chains and aliases.
 - Which steps are called overdue, choosing the weakest links, and saying "Waits on a conflict" and
   not "Dates conflict" of a sale that has no conflict of its own.
-- Putting the right dates, counts and words in the report, and all of the picture. The tests make up
-  150 listings of up to 12 homes, and run each from its text through both commands: as it is, with a
-  withdrawal, and for a client. Every line of the report, and every house, household, arrow and note
-  in the picture, is compared with a slow model that shares no code with the program.
+- Putting the right dates, counts and words in `report` and `chase`, and all of the picture. The tests
+  make up 150 listings of up to 12 homes, and run each from its text through every command: as it is,
+  with a withdrawal, and for a client. Every line of text, and every house, household, arrow and note
+  in the picture, is compared with a slow model that shares no code with the program. The model finds
+  a step's limits by trying each later due date.
 - Keeping houses from overlapping. Widths of text are estimated for Helvetica or Arial.
 - Size. A chain or ring of 2,000 sales takes a fraction of a second, and one of 10,000 a second or
-  two.
+  two. 10,000 sales in short chains take a fraction of a second.

@@ -49,7 +49,7 @@ fn own_addresses(market: Market, real: Names, client: PartyId) -> List<Text?> {
     shown == if may_see(market, real, client, sale) { real.addresses.get(sale) } else { none }
   }
 
-  secrets = secrets_from(market, real, client)
+  secrets = phrases_of(secrets_from(market, real, client))
   List.filled_by(market.sales.size, sale => {
     address = real.addresses[sale]
     is_shown = market.sales[sale].sellers == [client]
@@ -60,44 +60,45 @@ fn own_addresses(market: Market, real: Names, client: PartyId) -> List<Text?> {
 }
 
 // Every other party's name, and the address of each home that the client doesn't sell alone.
-fn secrets_from(market: Market, real: Names, client: PartyId) -> Phrases {
-  claim every party, name in real.parties { party == client or has_keys_of(result.all, name) }
+fn secrets_from(market: Market, real: Names, client: PartyId) -> List<Text> {
+  claim every party, name in real.parties { party == client or result.has(name) }
   claim every sale, address in real.addresses {
-    sells_alone(market, client, sale) or has_keys_of(result.all, address)
+    sells_alone(market, client, sale) or result.has(address)
   }
 
-  claim every secret in result.all {
-    (any party, name in real.parties { party != client and is_key_of(secret, name) })
+  claim every secret in result {
+    (any party, name in real.parties { party != client and secret == name })
       or any sale, address in real.addresses {
-        not sells_alone(market, client, sale) and is_key_of(secret, address)
+        not sells_alone(market, client, sale) and secret == address
       }
   }
 
   names = List
     .filled_by(real.parties.size, party => party)
     .filter(party => party != client)
-    .flat_map(party => keys_of(real.parties[party]))
+    .map(party => real.parties[party])
   addresses = List
     .filled_by(real.addresses.size, sale => sale)
     .filter(sale => market.sales[sale].sellers != [client])
-    .flat_map(sale => keys_of(real.addresses[sale]))
-  Phrases(names + addresses)
+    .map(sale => real.addresses[sale])
+  names + addresses
 }
 
-spec fn is_key_of(secret: Str, words: Str) -> Bool {
-  secret == key(words) or (secret.size > 0 and secret == key(words.cut('#').0))
-}
+// Each counts as a whole, and by the part before its first # unless that's blank.
+fn phrases_of(secrets: [Text]) -> Phrases {
+  claim every secret in secrets {
+    before_note = key(secret.cut('#').0)
+    result.all.has(key(secret)) and (before_note.size == 0 or result.all.has(before_note))
+  }
 
-spec fn has_keys_of(secrets: Set<Text>, words: Str) -> Bool {
-  before_note = key(words.cut('#').0)
-  secrets.has(key(words)) and (before_note.size == 0 or secrets.has(before_note))
-}
+  claim every phrase in result.all {
+    any secret in secrets {
+      phrase == key(secret) or (phrase.size > 0 and phrase == key(secret.cut('#').0))
+    }
+  }
 
-// A name or address counts as a whole, and by the part before its first # unless that's blank.
-fn keys_of(words: Str) -> List<Text> {
-  (before, some(_)) = words.cut('#') else return [key(words)]
-  before_note = key(before)
-  if before_note.is_empty() { [key(words)] } else { [key(words), before_note] }
+  before_notes = secrets.map(secret => key(secret.cut('#').0)).filter(part => not part.is_empty())
+  Phrases(secrets.map(secret => key(secret)) + before_notes)
 }
 
 // Aliases are numbered along the chains that are shown, so they say nothing of any others.

@@ -1,5 +1,5 @@
 // Finds the latest day on which each sale can close. It's the search for the earliest, in reverse.
-import ./calendar { Day, DayOrEarlier, DayOrNone, covers, last_within, no_day }
+import ./calendar { Day, DayOrEarlier, DayOrNone, covers, first_day, last_within, no_day }
 import ./dependence { Dependence }
 import ./market { Market, PartyId, Sale, Wait, must_wait }
 import ./schedule { can_move, each_suits, is_workable, suits }
@@ -93,7 +93,10 @@ pub fn latest_days(
   loop {
     // A day only ever moves earlier, and never past where a workable schedule would have it.
     invariant is_never_early(market, start, deadlines, days)
-    decreases days.sum(day => day - calendar.first_day)
+    invariant each_suits(market, start, days),
+      are_within(earliest, days),
+      are_within(days, deadlines)
+    decreases days.sum(day => day - first_day)
 
     if not bring_forward(market, start, waits, earliest, edit days) { return days }
   }
@@ -107,8 +110,34 @@ fn bring_forward(
   earliest: [DayOrNone],
   edit days: List<DayOrNone>,
 ) -> Bool {
+  proved require is_workable(market, start, earliest), are_within(earliest, days)
+  proved require each_suits(market, start, days)
+  proved require every wait in waits { must_wait(market, wait.earlier, wait.later) }
+  claim each_suits(market, start, days), are_within(days, old days)
+  claim every other: List<DayOrNone> {
+    if is_workable(market, start, other) and are_within(other, old days) { are_within(other, days) }
+  }
+
+  claim result or every wait in waits { days[wait.earlier] <= days[wait.later] }
+  claim if result {
+    days.sum(day => day - first_day) < (old days).sum(day => day - first_day)
+  }
+
   var has_changed = false
-  for wait in waits {
+  for at, wait in waits {
+    invariant each_suits(market, start, days),
+      are_within(earliest, days),
+      are_within(days, old days)
+    invariant every other: List<DayOrNone> {
+      if is_workable(market, start, other) and are_within(other, old days) {
+        are_within(other, days)
+      }
+    }
+
+    invariant has_changed or every done in waits[..at] { days[done.earlier] <= days[done.later] }
+    invariant days.sum(day => day - first_day) + Int(has_changed)
+      <= (old days).sum(day => day - first_day)
+
     Wait { earlier, later } = wait
     if days[earlier] > days[later] {
       days[earlier] =

@@ -127,6 +127,20 @@ pub fn Plan.closing_day(self, sale: SaleId) -> DayOrNone {
   if @fallen.has(sale) { no_day } else { @days[sale] }
 }
 
+// Those that fall through have no day, and nor do any that wait for them.
+pub fn Plan.closing_days(self) -> List<DayOrNone> {
+  claim is_workable(@market, @start, result)
+  claim every sale, day in result { day == @closing_day(sale) }
+
+  prove every earlier in 0..@days.size, later in 0..@days.size {
+    if must_wait(@market, earlier, later) { @closing_day(earlier) <= @closing_day(later) }
+  } by {
+    waiting_is_depending(@market, later, earlier)
+  }
+
+  List.filled_by(@days.size, sale => @closing_day(sale))
+}
+
 spec fn Plan.has_closed(self, sale: SaleId, day: Int) -> Bool {
   sale < @days.size and not @fallen.has(sale) and @days[sale] <= day and @days[sale] != no_day
 }
