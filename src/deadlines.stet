@@ -125,18 +125,7 @@ fn bring_forward(
 
   var has_changed = false
   for at, wait in waits {
-    invariant each_suits(market, start, days),
-      are_within(earliest, days),
-      are_within(days, old days)
-    invariant every other: List<DayOrNone> {
-      if is_workable(market, start, other) and are_within(other, old days) {
-        are_within(other, days)
-      }
-    }
-
     invariant has_changed or every done in waits[..at] { days[done.earlier] <= days[done.later] }
-    invariant days.sum(day => day - first_day) + Int(has_changed)
-      <= (old days).sum(day => day - first_day)
 
     Wait { earlier, later } = wait
     if days[earlier] > days[later] {

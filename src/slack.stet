@@ -136,10 +136,7 @@ pub fn Slack.limits(self, sale: SaleId) -> Limits? {
 // Whether only closed weekdays are left after `day`. Running out of calendar is no last chance.
 fn ends_the_calendar(closures: Closures, day: Day) -> Bool {
   claim result or day < last_day
-  claim if result { day > last_day - 7 or is_closed(closures, day) } by {
-    prove (day + 7 + 3).floor_mod(7) == (day + 3).floor_mod(7)
-    prove if day <= last_day - 7 { closures.has_weekday_of(day + 7) }
-  }
+  claim if result { day > last_day - 7 or is_closed(closures, day) }
 
   every later in day + 1..=min(day + 7, last_day) { closures.has_weekday_of(later) }
 }

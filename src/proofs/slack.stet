@@ -13,9 +13,6 @@ proof fn allows_new_due(
   require has_new_due(market, changed, sale, at, due)
   require is_workable(market, start, days), due <= days[sale]
   claim is_workable(changed, start, days)
-
-  keeps_waits(market, changed, sale, at, due)
-  prove each_suits(changed, start, days)
 }
 
 // A schedule that works when the step is due after its sale's day would have worked before.
@@ -34,15 +31,7 @@ proof fn allows_old_due(
   require is_workable(changed, start, after)
   claim is_workable(market, start, after), due <= after[sale]
 
-  keeps_waits(market, changed, sale, at, due)
   prove each_suits(market, start, after)
-}
-
-proof fn keeps_waits(market: Market, changed: Market, sale: SaleId, at: Size, due: Day) {
-  require has_new_due(market, changed, sale, at, due)
-  claim every earlier: Int, later: Int {
-    must_wait(changed, earlier, later) == must_wait(market, earlier, later)
-  }
 }
 
 // If one chain ends on time in `after`, then with the others left as they were, they all do.
@@ -61,7 +50,6 @@ proof fn is_within_on_time(
   spec mixed: [DayOrNone] = range_list(0, before.size)
     .map(sale => if chain.sales.has(sale) { after[sale] } else { before[sale] })
   prove stands_apart(plan.market, chain.sales)
-  prove each_suits(plan.market, plan.start, mixed)
   prove is_workable(plan.market, plan.start, mixed)
   prove keeps_dates(before, mixed)
   prove every other in plan.chains { ends_no_later(other.sales, before, mixed) }
