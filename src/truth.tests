@@ -203,6 +203,14 @@ test "the usual seeds give every situation that the rules mention" {
       }
 
       if not made_up.can_move([], truth.not_before(id)) { seen.add("ready on a closed day") }
+      if not home.tasks.is_empty() and truth.limits_of(id, 0, []) is some(limits) {
+        seen.add(match limits.last_chance {
+          none => "no last chance"
+          some(last) if last.conflict_at != id => "last chance for another sale"
+          some(last) if last.day > limits.needed_by => "last chance after it's needed"
+          some(_) => "needed by its last chance"
+        })
+      }
     }
 
     for id, person in made_up.people {
@@ -235,9 +243,13 @@ test "the usual seeds give every situation that the rules mention" {
     "large ring in conflict",
     "large ring waiting",
     "large ring with a date",
+    "last chance after it's needed",
+    "last chance for another sale",
     "must sell only some",
+    "needed by its last chance",
     "no buyer",
     "no due date",
+    "no last chance",
     "overdue",
     "pair in conflict",
     "pair waiting",
