@@ -1,15 +1,18 @@
 # Notes
 
 ## Open questions about the spec
-- **Does "any later day would do" reach the calendar's last day?** Dates stop at Fri 31 Dec 9999, so
-  an office that's closed on Fridays would give every step a last chance of the day before. Taken as
-  no: a step has no last chance if only closed weekdays are left after it.
+- **What if an agreed date doesn't work?** The ticket doesn't say. Rules 1 to 3 still hold, and so
+  does rule 11, so the sale gets no date and the conflict is shown. The same goes for an agreed date
+  that's a closed day, or is before one of the sale's steps is due.
+- **Has a sale whose agreed date is past completed?** Taken as no, since nothing in a listing says
+  so, and no sale closes before `--from` or today. It's a conflict, and its dependents wait on it.
 
 ## Rules that must always hold
 1. No purchase is dated before a sale that it depends on.
 2. The sales in a closed ring share one date, or none of them has a date and the conflict is shown.
 3. Nobody is given a date on which they can't move.
-4. Every date is the earliest that works, and a sale is left without one only if none works.
+4. Every date is the earliest that works, and a sale is left without one only if none works. For a
+   sale with an agreed date, no other date works.
 5. Outside the client's own name, a client's edition contains no other party's name or address.
    That goes for `draw`, `report` and `chase`.
 6. An unfinished step is counted against every sale that it stops, and no other.
@@ -19,6 +22,7 @@
 9. A step due on its needed-by day never delays its chain's end or costs a sale its date, and one due
    a day later always does one or the other.
 10. A step due on its last chance costs no sale its date, and one due a day later does.
+11. A sale with an agreed date is never given a different date.
 
 ## Other rules
 - A sale doesn't fall through when its seller's purchase does, since the seller could still sell and
@@ -56,7 +60,12 @@
   date or falls through is passed over. It isn't shown if none is left, or if any of the party's
   sales won't close.
 - A conflict names a set of parties who are never free together, of whom none could be left out.
-  There may be other such sets.
+  There may be other such sets. Only if there's none does it blame an agreed date, for the first of
+  these that applies: its ring has two, it's too soon, it's a closed day, or some parties can't move
+  on it, who are all named.
+- An agreed date says "or later" if it's unsure, like any other date.
+- An `agreed` between a `todo` and its `due` is reported at the `due`, as any other line there is.
+- A step has no last chance if only closed weekdays are left after it, up to Fri 31 Dec 9999.
 - A sale that has no date only because of an earlier conflict says "Waits on a conflict".
 - A party may be both a seller and a buyer of one home, as when buying out a joint owner. It then
   both sells and buys, so it links its sales.
