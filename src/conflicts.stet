@@ -12,20 +12,36 @@ import ./schedule {
   can_move, each_suits, first_shared_day, is_never_late, is_workable, ready_day, suits,
 }
 
-// A sale, or a ring of them, that can't close before `from`, after which `parties` are never free
-// together. With any one of them left out, the rest of `parties` would be.
-pub data Conflict { sales: List<SaleId>, parties: List<PartyId>, from: Day }
+// A sale, or a ring of them, that can't close.
+pub data Conflict { sales: List<SaleId>, cause: Cause }
+
+pub type Cause =
+  // It can't close before `from`, after which `parties` are never free together. With any one of
+  // them left out, the rest would be.
+  | never_free(parties: List<PartyId>, from: Day)
 
 // Whether all that a conflict says is true.
 pub spec fn is_real(market: Market, start: Int, days: [DayOrNone], conflict: Conflict) -> Bool {
-  Conflict { sales, parties, from } = conflict
+  Conflict { sales, cause } = conflict
   days.size == market.sales.size
     and is_group(market, sales)
     and (every sale in sales { days[sale] == no_day })
-    and (every party in parties { is_involved(market, sales, party) })
-    and is_held_until(market, start, days, sales, from)
-    and (every day in from..no_day { not can_move(market, parties, day) })
-    and every party in parties { is_to_blame(market, parties, party, from) }
+    and is_true_of(market, start, days, sales, cause)
+}
+
+spec fn is_true_of(
+  market: Market,
+  start: Int,
+  days: [DayOrNone],
+  sales: [SaleId],
+  cause: Cause,
+) -> Bool {
+  match cause {
+    :never_free(parties, from) => (every party in parties { is_involved(market, sales, party) })
+      and is_held_until(market, start, days, sales, from)
+      and (every day in from..no_day { not can_move(market, parties, day) })
+      and every party in parties { is_to_blame(market, parties, party, from) }
+  }
 }
 
 // Whether `day` is the start, or one of these sales has to wait until then for a step or a sale.
@@ -118,7 +134,7 @@ fn conflict_in(
     return none
   }
 
-  Conflict { sales: copy group, parties: fewest_to_blame(market, parties, from), from }
+  Conflict { sales: copy group, cause: :never_free(fewest_to_blame(market, parties, from), from) }
 }
 
 // The first day by which these sales' steps are due, and the dated sales that they need have

@@ -67,15 +67,14 @@ test "every sale without a day is traced to a conflict, which blames nobody need
   }
 
   for conflict in plan.chains.flat_map(chain => chain.conflicts) {
-    expect not share_a_day(movers, diary, conflict.parties, conflict.from)
-    for party in conflict.parties {
-      expect conflict.sales.any(home => movers[party].is_in(home))
-      expect share_a_day(
-        movers,
-        diary,
-        conflict.parties.filter(other => other != party),
-        conflict.from,
-      )
+    match conflict.cause {
+      :never_free(parties, from) => {
+        expect not share_a_day(movers, diary, parties, from)
+        for party in parties {
+          expect conflict.sales.any(home => movers[party].is_in(home))
+          expect share_a_day(movers, diary, parties.filter(other => other != party), from)
+        }
+      }
     }
   }
 }
@@ -92,7 +91,7 @@ test "a sale that's only behind a conflict isn't blamed" {
 
   expect homes().map(home => plan.outcome(home))
     == [:in_conflict, :behind_conflict, :dated(0), :dated(0)]
-  expect plan.chains[0].conflicts == [Conflict { sales: [0], parties: [0, 1], from: 0 }]
+  expect plan.chains[0].conflicts == [Conflict { sales: [0], cause: :never_free([0, 1], 0) }]
 }
 
 test "a withdrawal fells what hangs on the party's sales, and changes nothing else" (

@@ -88,19 +88,32 @@ pub fn ring_text(names: Names, ring: [SaleId]) -> Text {
 
 pub fn conflict_sentences(plan: Plan, names: Names, conflict: Conflict) -> List<Text> {
   sales = conflict.sales.map(sale => names.addresses[sale]).join("; ")
-  who = parties_text(names, conflict.parties)
-  problem = match conflict.parties.size {
+  reasons: List<Text> = match conflict.cause {
+    :never_free(parties, from) => with_dates_of(
+      plan,
+      names,
+      parties,
+      "{no_day_text(names, parties)} on or after {day_text(from)}.",
+    )
+  }
+
+  ["Conflict at {sales}."] + reasons
+}
+
+fn no_day_text(names: Names, parties: [PartyId]) -> Text {
+  who = parties_text(names, parties)
+  match parties.size {
     0 => "There's no working day"
     1 => "There's no working day that suits {who}"
     2 => "There's no working day that suits both {who}"
     else => "There's no working day that suits all of {who}"
   }
+}
 
-  var sentences: List<Text> = [
-    "Conflict at {sales}.",
-    "{problem} on or after {day_text(conflict.from)}.",
-  ]
-  for party in conflict.parties {
+// Follows a sentence about some parties with one for each, which says when it can move.
+fn with_dates_of(plan: Plan, names: Names, parties: [PartyId], problem: Str) -> List<Text> {
+  var sentences: List<Text> = [problem]
+  for party in parties {
     spans = plan.market.parties[party].available.sorted_by(span => span.first)
     sentences.push(
       "{names.parties[party]} can move {list_text(spans.map(span => span_text(span)))}."
