@@ -1,7 +1,7 @@
 // Explains the sales that have no date.
 part proofs/conflicts
 
-import ./calendar { Day, DayOrNone, covers, is_closed, no_day }
+import ./calendar { Day, DayOrNone, covers, first_within, is_closed, no_day }
 import ./dependence {
   dependence_is_transitive, is_self_contained, is_stopped, waiting_is_depending,
 }
@@ -19,6 +19,10 @@ pub type Cause =
   // It can't close before `from`, after which `parties` are never free together. With any one of
   // them left out, the rest would be.
   | never_free(parties: List<PartyId>, from: Day)
+  | two_dates(first: Day, last: Day)           // Two sales of a ring are agreed for these days.
+  | too_soon(agreed: Day, from: Day)           // It can't close before `from`.
+  | closed(agreed: Day)                        // No sale can close on that day.
+  | busy(agreed: Day, parties: List<PartyId>)  // These are all who can't move on that day.
 
 // Whether all that a conflict says is true.
 pub spec fn is_real(market: Market, start: Int, days: [DayOrNone], conflict: Conflict) -> Bool {
@@ -41,6 +45,26 @@ spec fn is_true_of(
       and is_held_until(market, start, days, sales, from)
       and (every day in from..no_day { not can_move(market, parties, day) })
       and every party in parties { is_to_blame(market, parties, party, from) }
+    :two_dates(first, last) =>
+      first < last and is_agreed(market, sales, first) and is_agreed(market, sales, last)
+    :too_soon(agreed, from) => is_agreed(market, sales, agreed)
+      and agreed < from
+      and is_held_until(market, start, days, sales, from)
+    :closed(agreed) => is_agreed(market, sales, agreed) and is_closed(market.closures, agreed)
+    :busy(agreed, parties) => is_agreed(market, sales, agreed)
+      and parties.size > 0
+      and every party in 0..market.parties.size {
+        parties.has(party)
+          == (is_involved(market, sales, party)
+            and not covers(market.parties[party].available, agreed))
+      }
+  }
+}
+
+// Whether one of these sales is agreed for `day`.
+spec fn is_agreed(market: Market, sales: [SaleId], day: Int) -> Bool {
+  any sale in sales {
+    sale < market.sales.size and market.sales[sale].agreed == day
   }
 }
 
@@ -129,12 +153,30 @@ fn conflict_in(
   from = not_before(market, start, days, risks, group)
   parties = parties_in(market, group)
   day = first_shared_day(market, parties, from)
-  if day != no_day {
-    proof could_close_unless_waiting(market, start, days, group, parties, day)
-    return none
+  if day == no_day {
+    blamed = fewest_to_blame(market, parties, from)
+    return Conflict { sales: copy group, cause: :never_free(blamed, from) }
   }
 
-  Conflict { sales: copy group, cause: :never_free(fewest_to_blame(market, parties, from), from) }
+  agreed = group.filter_map(sale => market.sales[sale].agreed)
+  if objection_to(market, agreed, parties, from) is some(cause) {
+    return Conflict { sales: copy group, cause }
+  }
+
+  proof could_close_unless_waiting(market, start, days, group, parties, agreed.min() else day)
+  none
+}
+
+// Why sales that close together, and not before `from`, can't keep their agreed dates. Returns none
+// if they can, or if they have none.
+fn objection_to(market: Market, agreed: [Day], parties: [PartyId], from: Day) -> Cause? {
+  (day, last) = (try agreed.min(), try agreed.max())
+  if day != last { return :two_dates(day, last) }
+  if day < from { return :too_soon(day, from) }
+  if market.closures.skip(day) != day { return :closed(day) }
+
+  busy = parties.filter(party => first_within(market.parties[party].available, day) != day)
+  if busy.is_empty() { none } else { :busy(day, busy) }
 }
 
 // The first day by which these sales' steps are due, and the dated sales that they need have

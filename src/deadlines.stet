@@ -55,6 +55,7 @@ fn last_suitable_day(
   claim terminates
 
   if until == no_day { return no_day }
+  if sale.agreed is some(agreed) { return agreed }
 
   parties = sale.parties()
   var day = until

@@ -30,7 +30,12 @@ pub table StepKind | title: Str {
 pub data Step { kind: StepKind, due: Day? = none }
 
 // The sale of one property, which is also its buyers' purchase.
-pub data Sale { sellers: List<PartyId>, buyers: List<PartyId>, steps: List<Step> = [] }
+pub data Sale {
+  sellers: List<PartyId>,
+  buyers: List<PartyId>,
+  steps: List<Step> = [],
+  agreed: Day? = none,  // It closes on this day or not at all.
+}
 
 pub data Market { parties: List<Party>, sales: List<Sale>, closures: Closures = Closures {} }
   where parties.all(party => party.must_sell.all(sale => sale < sales.size)),

@@ -67,12 +67,23 @@ test "every sale without a day is traced to a conflict, which blames nobody need
   }
 
   for conflict in plan.chains.flat_map(chain => chain.conflicts) {
+    agreed = conflict.sales.filter_map(home => diary.agreed_for(home)).map(day => Int(day))
     match conflict.cause {
       :never_free(parties, from) => {
         expect not share_a_day(movers, diary, parties, from)
         for party in parties {
           expect conflict.sales.any(home => movers[party].is_in(home))
           expect share_a_day(movers, diary, parties.filter(other => other != party), from)
+        }
+      }
+      :two_dates(first, last) => expect first != last and agreed.has(first) and agreed.has(last)
+      :too_soon(day, from) => expect agreed.has(day) and day < from
+      :closed(day) => expect agreed.has(day) and not diary.is_open(day)
+      :busy(day, parties) => {
+        expect agreed.has(day) and not parties.is_empty()
+        for id, mover in movers {
+          is_involved = conflict.sales.any(home => mover.is_in(home))
+          expect parties.has(id) == (is_involved and not mover.is_free(day))
         }
       }
     }

@@ -1,5 +1,5 @@
 // Small generated markets, in which sales often share parties and form rings.
-import ./calendar { Closures, Span, Weekday, last_day }
+import ./calendar { Closures, Day, Span, Weekday, last_day }
 import ./market { Market, Party, Sale, Step }
 
 pub const home_count = 4
@@ -21,16 +21,21 @@ pub data Mover {
 pub type Movers = List<Mover> where it.size <= 6
 
 // Each home has one unfinished step, which may have a due date. One day may be closed by its date,
-// and one by its weekday.
+// and one by its weekday. Up to two homes have agreed dates.
 pub data Diary {
   due: [SmallDay?; home_count] = [none; home_count],
   holiday: SmallDay? = none,
   weekly_closure: SmallDay? = none,
+  agreed: [(Home, SmallDay)?; 2] = [none; 2],
 }
 
 const weekdays: [Weekday; day_count] = [:thursday, :friday, :saturday, :sunday]
 
 pub fn Diary.is_open(self, day: Int) -> Bool { @holiday != day and @weekly_closure != day }
+
+pub fn Diary.agreed_for(self, home: Int) -> SmallDay? {
+  @agreed.filter_map(entry => entry).first_where(entry => entry.0 == home).map(entry => entry.1)
+}
 
 pub fn Mover.is_selling(self, home: Int) -> Bool { @sells.any(each => each == home) }
 pub fn Mover.is_buying(self, home: Int) -> Bool { @buys.any(each => each == home) }
@@ -67,6 +72,10 @@ pub fn market_of(movers: [Mover], diary: Diary = Diary {}) -> Market {
   var parties = List<Party>()
   var sales =
     diary.due.map(due => Sale { sellers: [], buyers: [], steps: [Step { kind: :other, due }] })
+  for home in 0..home_count {
+    sales[home].agreed = diary.agreed_for(home).map(day => Day(day))
+  }
+
   for id, mover in movers {
     var party = Party { available: [], same_day: mover.order == :same_day }
     for day in 0..day_count {

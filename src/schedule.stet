@@ -12,6 +12,7 @@ pub spec fn can_move(market: Market, parties: [PartyId], day: Int) -> Bool {
 // Whether a sale could close on `day` if it waited for no other.
 pub spec fn suits(market: Market, sale: Sale, start: Int, day: Int) -> Bool {
   day >= start
+    and (sale.agreed is none or sale.agreed == day)
     and can_move(market, sale.sellers, day)
     and can_move(market, sale.buyers, day)
     and every step in sale.steps {
@@ -59,6 +60,13 @@ pub fn first_shared_day(market: Market, parties: [PartyId], from: DayOrNone) -> 
   no_day
 }
 
+fn all_can_move(market: Market, parties: [PartyId], day: Day) -> Bool {
+  require parties.all(party => party < market.parties.size)
+  claim result == can_move(market, parties, day)
+
+  market.closures.skip(day) == day and all_free_by(market, parties, day) == day
+}
+
 // Returns the first day by which each of these parties has had a free day, counting from `from`.
 fn all_free_by(market: Market, parties: [PartyId], from: Day) -> DayOrNone {
   require parties.all(party => party < market.parties.size)
@@ -97,7 +105,9 @@ fn first_day(market: Market, sale: Sale, start: Day, from: DayOrNone) -> DayOrNo
   claim result == no_day or suits(market, sale, start, result)
   claim every day in from..result { not suits(market, sale, start, day) }
 
-  first_shared_day(market, sale.parties(), max(from, ready_day(sale, start)))
+  ready = max(from, ready_day(sale, start))
+  agreed = sale.agreed else return first_shared_day(market, sale.parties(), ready)
+  if ready <= agreed and all_can_move(market, sale.parties(), agreed) { agreed } else { no_day }
 }
 
 // Returns a day for each sale, or `no_day` for one that can't close.

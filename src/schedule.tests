@@ -8,6 +8,7 @@ pub fn breaks_no_rule(movers: [Mover], diary: Diary, days: [Int]) -> Bool {
     if day == day_count { continue }
     if not diary.is_open(day) { return false }
     if diary.due[home] is some(due) and day < due { return false }
+    if diary.agreed_for(home) is some(agreed) and day != agreed { return false }
     for mover in movers {
       if (mover.is_selling(home) or mover.is_buying(home)) and not mover.is_free(day) {
         return false
@@ -62,6 +63,14 @@ test "nothing is dated before the start, or on a closed day" {
 
   // Day 2 was a Saturday.
   expect earliest_days(swap_of(always_free, always_free, weekends), 2) == [5, 5]
+}
+
+test "a swap closes on the day that either sale is agreed for, or not at all" {
+  var market = swap_of([span(0, 20)], [span(0, last_day)])
+  for (agreed, day) in [(-1, no_day), (0, 0), (20, 20), (21, no_day), (Int(last_day), no_day)] {
+    market.sales[1].agreed = Day(agreed)
+    expect earliest_days(market, 0).map(each => Int(each)) == [day, day]
+  }
 }
 
 test "the last day of the calendar can be used" {

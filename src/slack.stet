@@ -159,6 +159,7 @@ spec fn has_new_due(market: Market, changed: Market, sale: SaleId, at: Size, due
       after = changed.sales[id]
       after.sellers == before.sellers
         and after.buyers == before.buyers
+        and after.agreed == before.agreed
         and after.steps.size == before.steps.size
         and every place, step in after.steps {
           step.due == if id == sale and place == at { due } else { before.steps[place].due }

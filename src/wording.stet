@@ -95,6 +95,19 @@ pub fn conflict_sentences(plan: Plan, names: Names, conflict: Conflict) -> List<
       parties,
       "{no_day_text(names, parties)} on or after {day_text(from)}.",
     )
+    :two_dates(first, last) => [
+      "They must close together, but one is agreed for {day_text(first)} and another for {day_text(last)}.",
+    ]
+    :too_soon(agreed, from) => [
+      "The agreed date is {day_text(agreed)}, but no date before {day_text(from)} is workable.",
+    ]
+    :closed(agreed) => ["The agreed date is {day_text(agreed)}, which isn't a working day."]
+    :busy(agreed, parties) => with_dates_of(
+      plan,
+      names,
+      parties,
+      "The agreed date is {day_text(agreed)}, when {parties_text(names, parties)} can't move.",
+    )
   }
 
   ["Conflict at {sales}."] + reasons

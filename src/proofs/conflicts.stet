@@ -44,6 +44,10 @@ proof fn could_close_unless_waiting(
   require group.size > 0,
     every sale in group { is_ready(market, days, sale, day) and days[sale] == no_day }
   require start <= day < no_day, can_move(market, parties, day)
+  require every sale in group {
+    market.sales[sale].agreed is none or market.sales[sale].agreed == day
+  }
+
   require every party: PartyId {
     if is_involved(market, group, party) { parties.has(party) }
   }
