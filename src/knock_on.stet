@@ -7,7 +7,13 @@ import ./schedule { first_shared_day }
 import ./slack { Slack }
 
 // One dated sale, or a ring of them. `next` has the places of the links that wait for it.
-type Link { sales: List<SaleId>, parties: List<PartyId>, day: DayOrNone, next: List<Size> = [] }
+type Link {
+  sales: List<SaleId>,
+  parties: List<PartyId>,
+  day: DayOrNone,
+  is_agreed: Bool,
+  next: List<Size> = [],
+}
 
 // For each sale whose steps have a last chance, the first sale in the listing that would lose its
 // date and say "Dates conflict" if one of them were due a day after that.
@@ -32,7 +38,8 @@ fn links_of(plan: Plan, chain: Chain) -> List<Link> {
   var links = List<Link>(), places = Map<SaleId, Size>()
   for place, sales in dated.chunks_by(sale => leaders.get(sale) else sale) {
     parties = parties_in(plan.market, sales)
-    links.push(Link { sales: copy sales, parties, day: plan.closing_day(sales[0]) })
+    is_agreed = sales.any(sale => plan.market.sales[sale].agreed is not none)
+    links.push(Link { sales: copy sales, parties, day: plan.closing_day(sales[0]), is_agreed })
     for sale in sales { places[sale] = place }
 
     needed = sales.flat_map(sale => plan.risks.dependence.needed_by(plan.market, sale))
@@ -55,7 +62,13 @@ fn conflicts_after(market: Market, links: [Link], late: Size, from: DayOrNone) -
     link = links[place]
     if not_before[place] == link.day and not is_waiting[place] { continue }
 
-    day = first_shared_day(market, link.parties, not_before[place])
+    misses_agreed = link.is_agreed and not_before[place] > link.day
+    day = if misses_agreed {
+      no_day
+    } else {
+      first_shared_day(market, link.parties, not_before[place])
+    }
+
     if day == no_day { conflicts.extend(link.sales) }
     for next in link.next {
       if day == no_day or is_waiting[place] {

@@ -1,5 +1,6 @@
 import ./agency { Agency, seed_count }
 import ./listing
+import ./samples { Diary, Mover, market_of, moving }
 import ./truth { Truth }
 
 test "the sale that's named is the first that would be in conflict a day later" {
@@ -45,4 +46,13 @@ test "a sale behind a conflict is named only if it would have a conflict of its 
 
   // Neither Ash nor Birch would close, so no date would put Cedar back.
   expect named_with("2027-03-10", "2027-03-10") == "Birch"
+}
+
+test "a delay ends in a conflict at the sale whose agreed date it misses" {
+  movers: List<Mover> = [moving(0, 1), moving(1, 2), moving(2, 3)]
+  plan = Plan(market_of(movers, Diary { agreed: [(1, 1), (2, 2)] }), 0, today: 0)
+  slack = Slack(plan)
+  named = first_conflicts(plan, slack, plan.chains[0])
+  expect plan.chains[0].sales.map(sale => (slack.limits(sale)?.last_chance, named[sale]))
+    == [(1, 1), (1, 1), (2, 2), (3, 3)]
 }
