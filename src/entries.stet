@@ -9,11 +9,14 @@ pub data Field { line: Int, key: Text, value: Text }
 
 pub data Todo { text: Text, due: Day? = none }
 
+pub data Agreement { field: Field, day: Day }
+
 pub data Property {
   address: Field,
   sellers: List<Field> = [],
   buyers: List<Field> = [],
   todos: List<Todo> = [],
+  agreed: Agreement? = none,
 }
 
 pub data Household {
@@ -115,11 +118,13 @@ fn Property.add(edit self, field: Field, previous_key: Str) {
   match field.key {
     "seller" => @sellers.push(field)
     "buyer" => @buyers.push(field)
+    "agreed" if @agreed is none => @agreed = Agreement { field, day: field.day(field.value) }
+    "agreed" => fail field.mistake("{@address.value} already has an 'agreed:'")
     "todo" => @todos.push(Todo { text: field.value })
     "due" if previous_key == "todo" => @todos[@todos.size - 1].due = field.day(field.value)
     "due" => fail field.mistake("'due:' has to come straight after a 'todo:'")
     "done" => {}  // It's kept in the file for the agent's own record, and holds nothing up.
-    else => fail field.unexpected("under a property", "seller, buyer, todo, due and done")
+    else => fail field.unexpected("under a property", "seller, buyer, agreed, todo, due and done")
   }
 }
 

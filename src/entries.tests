@@ -83,6 +83,32 @@ test "a due date belongs to the step above it" {
     == [Todo { text: "Survey", due: on("2027-03-05") }, Todo { text: "Contract" }]
 }
 
+test "an agreed date may go anywhere under its property, except before a due date" {
+  var lines: List<Text> = ["property: A", "seller: Ann", "buyer: Bo", "todo: x", "due: 2027-03-05"]
+  at = each(1..=5)
+  lines.insert(at, "Agreed:  2027-03-19")
+  text = lines.join("\n") + "\nproperty: B"
+  if at == 4 {
+    expect mistake_in(text) == "6: 'due:' has to come straight after a 'todo:'"
+  } else {
+    expect read(text).properties.map(property => property.agreed?.day) == [on("2027-03-19"), none]
+  }
+}
+
+test "a property has one agreed date, and nothing else has any" {
+  expect mistake_in("property: A\nagreed: 2027-03-05\nbuyer: Bo\nagreed: 2027-03-05")
+    == "4: A already has an 'agreed:'"
+  expect mistake_in("agreed: 2027-03-05").starts_with("1: 'agreed:' can't go at the top")
+  expect mistake_in("party: Ann\nagreed: 2027-03-05").starts_with("2: 'agreed:' can't go under a")
+}
+
+test "anything but a single date is refused in the same words as a due date" {
+  value =
+    each("soon", "2027-02-30", "2027-03-05, 2027-03-06", "2027-03-05 to 2027-03-06", "any day")
+  expect mistake_in("property: A\ntodo: x\n{each("due", "agreed")}: {value}")
+    == "3: '{value}' isn't a date such as 2027-03-05"
+}
+
 test "a mistake is reported with its line" {
   expect mistake_in("\nAnn") == "2: expected a line such as 'seller: Ann Shah'"
   expect mistake_in("party:") == "1: there's nothing after 'party:'"

@@ -51,10 +51,16 @@ fn sale_of(property: Property, party_ids: Map<Text, PartyId>) -> Sale {
     fail property.address.mistake("{property.address.value} needs a 'seller:'")
   }
 
+  sellers = find_parties(property.sellers, party_ids)
+  if property.agreed is some(agreed) and property.buyers.is_empty() {
+    fail agreed.field.mistake("{property.address.value} needs a buyer before a date can be agreed")
+  }
+
   Sale {
-    sellers: find_parties(property.sellers, party_ids),
+    sellers,
     buyers: find_parties(property.buyers, party_ids),
     steps: todos_of(property).map(todo => Step { kind: kind_of(todo.text), due: todo.due }),
+    agreed: property.agreed?.day,
   }
 }
 

@@ -63,6 +63,12 @@ test "a property with no buyer has one step to find one" {
   }
 }
 
+test "an agreed date needs a buyer, who may be listed after it" {
+  flat = with_ann("sell first: no\nproperty: Flat\nagreed: 1970-01-08\nseller: Ann")
+  expect mistake_in(flat) == "15: Flat needs a buyer before a date can be agreed"
+  expect read("{flat}\nbuyer: Bo").market.sales.map(sale => sale.agreed) == [none, none, 7]
+}
+
 expect kind_of("Survey, booked with Mr Hale") == :survey and kind_of("MORTGAGE") == :mortgage
 expect kind_of("Contractor's quote") == :other and kind_of("Chase the survey") == :other
 
