@@ -40,6 +40,10 @@ pub fn house(
     )
   }
 
+  if wording.agreed_text(plan, sale) is some(agreed) {
+    heading.add(agreed, :small_strong, palette.ink)
+  }
+
   var parts: List<Html> = [heading.draw(inside_left, roof_height + 8)]
   var y = roof_height + heading.height() + 16
   for at in 0..wording.steps_shown(plan, chain, sale).size {

@@ -83,6 +83,8 @@ fn sale_lines(plan: Plan, names: Names, chain: Chain, id: SaleId) -> List<Text> 
     "  {caveat.pad_end(date_width)}{sellers} -> {buyers}",
   ]
 
+  if wording.agreed_text(plan, id) is some(agreed) { lines.push("{indent}{agreed}") }
+
   for at, step in wording.steps_shown(plan, chain, id) {
     due: Text = wording.due_text(plan, step).map(text => "{text}, ") else ""
     lines.push("{indent}To do: {names.steps[id][at]} ({due}{wording.held_up_text(plan, id)})")

@@ -58,6 +58,11 @@ pub fn caveat_text(plan: Plan, sale: SaleId) -> Text? {
   if plan.has_unsure_date(sale) { "or later" } else { none }
 }
 
+// A sale shows its agreed date whatever becomes of it.
+pub fn agreed_text(plan: Plan, sale: SaleId) -> Text? {
+  "Agreed for {day_text(try plan.market.sales[sale].agreed)}"
+}
+
 // Returns none for a step with no due date.
 pub fn due_text(plan: Plan, step: Step) -> Text? {
   due = try step.due
