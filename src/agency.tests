@@ -4,7 +4,10 @@ import random { Rng }
 import time
 
 // Tests use the seeds below this. Raise it for a longer search.
-pub const seed_count = 150
+pub const seed_count = 300
+
+// The agencies from this seed on have agreed dates.
+const first_agreed_seed = 150
 
 // Days are counted from the agency's `start`. No date that it lists is as late as this.
 pub const days_listed = 30
@@ -14,7 +17,13 @@ pub data Period { first: Int?, last: Int? }
 
 pub data Task { text: Text, kind: Text, due: Int? = none }
 
-pub data Home { address: Text, sellers: List<Int>, buyers: List<Int>, tasks: List<Task> }
+pub data Home {
+  address: Text,
+  sellers: List<Int>,
+  buyers: List<Int>,
+  tasks: List<Task>,
+  agreed: Int? = none,
+}
 
 pub data Person {
   name: Text,
@@ -92,6 +101,10 @@ pub fn Agency.homes_of(self, person: Int) -> List<Int> {
   @all_homes().filter(home => @people_in([home]).has(person))
 }
 
+pub fn Agency.agreed_dates(self, homes: [Int]) -> List<Int> {
+  homes.filter_map(home => @homes[home].agreed)
+}
+
 // A home's unfinished steps, which begin with finding a buyer if it has none.
 pub fn Agency.steps_of(self, home: Int) -> List<Task> {
   var steps = @homes[home].tasks
@@ -163,7 +176,22 @@ pub fn Agency.new(seed: Int) -> Agency {
   }
 
   agency.today = rng.below(9) - 5
+  if seed >= first_agreed_seed { agency.agree_dates(edit rng) }
   agency
+}
+
+// Most dates suit the sale's own parties. Some are the same for several sales, and some are past.
+fn Agency.agree_dates(edit self, edit rng: Rng) {
+  popular = rng.below(days_listed)
+  for home in 0..@homes.size {
+    if @homes[home].buyers.is_empty() or rng.chance(0.5) { continue }
+    free = indexes(days_listed).filter(day => @can_move(@people_in([home]), day))
+    @homes[home].agreed = match rng.below(8) {
+      0 => rng.below(days_listed + 4) - 4
+      1 | 2 | 3 => popular
+      else => rng.choice(free) else popular
+    }
+  }
 }
 
 // Adds a note to some of the addresses, which may mention anyone or any home.
@@ -249,6 +277,7 @@ pub fn Agency.listing(self) -> Text {
 
   for home in @homes {
     lines.extend(["", "property: {home.address}", "  done: Valuation"])
+    if home.agreed is some(day) { lines.push("  agreed: {@date(day)}") }
     for seller in home.sellers { lines.push("  seller: {@people[seller].name}") }
     for buyer in home.buyers { lines.push("  buyer: {@people[buyer].name.upper_ascii()}") }
     for task in home.tasks {

@@ -87,6 +87,7 @@ fn house_words(expected: View, home: Int) -> Text {
     words.push("Must close with {counted(others, "other")}")
   }
 
+  if expected.agreement(home) is some(agreed) { words.push(agreed) }
   for todo in expected.todos(home) {
     words.push("{todo.held_up} {todo.text} {todo.remarks().join(" ")}")
     limits = todo.limits else continue

@@ -31,6 +31,7 @@ fn chain_lines(expected: View, chain: [Int], shown: Str) -> List<Text> {
     mark: Text = if expected.says_or_later(home) { "or later".pad_end(21) } else { "" }
     lines.push(first_line(expected, home))
     lines.push("{mark}{expected.named(listed.sellers)} -> {buyers}")
+    if expected.agreement(home) is some(agreed) { lines.push(agreed) }
     for todo in expected.todos(home) {
       lines.push("To do: {todo.text} ({todo.remarks().join(", ")})")
     }

@@ -19,13 +19,18 @@ fn Agency.ready_day(self, home: Int) -> Int {
   max(@homes[home].tasks.filter_map(task => task.due).max() else 0, 0)
 }
 
+// Whether these homes could all close on a day, if they were ready and waited for no others.
+fn Agency.can_close(self, homes: [Int], day: Int) -> Bool {
+  @agreed_dates(homes).all(agreed => agreed == day) and @can_move(@people_in(homes), day)
+}
+
 // Goes through the calendar, and on each day closes every sale that can close.
 fn Agency.closing_days(self) -> List<Int?> {
   var days: List<Int?> = @homes.map(_ => none)
   last_ready = @all_homes().map(home => @ready_day(home)).max() else 0
   for day in 0..max(horizon, last_ready + 7) {
     var closing = @all_homes().filter(home => {
-      days[home] is none and @ready_day(home) <= day and @can_move(@people_in([home]), day)
+      days[home] is none and @ready_day(home) <= day and @can_close([home], day)
     })
 
     for _ in 0..closing.size {
@@ -116,7 +121,8 @@ pub fn Truth.not_before(self, home: Int) -> Int {
 
 // Whether a home would have no date, even if those that it depends on and that have none did.
 pub fn Truth.is_in_conflict(self, home: Int) -> Bool {
-  not @share_a_day(@agency.people_in(@ring_of(home)), @not_before(home))
+  (ring, from) = (@ring_of(home), @not_before(home))
+  not any day in from..max(from + 7, horizon) { @agency.can_close(ring, day) }
 }
 
 // The nights on which someone has sold all their homes, and is waiting for one that they will get.
@@ -263,5 +269,57 @@ test "the usual seeds give every situation that the rules mention" {
     "twice in a chain that others link",
     "two purchases",
     "unsure through another",
+  ]
+}
+
+fn Truth.agreed_situation(self, home: Int, agreed: Int) -> Text {
+  ring = @ring_of(home)
+  dates = @agency.agreed_dates(ring)
+  if @days[home] is not none {
+    if dates.size > 1 { return "kept, and agreed twice in a ring" }
+    if ring.size > 1 { return "kept by a ring" }
+    return if @is_unsure(home) { "kept, but unsure" } else { "kept" }
+  }
+
+  if not @is_in_conflict(home) { return "waits on a conflict" }
+  if not @share_a_day(@agency.people_in(ring), @not_before(home)) { return "no day would do" }
+  if dates.any(other => other != agreed) { return "two in a ring" }
+  if agreed < 0 { return "before the start" }
+  if agreed < @agency.ready_day(home) { return "before a step is due" }
+  if agreed < @not_before(home) { return "before a sale that it needs" }
+  if @agency.can_move([], agreed) { "someone can't move" } else { "closed" }
+}
+
+test "the usual seeds give everything that can become of an agreed date" {
+  var seen = Set<Text>()
+  for seed in 0..seed_count {
+    truth = Truth(Agency(seed))
+    homes = truth.agency.homes
+    if homes.all(home => home.agreed is none) { continue }
+    for id, home in homes {
+      if home.agreed is some(agreed) { seen.add(truth.agreed_situation(id, agreed)) }
+      if home.tasks.is_empty() { continue }
+      at = truth.limits_of(id, 0, [])?.last_chance?.conflict_at else continue
+      if homes[at].agreed is not none {
+        seen.add(if at == id { "limits its own step" } else { "limits another sale's step" })
+      }
+    }
+  }
+
+  expect seen.keys().sorted() == [
+    "before a sale that it needs",
+    "before a step is due",
+    "before the start",
+    "closed",
+    "kept",
+    "kept by a ring",
+    "kept, and agreed twice in a ring",
+    "kept, but unsure",
+    "limits another sale's step",
+    "limits its own step",
+    "no day would do",
+    "someone can't move",
+    "two in a ring",
+    "waits on a conflict",
   ]
 }

@@ -159,6 +159,10 @@ pub fn View.says_or_later(self, home: Int) -> Bool {
   @truth.days[home] is not none and not @has_fallen(home) and @truth.is_unsure(home)
 }
 
+pub fn View.agreement(self, home: Int) -> Text? {
+  @truth.agency.homes[home].agreed.map(day => "Agreed for {@day(day)}")
+}
+
 pub fn View.summary(self, chain: [Int]) -> Text {
   sales = counted(chain.size, "sale")
   if @withdrawn is some(person) and @has_withdrawal(chain[0]) {
@@ -233,23 +237,46 @@ pub fn View.notes(self, chain: [Int], shown: Str) -> List<Text> {
 fn View.explanation(self, home: Int, shown: Str) -> List<Text> {
   from = @truth.not_before(home)
   involved = @truth.agency.people_in(@truth.ring_of(home))
-  blamed = in_order_of(shown, involved, person => "{@names[person]} can move ")
-    .filter(person => shown.contains("{@names[person]} can move "))
+  in_order = in_order_of(shown, involved, person => "{@names[person]} can move ")
+  if @truth.share_a_day(involved, from) { return @objection(home, in_order) }
+
+  blamed = in_order.filter(person => shown.contains("{@names[person]} can move "))
   expect not @truth.share_a_day(blamed, from)
   for person in blamed {
     expect @truth.share_a_day(blamed.filter(other => other != person), from)
   }
 
   quantity = if blamed.size == 1 { "" } else if blamed.size == 2 { "both " } else { "all of " }
-  var sentences: List<Text> = [
-    "There's no working day that suits {quantity}{@named(blamed)} on or after {@day(from)}.",
-  ]
-  for person in blamed {
-    free = @truth.agency.people[person].free.sorted_by(period => period.first else Int.min_value())
-    sentences.push("{@names[person]} can move {joined(free.map(period => @period(period)))}.")
+  problem = "There's no working day that suits {quantity}{@named(blamed)} on or after {@day(from)}."
+  [problem] + blamed.map(person => @availability(person))
+}
+
+// What's wrong with the agreed date of a home or its ring, whose parties could move on another day.
+fn View.objection(self, home: Int, involved: [Int]) -> List<Text> {
+  made_up = @truth.agency
+  dates = made_up.agreed_dates(@truth.ring_of(home)).sorted()
+  (day, last) = (dates[0], dates[dates.size - 1])
+  if day != last {
+    return [
+      "They must close together, but one is agreed for {@day(day)} and another for {@day(last)}.",
+    ]
   }
 
-  sentences
+  opening = "The agreed date is {@day(day)}"
+  from = @truth.not_before(home)
+  if day < from {
+    return ["{opening}, but no date before {@day(from)} is workable."]
+  }
+
+  if not made_up.can_move([], day) { return ["{opening}, which isn't a working day."] }
+
+  busy = involved.filter(person => not made_up.can_move([person], day))
+  ["{opening}, when {@named(busy)} can't move."] + busy.map(person => @availability(person))
+}
+
+fn View.availability(self, person: Int) -> Text {
+  free = @truth.agency.people[person].free.sorted_by(period => period.first else Int.min_value())
+  "{@names[person]} can move {joined(free.map(period => @period(period)))}."
 }
 
 fn View.period(self, period: Period) -> Text {
