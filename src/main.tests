@@ -1283,6 +1283,88 @@ test "an agreed date that ends a chain gives its steps days to spare" with scena
   )
 }
 
+test "an agreed date never has someone buy before selling" with scenarios {
+  expect_printed(
+    two_agreed.replace("2026-03-13", "2026-04-13"),
+    "--from 2026-03-02",
+    """
+      Linked home sales
+      Earliest workable dates from Mon 2 Mar 2026, if every step is finished in time
+
+      Chain 1: 3 sales, 2 without a date
+        Mon 13 Apr 2026      1 Ash Road
+                             Bea -> Al
+                             Agreed for Mon 13 Apr 2026
+        Dates conflict       2 Birch Road
+                             Cal -> Bea
+                             Agreed for Fri 10 Apr 2026
+                             To do: Contract (due Wed 18 Mar 2026, holds up 2 sales)
+        Waits on a conflict  3 Cedar Road
+                             Dee -> Cal
+        One withdrawal would break the chain:
+          Al would stop 3 of 3 sales
+          Bea would stop 3 of 3 sales
+        Conflict at 2 Birch Road.
+          The agreed date is Fri 10 Apr 2026, but no date before Mon 13 Apr 2026 is workable.
+
+      """,
+  )
+}
+
+test "a conflict says what's wrong with an agreed date" with scenarios {
+  with_tool(() => {
+    for (before, after, start, reason) in [
+      (
+        "  agreed: 2026-03-13\n",
+        "",
+        "2026-04-11",
+        "The agreed date is Fri 10 Apr 2026, but no date before Mon 13 Apr 2026 is workable.",
+      ),
+      (
+        "2026-03-18",
+        "2026-04-11",
+        "2026-03-02",
+        "The agreed date is Fri 10 Apr 2026, but no date before Sat 11 Apr 2026 is workable.",
+      ),
+      (
+        "2026-04-10",
+        "2026-04-11",
+        "2026-03-02",
+        "The agreed date is Sat 11 Apr 2026, which isn't a working day.",
+      ),
+      (
+        "Cal\n  available: any day",
+        "Cal\n  available: from 2026-05-01",
+        "2026-03-02",
+        "The agreed date is Fri 10 Apr 2026, when Cal can't move.\n    Cal can move from Fri 1 May 2026.",
+      ),
+      (
+        "party: Cal",
+        "  same day: yes\nparty: Cal",
+        "2026-03-02",
+        "They must close together, but one is agreed for Fri 13 Mar 2026 and another for Fri 10 Apr 2026.",
+      ),
+    ] {
+      write_file("listed", two_agreed.replace(before, after))
+      expect run_command("report listed --from {start}").stdout.ends_with(" Road.\n    {reason}\n")
+    }
+  })
+}
+
+test "a date may be agreed at either end of the calendar" with scenarios {
+  with_tool(() => {
+    for (date, words) in [
+      ("0000-01-01", "Dates conflict "),
+      ("9999-12-30", "last chance Thu 30 Dec 9999, or dates conflict at Elm\n"),
+      ("9999-12-31", "needed by Fri 31 Dec 9999\n"),
+    ] {
+      write_file("listed", one_sale.replace("buyer: Bo", "buyer: Bo\nagreed: {date}\ntodo: Survey"))
+      chased = run_command("chase listed --from 2027-03-01").stdout
+      expect chased.contains(words) and chased.count("last chance") == words.count("last chance")
+    }
+  })
+}
+
 test "a mistaken agreed line is reported with its number" with scenarios {
   command = each("report", "draw", "chase")
   with_tool(() => {
