@@ -84,3 +84,22 @@ awk -v n="$((5 * size))" 'BEGIN {
 }' > listing
 expect_chased '  0 days to spare' "$((5 * size))"
 expect_chased 'last chance Wed 30 Jun 2027' "$((5 * size))"
+
+# The top of a chain is agreed, so every step below has that day as its last chance.
+listing no no 'any day'
+awk '{ print } NR == 1 { print "agreed: 2027-06-18" }' listing > agreed
+mv agreed listing
+expect_count 'Tue 1 Jun 2027( |<)' "$((size - 1))" ''
+expect_chased "last chance Fri 18 Jun 2027, or dates conflict at Street $size" "$((size + 1))"
+
+# Every sale of a ring is agreed, for a day that works and then for one that's too soon for Family 1.
+listing yes no 'any day'
+awk '{ print } /^property/ { print "agreed: 2027-06-18" }' listing > agreed
+mv agreed listing
+expect_count ' *Agreed for Fri 18 Jun 2027' "$size" ''
+expect_count 'Fri 18 Jun 2027( |<)' "$size" ''
+expect_chased 'last chance Fri 18 Jun 2027' "$size"
+
+sed 's/2027-06-18/2027-05-18/' listing > early
+mv early listing
+expect_count 'Dates conflict' "$size" ''
