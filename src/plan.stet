@@ -196,6 +196,13 @@ pub proof fn nobody_is_shown_buying_before_selling(plan: Plan, purchase: SaleId,
   waiting_is_depending(plan.market, purchase, sale)
 }
 
+// Nobody books for the wrong day: a sale with an agreed date is shown with that date or with none.
+pub proof fn agreed_dates_are_kept(plan: Plan, sale: SaleId, agreed: Day) {
+  require sale < plan.market.sales.size, plan.market.sales[sale].agreed == agreed
+
+  claim if plan.outcome(sale) is :dated(day) { day == agreed }
+}
+
 // The second rule, as it's shown. A sale that stands and is in a closed ring is in one of its
 // chain's listed rings, whose sales all have the same date or all have none.
 pub proof fn rings_are_shown(plan: Plan, chain: Chain, sale: SaleId, other: SaleId) {
