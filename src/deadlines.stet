@@ -126,6 +126,7 @@ fn bring_forward(
 
   var has_changed = false
   for at, wait in waits {
+    // A pass that changes nothing has found every wait in order.
     invariant has_changed or every done in waits[..at] { days[done.earlier] <= days[done.later] }
 
     Wait { earlier, later } = wait

@@ -30,8 +30,6 @@ proof fn allows_old_due(
   require is_workable(market, start, before), before[sale] <= due
   require is_workable(changed, start, after)
   claim is_workable(market, start, after), due <= after[sale]
-
-  prove each_suits(market, start, after)
 }
 
 // If one chain ends on time in `after`, then with the others left as they were, they all do.
