@@ -2,8 +2,8 @@
 
 Draws the home sales that wait on one another. From an agent's list of properties and parties, it
 assembles the chains, finds the sales that must close together, and gives each its earliest workable
-date. It marks how many sales each unfinished step holds up and whose withdrawal would break the
-chain, and it makes an anonymous edition for a client.
+date, or the one that was agreed. It marks how many sales each unfinished step holds up and whose
+withdrawal would break the chain, and it makes an anonymous edition for a client.
 
 Build it with `stet build -o tmp/homechain`, and then:
 
@@ -27,6 +27,18 @@ first property in the listing.
 A date is unsure if its sale, or any sale that it depends on, has no buyer, an overdue step, or an
 unfinished step with no due date. It then says "or later", its house is amber instead of green, and
 its chain's heading says "not before" instead of "complete by".
+
+## Agreed dates
+
+A property with an `agreed` line gets that date in place of the earliest one, and so does any sale
+that must close with it. The other sales still close as early as they can. The report and the house
+say "Agreed for Fri 19 Mar 2027" in every edition, even if the sale falls through or has no date.
+
+**An agreed date is never moved.** If it doesn't work, the sale gets no date, and a conflict says
+why. That happens if it's a closed day, if one of the parties can't move then, if the same ring has
+another agreed date, or if it's before `--from` (or today), a step's due date or a sale that has to
+close first. So it also sets a last chance for the sale's steps, and for those of the sales that it
+depends on.
 
 ## Which step to chase
 
@@ -60,6 +72,7 @@ last chance if it has one.
     property: 12 Elm Road
       seller: Ann Shah
       buyer: Bo Larsen
+      agreed: 2027-03-11
       done: Survey
       todo: Mortgage offer
       due: 2027-03-10
@@ -83,6 +96,7 @@ last chance if it has one.
 | `title`, `closed` | Optional, at the top. No sale closes on the weekdays and dates in `closed`. |
 | `seller`, `buyer` | One line for each party. Households that combine are two buyers of one home, and those that separate are two sellers. A property may have no buyer yet. |
 | `todo`, `due`, `done` | An unfinished step, the day that it should be finished if that's known, and a finished step. |
+| `agreed` | The one date on which the parties have agreed to complete. A property may have one such line, if it has a buyer. It can go anywhere under the property, except between a `todo` and its `due`. |
 | `available` | Any of `DATE`, `DATE to DATE`, `from DATE`, `until DATE` and `any day`, with commas between. The party can move on a day that's in any of them. Open-ended ones may not overlap, so write `DATE to DATE` and not `from DATE, until DATE`. The same goes for `closed`. |
 | `sell first` | Needed from anyone who sells one home and buys another: `yes`, `no`, or the address of a home that must be sold, on a line for each. |
 | `same day` | `yes` if the party can't be between homes, so that those sales and its purchases must close together. |
@@ -109,8 +123,9 @@ Lane". **Any other note in the address, and the client's own name, print as type
 Proved, for any listing once it has been read:
 - **Dates.** No purchase is dated before a sale that it depends on, or has a date when that sale has
   none, even after a withdrawal. A sale's date suits all its buyers and sellers, isn't a closed day,
-  and isn't before the start or a step's due date. No workable schedule gives any sale an earlier
-  date, or a date where this gives none. The search for the dates always ends.
+  and isn't before the start or a step's due date. A sale with an agreed date has that date or none,
+  even after a withdrawal. No schedule that keeps these rules gives any sale an earlier date, or a
+  date where this gives none. The search for the dates always ends.
 - **Unsure dates.** A sale is marked as unsure exactly when it has a date and that date is unsure,
   with or without a withdrawal. Putting "or later", "not before" and the amber in the output is only
   tested.
@@ -118,9 +133,12 @@ Proved, for any listing once it has been read:
   date, or all have none. A chain lists each of its rings that hasn't fallen through, whole, and
   nothing that isn't a ring.
 - **Conflicts.** A sale that has no date, and hasn't fallen through, is in a conflict that its own
-  chain lists, or depends on a sale that is. The parties that a conflict names take part in its
-  sales, and are never free together from the day that it gives, though they would be without any
-  one of them. That day is the start, a step's due date or the date of a sale that they wait for.
+  chain lists, or depends on a sale that is. If a conflict says that no day suits some parties, they
+  take part in its sales, and are never free together from the day that it gives, though they would
+  be without any one of them. That day is the start, a step's due date or the date of a sale that
+  they wait for. If it blames an agreed date, one of its sales has that date, and the reason is true:
+  another has a different one, it's before such a day, it's closed, or just the parties named can't
+  move on it. Which reason is given when there are several is only tested.
 - **Steps and withdrawals.** The number that a step holds up is its own sale and all that depend on
   it, however indirectly. `--withdraw` stops the party's sales, all that depend on them and no
   others. In each chain, a withdrawal is counted against just those that are in that chain, and it
@@ -157,10 +175,11 @@ Only tested:
 - Which steps are called overdue, choosing the weakest links, and saying "Waits on a conflict" and
   not "Dates conflict" of a sale that has no conflict of its own.
 - Putting the right dates, counts and words in `report` and `chase`, and all of the picture. The tests
-  make up 150 listings of up to 12 homes, and run each from its text through every command: as it is,
-  with a withdrawal, and for a client. Every line of text, and every house, household, arrow and note
-  in the picture, is compared with a slow model that shares no code with the program. The model finds
-  a step's limits by trying each later due date.
+  make up 150 listings of up to 12 homes with no agreed dates, and 150 that may have them, and run
+  each from its text through every command: as it is, with a withdrawal, and for a client. Every line
+  of text, and every house, household, arrow and note in the picture, is compared with a slow model
+  that shares no code with the program. The model finds a step's limits by trying each later due
+  date.
 - Keeping houses from overlapping. Widths of text are estimated for Helvetica or Arial.
 - Size. A chain or ring of 2,000 sales takes a fraction of a second, and one of 10,000 a second or
   two. 10,000 sales in short chains take a fraction of a second.
