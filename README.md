@@ -120,60 +120,70 @@ Lane". **Any other note in the address, and the client's own name, print as type
 
 ## What's proved, and what's tested
 
+A purchase *depends on* the sales that its buyers must `sell first`, and on all that those depend on.
+A sale depends on its seller's purchase only through `same day: yes`, or by way of a ring. The
+*start* is `--from`, or today.
+
 Proved, for any listing once it has been read:
 - **Dates.** No purchase is dated before a sale that it depends on, or has a date when that sale has
-  none, even after a withdrawal. A sale's date suits all its buyers and sellers, isn't a closed day,
-  and isn't before the start or a step's due date. A sale with an agreed date has that date or none,
-  even after a withdrawal. No schedule that keeps these rules gives any sale an earlier date, or a
+  none. A sale's date suits all its buyers and sellers, isn't a closed day, and isn't before the
+  start or a step's due date. A sale with an agreed date has that date or none. All of that holds
+  after a withdrawal too. No schedule that keeps these rules gives any sale an earlier date, or a
   date where this gives none. The search for the dates always ends.
-- **Unsure dates.** A sale is marked as unsure exactly when it has a date and that date is unsure,
-  with or without a withdrawal. Putting "or later", "not before" and the amber in the output is only
-  tested.
+- **Unsure dates.** A date counts as unsure exactly when its sale, or one that it depends on, has no
+  buyer, an overdue step or a step with no due date. That holds after a withdrawal too.
 - **Rings.** A closed ring is a set of sales that all depend on one another. They all have the same
   date, or all have none. A chain lists each of its rings that hasn't fallen through, whole, and
   nothing that isn't a ring.
 - **Conflicts.** A sale that has no date, and hasn't fallen through, is in a conflict that its own
-  chain lists, or depends on a sale that is. If a conflict says that no day suits some parties, they
-  take part in its sales, and are never free together from the day that it gives, though they would
-  be without any one of them. That day is the start, a step's due date or the date of a sale that
-  they wait for. If it blames an agreed date, one of its sales has that date, and the reason is true:
-  another has a different one, it's before such a day, it's closed, or just the parties named can't
-  move on it. Which reason is given when there are several is only tested.
-- **Steps and withdrawals.** The number that a step holds up is its own sale and all that depend on
-  it, however indirectly. `--withdraw` stops the party's sales, all that depend on them and no
-  others. In each chain, a withdrawal is counted against just those that are in that chain, and it
-  breaks the chain exactly when any of them is a sale that the party isn't in.
+  chain lists, or depends on a sale that is. The reason that a conflict gives is true:
+  - If no working day suits some parties from a given day on, they're all in its sales, and there
+    would be such a day without any one of them.
+  - If it blames an agreed date, one of its sales has that date. And, as it says, another has a
+    different one, or the date is before a given day, or it's closed, or just the parties named can't
+    move on it.
+  - The given day is the start, a step's due date or the date of a sale that has to close first.
+- **Steps and withdrawals.** A step is counted as holding up its own sale and all that depend on it.
+  `--withdraw` stops the party's sales, all that depend on them and no others. Each chain counts just
+  the stopped sales that are in it, and the withdrawal breaks the chain exactly when one of those is
+  a sale that the party isn't in.
 - **Days between homes** are the nights on which a party has sold all its homes and is waiting for
   one that it will get, with or without a withdrawal.
-- **Needed by.** Change one step's due date and date the sales afresh. No sale loses its date and the
-  chain ends no later exactly when the new date is on or before the step's needed-by day. Every step
-  of a dated sale has one, and its days to spare count up to it as described above.
-- **Last chance.** No sale loses its date exactly when the new date is on or before the step's last
-  chance. If it has none, any date before the calendar's last week, in December 9999, will do. Both
-  limits hold after a withdrawal too, for the sales that survive. The sale that a last chance names,
-  and the order of the steps, are only tested.
+- **Needed by and last chance.** Suppose that just one step's due date changes. These two limits
+  protect only the sales that have a date now and haven't fallen through, so **they don't protect an
+  agreed date that's already missed.**
+  - If the step is due by its needed-by day, every such sale still has a date and the chain ends no
+    later. If it's due after that, a sale loses its date or the chain ends later. Every step of a
+    dated sale has a needed-by day, and its days to spare count up to it as described above.
+  - If it's due by its last chance, every such sale still has a date. If it's due after that, one
+    doesn't. If it has no last chance, any day before the last week of the year 9999 will do.
 - **Chains.** The agent's edition has every sale in exactly one chain, with all that it depends on
   and all that depend on it. A chain's parties are the sellers and buyers of its sales. A client's
   edition keeps the chains where they have a sale, and no others.
-- **Nothing is left out.** The report has a line for each sale and ring in its chains, and whatever
-  lines were worded for each conflict.
-- **A client's edition,** from any of the three commands, stays the same byte for byte whatever the
-  title, the steps' wording (for the same kinds of step) and other people's names and addresses are,
-  apart from whether the client's own home gets its address or its alias. The only words that it
-  takes from the listing are the client's name, whoever that mentions, and the address of a home
-  they sell alone that holds no `#` and nobody else's name or address, either whole or up to its
-  first `#`.
+- **The report** has a line for each sale and ring in its chains, and drops none of a conflict's
+  lines.
+- **A client's edition,** from any of the three commands, copies only two things from the listing's
+  text: the client's name, and the address of each home that they sell alone. Such an address is
+  hidden if it holds a `#`, or anyone else's name or address, whole or up to its first `#`. The
+  title, the other names and addresses, and a step's wording beyond its kind change nothing else.
+  **A name or address is caught only as it's spelled in the listing,** apart from capitals and
+  spacing. Part of it, a different apostrophe or a pasted zero-width space gets through, so keep
+  notes about other people out of a client's name and address.
 
 The proofs rely on those that come with Stet's graph library, and say nothing of a run that panics.
 They stop before the wording and the drawing.
 
 Only tested:
-- Reading the listing and the options, which includes finding the party that `--client` names.
+- Reading the listing and the options. That includes which homes `sell first` means, each step's
+  kind, finding the parties that `--client` and `--withdraw` name, and telling today's date.
 - Ignoring capitals and spacing in an address, and telling whether a letter or digit touches a name.
 - That sales are in one chain just when they're connected through parties who sell and buy, that
   each sale and party is listed there once and in order, and the order of chains and aliases.
 - Which steps are called overdue, choosing the weakest links, and saying "Waits on a conflict" and
   not "Dates conflict" of a sale that has no conflict of its own.
+- Which reason a conflict gives when there are several, which sale a last chance names, and the order
+  of the steps in `chase`.
+- Showing an unsure date with "or later", "not before" and amber.
 - Putting the right dates, counts and words in `report` and `chase`, and all of the picture. The tests
   make up 150 listings of up to 12 homes with no agreed dates, and 150 that may have them, and run
   each from its text through every command: as it is, with a withdrawal, and for a client. Every line
