@@ -249,6 +249,33 @@ fn expect_printed(listed: Str, options: Str, expected: Str) {
   })
 }
 
+test "a client isn't shown her buyer's name, however her address spells it" with scenarios {
+  (spelled, buyer) = each(("AYŞE YILMAZ", "Ayşe Yılmaz"), ("Pat O’Brien", "Pat O'Brien"))
+  listed = """
+    property: 12 Elm Road (sold to {spelled})
+      seller: Ann
+      buyer: {buyer}
+    party: Ann
+      available: any day
+    party: {buyer}
+      available: any day
+    """
+
+  expect_printed(
+    listed,
+    "--from 2026-03-02 --client Ann",
+    """
+      Your chain, Ann
+      Earliest workable dates from Mon 2 Mar 2026, if every step is finished in time
+
+      Chain 1: 1 sale, complete by Mon 2 Mar 2026
+        Mon 2 Mar 2026       Home 1 (your sale)
+                             Ann (you) -> Party 1
+
+      """,
+  )
+}
+
 test "a client isn't shown an address that has a note after a #" with scenarios {
   listed = """
     property: 12 Elm Road # chase Bo
