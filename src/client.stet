@@ -29,15 +29,6 @@ spec fn may_see(market: Market, real: Names, client: Int, sale: Int) -> Bool {
     }
 }
 
-// Whether two sets of names agree on all that's this client's own: their name, which addresses they
-// may see, and what those are.
-pub spec fn agree_on_own(market: Market, client: Int, a: Names, b: Names) -> Bool {
-  a.parties.get(client) == b.parties.get(client) and every sale in 0..market.sales.size {
-    may_see(market, a, client, sale) == may_see(market, b, client, sale)
-      and (not may_see(market, a, client, sale) or a.addresses.get(sale) == b.addresses.get(sale))
-  }
-}
-
 pub fn names_for(plan: Plan, real: Names, client: PartyId) -> Names {
   aliases(plan, client, real.parties[client], own_addresses(plan.market, real, client))
 }

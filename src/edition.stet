@@ -1,7 +1,7 @@
 // Makes the whole of what the command prints or saves.
 import ./calendar { Day }
 import ./chase
-import ./client { agree_on_own, names_for }
+import ./client { names_for }
 import ./market { Market, PartyId, is_involved, takes_part }
 import ./names { Names }
 import ./picture
@@ -57,10 +57,10 @@ fn write(dated: Plan, shown: Names, form: Form) -> Text {
   }
 }
 
-// Change the title, any step's wording, and every name and address that isn't the client's own. So
-// long as the same homes get aliases, the client's edition stays the same, byte for byte.
+// Change the title, any step's wording, every address, and every name but the client's own. The
+// client's edition stays the same, byte for byte.
 pub proof fn client_sees_nobody_else(market: Market, a: Names, b: Names, request: Request) {
-  require request.client is some(reader) and agree_on_own(market, reader, a, b)
+  require request.client is some(reader) and a.parties.get(reader) == b.parties.get(reader)
 
   claim if make(market, a, request) returns first and make(market, b, request) returns second {
     first == second
