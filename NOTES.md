@@ -13,7 +13,7 @@
 3. Nobody is given a date on which they can't move.
 4. Every date is the earliest that works, and a sale is left without one only if none works. For a
    sale with an agreed date, no other date works.
-5. Outside the client's own name, a client's edition contains no other party's name or address.
+5. Outside the client's own name, a client's edition has no name or address at all.
    That goes for `draw`, `report` and `chase`.
 6. An unfinished step is counted against every sale that it stops, and no other.
 7. A date says "or later" exactly when it's unsure.
@@ -30,11 +30,6 @@
 - A withdrawal stops every sale that the party is in, even if it's just one of two buyers.
 - A loop of moves isn't a closed ring if someone in it needn't sell first. So two households that
   swap homes may get different dates, with no conflict, if one has `sell first: no`.
-- The home that a client is buying is another party's address, and so is a home that the client
-  sells with someone else.
-- Another's name or address also counts by the part before its first `#`, unless that's blank. So
-  "3 Oak Lane # empty" hides "Flat 2, 3 Oak Lane", and "Flat #2, Mill Lane" hides "Flat 4, Elm Road".
-- A space that's left out isn't spacing, so "BoLarsen" doesn't hold "Bo Larsen".
 - A client may see other parties' dates: a conflict gives the available dates of those that it
   names, under their aliases.
 - A purchase may close on the same day as the sale that it depends on, and a sale on the day that

@@ -106,17 +106,17 @@ spacing and capitals don't matter. Invisible direction marks (U+061C, U+200E, U+
 U+202E and U+2066 to U+2069) are ignored, here and in the names given to `--client` and `--withdraw`.
 
 A client's edition shows only the chains where they have a sale. Other people become "Party 2", and
-homes "Home 3" unless the client is the only seller. The numbers run on from one chain to the next,
-and someone who appears again keeps their alias. A step is shown only by its kind, if its first
-words are exactly Find a buyer, Mortgage, Valuation, Survey, Inspection, Searches, Enquiries,
-Repairs, Deposit or Contract, and otherwise as "Other step".
+every home gets an alias such as "Home 3", including the client's own, which is "Home 1 (your sale)".
+The numbers run on from one chain to the next, and someone who appears again keeps their alias. A
+step is shown only by its kind, if its first words are exactly Find a buyer, Mortgage, Valuation,
+Survey, Inspection, Searches, Enquiries, Repairs, Deposit or Contract, and otherwise as "Other step".
 
-The client's own home gets its alias too, as in "Home 1 (your sale)", if its address holds a `#`,
-the whole name of any other party in the listing, or the whole address of any home that the client
-doesn't sell alone. Such a name or address also counts by the part before its first `#`, unless
-that's blank. It doesn't count if a letter or digit touches it, so "13 Oak Lane" doesn't hold "3 Oak
-Lane". **Any other note in the address, and the client's own name, print as typed,** so "12 Elm Road
-(chase Bo)" would show Bo Larsen's first name.
+Names have two limits:
+- **The client's own name prints as typed** on its `party` line, so keep notes about other people
+  out of it.
+- **A name in Turkish or Greek capitals may not match its `party` line.** "AYŞE YILMAZ" isn't taken
+  for "Ayşe Yılmaz", nor "ΝΙΚΟΣ" for "Νίκος", as a `seller`, a `buyer`, a `--client` or a
+  `--withdraw`. The name is refused, so spell it as that line does.
 
 ## What's proved, and what's tested
 
@@ -162,13 +162,9 @@ Proved, for any listing once it has been read:
   edition keeps the chains where they have a sale, and no others.
 - **The report** has a line for each sale and ring in its chains, and drops none of a conflict's
   lines.
-- **A client's edition,** from any of the three commands, copies only two things from the listing's
-  text: the client's name, and the address of each home that they sell alone. Such an address is
-  hidden if it holds a `#`, or anyone else's name or address, whole or up to its first `#`. The
-  title, the other names and addresses, and a step's wording beyond its kind change nothing else.
-  **A name or address is caught only as it's spelled in the listing,** apart from capitals and
-  spacing. Part of it, a different apostrophe or a pasted zero-width space gets through, so keep
-  notes about other people out of a client's name and address.
+- **A client's edition,** from any of the three commands, copies only one thing from the listing's
+  text, which is the client's name. The title, the other names, every address, and a step's wording
+  beyond its kind change nothing in it.
 
 The proofs rely on those that come with Stet's graph library, and say nothing of a run that panics.
 They stop before the wording and the drawing.
@@ -176,7 +172,6 @@ They stop before the wording and the drawing.
 Only tested:
 - Reading the listing and the options. That includes which homes `sell first` means, each step's
   kind, finding the parties that `--client` and `--withdraw` name, and telling today's date.
-- Ignoring capitals and spacing in an address, and telling whether a letter or digit touches a name.
 - That sales are in one chain just when they're connected through parties who sell and buy, that
   each sale and party is listed there once and in order, and the order of chains and aliases.
 - Which steps are called overdue, choosing the weakest links, and saying "Waits on a conflict" and

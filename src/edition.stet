@@ -22,7 +22,7 @@ pub data Request {
 pub fn make(market: Market, real: Names, request: Request) -> Text {
   dated = plan_for(market, request)
   if request.client is some(reader) {
-    write(dated, names_for(dated, real, reader), request.form)
+    write(dated, names_for(dated, reader, real.parties[reader]), request.form)
   } else {
     write(dated, real, request.form)
   }

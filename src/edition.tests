@@ -1,4 +1,3 @@
-import unicode
 import ./calendar { read_day }
 import ./listing
 import ./palette
@@ -17,18 +16,14 @@ fn proper_words(text: Str) -> List<Str> {
   text.split_in(ascii_set(" ,'")).filter(word => word.size > 2 and not common.has(word))
 }
 
-test "no client sees a word of another party's name or address" {
+test "no client sees a word of another party's name, or of any address" {
   listed = listing.read(spring)
   reader = Size(each(0..11))
   output = spring_for(reader, each(Form.all))
 
-  var others = List<Text>(), own = listed.names.parties[reader]
+  var others = listed.names.addresses, own = listed.names.parties[reader]
   for party, name in listed.names.parties {
     if party != reader { others.push(name) }
-  }
-
-  for id, address in listed.names.addresses {
-    if listed.market.sales[id].sellers != [reader] { others.push(address) }
   }
 
   expect output.contains(own)
@@ -43,7 +38,7 @@ test "a client sees their own chain, with its dates and the kind of each step" {
     Earliest workable dates from Mon 1 Mar 2027, if every step is finished in time
 
     Chain 1: 5 sales, not before Tue 30 Mar 2027
-      Wed 3 Mar 2027       Flat 4, Canal Wharf (your sale)
+      Wed 3 Mar 2027       Home 1 (your sale)
                            Priya Shah (you) -> Party 1
                            To do: Mortgage (due Wed 3 Mar 2027, holds up 5 sales)
       Thu 18 Mar 2027      Home 2
@@ -98,81 +93,10 @@ fn anns_report(address: Str) -> Text {
   make(listed.market, listed.names, Request { form: :text, start: 0, today: 0, client: 0 })
 }
 
-// Each is something that Ann's address might hold, and whether it's the whole of someone else's.
-const mentions: List<(Text, Bool)> = [
-  ("Bo Larsen", true),
-  ("bO \u{a0} lARSEN", true),
-  ("Di", true),
-  ("ZOE\u{308} WEISS", true),
-  ("Fay Wong", true),
-  ("Gus & Co.", true),
-  ("the barn", true),
-  ("3 Oak Lane", true),
-  ("9 Yew Close", true),
-  ("Ann Shah", false),
-  ("2 Ash Road", false),
-  ("Bo", false),
-  ("Oak Lane", false),
-]
-
-// Each is what might be beside a mention, and whether it's a letter or a digit.
-const neighbors: List<(Text, Bool)> = [
-  ("", false),
-  (" ", false),
-  ("'", false),
-  ("—", false),
-  ("x", true),
-  ("é", true),
-  ("7", true),
-  ("٣", true),
-]
-
-test "an address is hidden just when it holds the whole of someone else's, with nothing touching" {
-  (mention, is_anothers) = mentions[each(0..mentions.size)]
-  (before, touches_start) = neighbors[each(0..neighbors.size)]
-  (after, touches_end) = neighbors[each(0..neighbors.size)]
-  note = "{before}{mention}{after}"
-  address: Text = each("{note}, Elm", "Elm, {note}", "x{mention}x {note}")
-
-  is_hidden = is_anothers and not touches_start and not touches_end
-  shown: Text = if is_hidden { "Home 1" } else { unicode.words(address).join(" ") }
-  expect anns_report(address) == anns_report("Elm").replace("Elm", shown)
-}
-
-test "an address is hidden wherever it has a #" {
-  address = each("#2 Elm", "Flat#2", "Elm # a note", "Elm#")
-  expect anns_report(address) == anns_report("Elm").replace("Elm", "Home 1")
-}
-
-// Ann sells one home, and buys the other from its owner.
-fn is_hidden_from_ann(own: Str, other: Str, owner: Str) -> Bool {
-  listed = listing.read("""
-    property: {own}
-    seller: Ann
-    property: {other}
-    seller: {owner}
-    buyer: Ann
-    party: Ann
-    available: any day
-    sell first: yes
-    party: {owner}
-    available: any day
-    """)
-
-  request = Request { form: each(Form.all), start: 0, today: 0, client: 0 }
-  make(listed.market, listed.names, request).contains("Home 1 (your sale)")
-}
-
-test "another's name or address counts by the part before its first #" {
-  note = each(" # empty", "#empty", "\u{a0} #", " # keys # at 5")
-  expect is_hidden_from_ann("Flat 2, 3 OAK Lane", "3 Oak Lane{note}", "Bo")
-  expect is_hidden_from_ann("Elm (ring Bo Larsen)", "Oak", "Bo Larsen{note}")
-  expect not is_hidden_from_ann("13 Oak Lane", "3 Oak Lane{note}", "Bo")
-  expect not is_hidden_from_ann("Elm (empty, BoLarsen)", "Oak{note}", "Bo Larsen{note}")
-}
-
-test "a blank before a # hides nothing" {
-  expect not is_hidden_from_ann("Flat 2, (Elm)", "#4 Fir Road", "# cash")
+test "a client's own home gets its alias, whatever its address holds" {
+  address = each("Elm", "Elm # a note", "Elm (Bo Larsen)", "Elm (BoLarsen)", "Flat 2, 3 Oak Lane")
+  expect anns_report(address) == anns_report("Ash")
+  expect anns_report(address).contains("  Home 1 (your sale)\n")
 }
 
 test "a conflict is explained to a client without names" {

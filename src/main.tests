@@ -352,7 +352,7 @@ test "a client isn't shown an address that holds another's whole name or address
       Chain 1: 4 sales, complete by Thu 4 Mar 2027
         Mon 1 Mar 2027       Home 1 (your sale)
                              Ann Shah (you) -> Party 1
-        Tue 2 Mar 2027       13 Oak Lane (your sale)
+        Tue 2 Mar 2027       Home 2 (your sale)
                              Ann Shah (you) -> Party 2
                              To do: Survey (due Tue 2 Mar 2027, holds up 1 sale)
         Wed 3 Mar 2027       Home 3 (your sale)
@@ -416,7 +416,7 @@ test "a client isn't shown an address that holds another's name or address up to
         Tue 3 Mar 2026       Home 2 (your sale)
                              Ann (you) -> Party 1
                              To do: Survey (due Tue 3 Mar 2026, holds up 1 sale)
-        Wed 4 Mar 2026       13 Oak Lane (your sale)
+        Wed 4 Mar 2026       Home 3 (your sale)
                              Ann (you) -> Party 1
                              To do: Searches (due Wed 4 Mar 2026, holds up 1 sale)
         Thu 5 Mar 2026       Home 4 (your purchase)
@@ -584,7 +584,7 @@ test "a builder's buyer isn't shown a stranger's sales or date" with scenarios {
       Earliest workable dates from Mon 1 Mar 2027, if every step is finished in time
 
       Chain 1: 2 sales, complete by Mon 1 Mar 2027
-        Mon 1 Mar 2027       1 Ash Road (your sale)
+        Mon 1 Mar 2027       Home 1 (your sale)
                              Ann (you) -> Party 1
         Mon 1 Mar 2027       Home 2 (your purchase)
                              Party 2 -> Ann (you)
@@ -657,13 +657,13 @@ test "a builder's edition has all its chains, and aliases run on through them" w
       Earliest workable dates from Mon 1 Mar 2027, if every step is finished in time
 
       Chain 1: 1 sale, complete by Mon 1 Mar 2027
-        Mon 1 Mar 2027       Plot 1 (your sale)
+        Mon 1 Mar 2027       Home 1 (your sale)
                              Fieldgate (you) -> Party 1
 
       Chain 2: 2 sales, complete by Thu 30 Sep 2027
         Mon 1 Mar 2027       Home 2
                              Party 2 -> Party 1
-        Thu 30 Sep 2027      Plot 2 (your sale)
+        Thu 30 Sep 2027      Home 3 (your sale)
                              Fieldgate (you) -> Party 2
                              To do: Other step (due Thu 30 Sep 2027, holds up 1 sale)
         One withdrawal would break the chain:
@@ -693,7 +693,7 @@ test "a name that was pasted with direction marks is found, and prints without t
       Earliest workable dates from Mon 1 Mar 2027, if every step is finished in time
 
       Chain 1: 1 sale, complete by Mon 1 Mar 2027
-        Mon 1 Mar 2027       12 Elm Road (your sale)
+        Mon 1 Mar 2027       Home 1 (your sale)
                              Ann Shah (you) -> Party 1
 
       """,
@@ -976,7 +976,7 @@ test "a client's steps to chase have aliases and kinds" with scenarios {
         10 days to spare     Home 3: Searches
                              due Tue 10 Mar 2026, needed by Fri 20 Mar 2026
                              last chance Fri 20 Mar 2026, or dates conflict at Home 2 (your purchase)
-        17 days to spare     Flat 4, Canal Wharf (your sale): Mortgage
+        17 days to spare     Home 1 (your sale): Mortgage
                              due Tue 3 Mar 2026, needed by Fri 20 Mar 2026
                              last chance Fri 20 Mar 2026, or dates conflict at Home 2 (your purchase)
 
@@ -1224,7 +1224,7 @@ test "a client is shown the agreed dates in their chain" with scenarios {
       Earliest workable dates from Mon 2 Mar 2026, if every step is finished in time
 
       Chain 1: 3 sales, complete by Fri 10 Apr 2026
-        Fri 13 Mar 2026      1 Ash Road (your sale)
+        Fri 13 Mar 2026      Home 1 (your sale)
                              Bea (you) -> Party 1
                              Agreed for Fri 13 Mar 2026
         Fri 10 Apr 2026      Home 2 (your purchase)

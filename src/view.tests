@@ -1,6 +1,5 @@
 // What an edition of a made-up agency has to say, in either form. Like the Truth that it's worded
 // from, it calls none of the program's code.
-import unicode
 import ./agency { Agency, Period }
 import ./truth { StepLimits, Truth }
 
@@ -30,29 +29,6 @@ pub fn View.new(truth: Truth, withdrawn: Int? = none) -> View {
   }
 }
 
-fn holds(address: Str, words: Str) -> Bool {
-  (whole, part) = (unicode.lower(" {address} ").char_list(), unicode.lower(words).char_list())
-  any at in 1..whole.size - part.size {
-    whole[at..at + part.size] == part
-      and [whole[at - 1], whole[at + part.size]].all(
-        c => not unicode.is_letter(c) and not c.is_digit()
-      )
-  }
-}
-
-fn mentions(address: Str, words: Str) -> Bool {
-  before_note = words.cut('#').0.trim()
-  holds(address, words) or (before_note != "" and holds(address, before_note))
-}
-
-fn Agency.shows_address(self, client: Int, home: Int) -> Bool {
-  address = @homes[home].address
-  @homes[home].sellers == [client]
-    and not address.contains("#")
-    and @people.all(person => person == @people[client] or not mentions(address, person.name))
-    and @homes.all(other => other.sellers == [client] or not mentions(address, other.address))
-}
-
 // A client's aliases are numbered in the order of the agent's own report.
 pub fn View.for_client(self, client: Int, agents_report: Str) -> View {
   made_up = @truth.agency
@@ -67,7 +43,7 @@ pub fn View.for_client(self, client: Int, agents_report: Str) -> View {
 
   for at, home in homes {
     listed = made_up.homes[home]
-    if not made_up.shows_address(client, home) { edition.addresses[home] = "Home {at + 1}" }
+    edition.addresses[home] = "Home {at + 1}"
     if listed.buyers.has(client) {
       edition.addresses[home].add(" (your purchase)")
     } else if listed.sellers.has(client) {
@@ -83,16 +59,12 @@ pub fn View.secrets(self) -> List<Text> {
   client = @client else return []
   made_up = @truth.agency
   others = made_up.people.map(person => person.name)
-    + made_up.homes.filter(home => home.sellers != [client]).map(home => home.address)
+    + made_up.homes.map(home => home.address)
     + ["Zenith Quill Barchester Hale Crane"]
-  as_typed = made_up.all_homes()
-    .filter(home => made_up.shows_address(client, home))
-    .map(home => made_up.homes[home].address)
   others.join(" ")
     .split_in(ascii_set(" ,'"))
     .filter(word => word.size > 2 and word != word.lower_ascii())
     .filter(word => not made_up.people[client].name.contains(word))
-    .filter(word => not as_typed.any(address => address.contains(word)))
     .map(word => Text(word))
 }
 

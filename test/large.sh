@@ -44,7 +44,7 @@ expect_count 'Dates conflict' "$size" ''
 sed 's/Family 7$/Seven/' listing > renamed
 mv renamed listing
 expect_count 'Falls through' "$size" '--withdraw Seven --client Seven'
-if grep -E 'Family|Street [^7]' out; then exit 1; fi
+if grep -E 'Family|Street' out; then exit 1; fi
 
 # A builder sells a plot to each family, so that each is a chain by itself.
 awk -v n="$size" 'BEGIN {
