@@ -1,7 +1,7 @@
 // These tests run the real main on a simulated machine.
 import random { Rng }
 import server/scenarios { CommandResult, move_clock, read_file, run_command, write_file }
-import ./agency { Agency, seed_count }
+import ./agency { Agency, days_listed, indexes, seed_count }
 import ./chase { expect_chase }
 import ./picture { expect_picture }
 import ./report { expect_report }
@@ -1596,6 +1596,32 @@ test "a made-up listing is shown as it would be after a withdrawal" with scenari
   seed = each(0..seed_count)
   truth = Truth(Agency(seed))
   with_tool(() => expect_edition(View(truth, withdrawn: seed % truth.agency.people.size)))
+}
+
+// Does as `chase` asks, and brings each step that's too late forward to the last chance it's given.
+fn brought_forward(shown: View, chased: Str) -> Agency {
+  var mended = shown.truth.agency
+  for edit home in mended.homes {
+    for edit task in home.tasks {
+      entry = chased.cut_text("Too late             {home.address}: {task.text}\n").1 else continue
+      last_chance = entry.lines()[1]
+      task.due = indexes(days_listed).first_where(day => last_chance.contains(shown.day(day)))
+      expect task.due is not none
+    }
+  }
+
+  mended
+}
+
+test "chasing just the steps that are too late dates every sale that finishing them all would"
+    with scenarios {
+  shown = View(Truth(Agency(each(0..seed_count))))
+  with_tool(() => {
+    write_file("made-up", shown.truth.agency.listing())
+    mended = brought_forward(shown, run_command("chase made-up {shown.options()}").stdout)
+    expect Truth(mended).days.map(day => day is none)
+      == shown.truth.if_finished().days.map(day => day is none)
+  })
 }
 
 fn expect_clients_edition(made_up: Agency, seed: Int) {

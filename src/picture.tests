@@ -90,9 +90,15 @@ fn house_words(expected: View, home: Int) -> Text {
   if expected.agreement(home) is some(agreed) { words.push(agreed) }
   for todo in expected.todos(home) {
     words.push("{todo.held_up} {todo.text} {todo.remarks().join(" ")}")
-    limits = todo.limits else continue
-    words.push("{counted(limits.to_spare, "day")} to spare")
-    if limits.last_chance is some(last) { words.push("last chance {expected.day(last.day)}") }
+    match todo.timing {
+      :too_late(_) => words.push("too late")
+      :in_time(limits) => words.push("{counted(limits.to_spare, "day")} to spare")
+      :no_limits => {}
+    }
+
+    if todo.timing.last_chance() is some(last) {
+      words.push("last chance {expected.day(last.day)}")
+    }
   }
 
   words.push(expected.outcome(home))
@@ -159,6 +165,10 @@ pub fn expect_picture(expected: View, output: Str) {
   expect page.words.starts_with("{expected.title} {expected.subtitle()} Chain 1 ")
   for piece in output.split_text("<text ").filter(each => each.contains(" to spare</text>")) {
     expect (attribute(piece, "fill") == Tone.bad.dark) == piece.contains(">0 days")
+  }
+
+  for piece in output.split_text("<text ").filter(each => each.contains(">too late</text>")) {
+    expect attribute(piece, "fill") == Tone.bad.dark
   }
 
   // The key explains the limits and the amber, and none of it runs off the page.

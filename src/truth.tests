@@ -1,6 +1,6 @@
 // Works out slowly what's true of an agency, from SPEC.md and NOTES.md. It calls none of the
 // program's code, and dates the sales by another method.
-import ./agency { Agency, days_listed, indexes, seed_count }
+import ./agency { Agency, Task, days_listed, indexes, seed_count }
 
 // Once the listed dates are past, every week is like the last.
 const horizon = days_listed + 7
@@ -179,6 +179,22 @@ pub fn Truth.limits_of(self, home: Int, step: Int, fallen: [Int]) -> StepLimits?
   StepLimits { needed_by, to_spare: needed_by - from, last_chance }
 }
 
+// What would be true if every step were finished.
+pub fn Truth.if_finished(self) -> Truth {
+  var changed = @agency
+  for edit home in changed.homes { home.tasks.clear() }
+  Truth { ..self, agency: changed, days: changed.closing_days() }
+}
+
+// The last chance that a step would have if every other were finished, if it's due after that.
+pub fn Truth.missed_chance_of(self, home: Int, step: Int, fallen: [Int]) -> LastChance? {
+  due = try @agency.steps_of(home)[step].due
+  var alone = @if_finished()
+  alone.agency.homes[home].tasks = [Task { text: "the only step", kind: "Other step" }]
+  last = try alone.limits_of(home, 0, fallen)?.last_chance
+  if due > last.day { last } else { none }
+}
+
 // A test of made-up agencies is only as good as they are varied.
 test "the usual seeds give every situation that the rules mention" {
   var seen = Set<Text>()
@@ -321,5 +337,33 @@ test "the usual seeds give everything that can become of an agreed date" {
     "someone can't move",
     "two in a ring",
     "waits on a conflict",
+  ]
+}
+
+test "the usual seeds give each kind of step that's too late" {
+  var seen = Set<Text>()
+  for seed in 0..seed_count {
+    truth = Truth(Agency(seed))
+    for id in truth.agency.all_homes() {
+      for step in 0..truth.agency.steps_of(id).size {
+        at = truth.missed_chance_of(id, step, [])?.conflict_at else continue
+        seen.add(if truth.days[id] is none { "on an undated sale" } else { "on a dated sale" })
+        seen.add(if at == id { "for its own sale" } else { "for another sale" })
+        seen.add(if truth.agency.homes[at].agreed is none { "not agreed" } else { "agreed" })
+        if truth.ring_of(id).size > 1 { seen.add("in a ring") }
+        if truth.agency.steps_of(id).size > 1 { seen.add("beside another step") }
+      }
+    }
+  }
+
+  expect seen.keys().sorted() == [
+    "agreed",
+    "beside another step",
+    "for another sale",
+    "for its own sale",
+    "in a ring",
+    "not agreed",
+    "on a dated sale",
+    "on an undated sale",
   ]
 }

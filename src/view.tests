@@ -1,7 +1,23 @@
 // What an edition of a made-up agency has to say, in either form. Like the Truth that it's worded
 // from, it calls none of the program's code.
 import ./agency { Agency, Period }
-import ./truth { StepLimits, Truth }
+import ./truth { LastChance, StepLimits, Truth }
+
+// A step that's too late has the last chance that it missed, in place of any limits.
+pub type Timing = too_late(LastChance) | in_time(StepLimits) | no_limits
+
+fn timing_of(truth: Truth, home: Int, step: Int, fallen: [Int]) -> Timing {
+  if truth.missed_chance_of(home, step, fallen) is some(missed) { return :too_late(missed) }
+  if truth.limits_of(home, step, fallen) is some(limits) { :in_time(limits) } else { :no_limits }
+}
+
+pub fn Timing.last_chance(self) -> LastChance? {
+  match self {
+    :too_late(missed) => missed
+    :in_time(limits) => limits.last_chance
+    :no_limits => none
+  }
+}
 
 pub data View {
   truth: Truth,
@@ -9,7 +25,7 @@ pub data View {
   chains: List<List<Int>>,
   names: List<Text>,
   addresses: List<Text>,
-  limits: List<List<StepLimits?>>,  // for each step of each home
+  timings: List<List<Timing>>,  // for each step of each home
   withdrawn: Int? = none,
   client: Int? = none,
 }
@@ -22,8 +38,8 @@ pub fn View.new(truth: Truth, withdrawn: Int? = none) -> View {
     chains: Set.of(truth.agency.all_homes().map(home => truth.chain_of(home))).keys(),
     names: truth.agency.people.map(person => person.name),
     addresses: truth.agency.homes.map(home => home.address),
-    limits: truth.agency.all_homes().map(home => {
-      List.filled_by(truth.agency.steps_of(home).size, step => truth.limits_of(home, step, fallen))
+    timings: truth.agency.all_homes().map(home => {
+      List.filled_by(truth.agency.steps_of(home).size, step => timing_of(truth, home, step, fallen))
     }),
     withdrawn,
   }
@@ -152,7 +168,7 @@ pub fn View.summary(self, chain: [Int]) -> Text {
 }
 
 // An unfinished step's wording, and what's said of it.
-pub data Todo { text: Text, due: Text?, held_up: Int, limits: StepLimits? }
+pub data Todo { text: Text, due: Text?, held_up: Int, timing: Timing }
 
 pub fn Todo.remarks(self) -> List<Text> {
   holds_up = "holds up {counted(@held_up, "sale")}"
@@ -170,7 +186,7 @@ pub fn View.steps(self, home: Int) -> List<Todo> {
     })
 
     text = if @client is none { task.text } else { task.kind }
-    Todo { text, due, held_up, limits: @limits[home][at] }
+    Todo { text, due, held_up, timing: @timings[home][at] }
   })
 }
 
