@@ -21,8 +21,11 @@
    against every sale that it stops, and no other.
 9. A step due on its needed-by day never delays its chain's end or costs a sale its date, and one due
    a day later always does one or the other.
-10. A step due on its last chance costs no sale its date, and one due a day later does.
+10. A step due on its last chance costs no sale its date, and one due a day later does. For a step
+    that's too late, that supposes that every other step is finished.
 11. A sale with an agreed date is never given a different date.
+12. Bringing each step that's too late forward to its last chance gives a date to every sale that
+    finishing all the steps would.
 
 ## Other rules
 - A sale doesn't fall through when its seller's purchase does, since the seller could still sell and
@@ -60,7 +63,8 @@
   on it, who are all named.
 - An agreed date says "or later" if it's unsure, like any other date.
 - An `agreed` between a `todo` and its `due` is reported at the `due`, as any other line there is.
-- A step has no last chance if only closed weekdays are left after it, up to Fri 31 Dec 9999.
+- A step has no last chance if only closed weekdays are left after it, up to Fri 31 Dec 9999. But
+  a step that's due on one of those days is too late, as rule 12 needs.
 - A sale that has no date only because of an earlier conflict says "Waits on a conflict".
 - A party may be both a seller and a buyer of one home, as when buying out a joint owner. It then
   both sells and buys, so it links its sales.

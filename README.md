@@ -42,7 +42,8 @@ depends on.
 
 ## Which step to chase
 
-`chase` lists each chain's unfinished steps, beginning with those that have the fewest days to spare:
+`chase` lists each chain's unfinished steps, beginning with any that are too late, and then those
+that have the fewest days to spare:
 
       1 day to spare       1 Ash Road: Mortgage offer
                            due Thu 12 Mar 2026, needed by Fri 13 Mar 2026
@@ -58,11 +59,22 @@ Each limit supposes that only that step's due date changes. A chain's end is its
   later day would do. It names the sale that a day later would lose its date and say "Dates
   conflict", or the first in the listing if several would.
 
-Rings, closed days and gaps in availability all count. A sale that has no date limits nothing, and
-its steps come last, with no limits. With `--withdraw`, the sales that fall through are left out.
+Rings, closed days and gaps in availability all count. With `--withdraw`, the sales that fall through
+are left out.
 
-In the picture, each step on a dated house gives its days to spare, in red if there are 0, and its
-last chance if it has one.
+A step is **too late** if it's due after the last chance that it would have if every other step were
+finished, even if its own sale has no date. It shows that last chance and the sale that it names, in
+place of its other limits. Such steps are in the report's order.
+
+      Too late             1 Ash Road: Mortgage offer
+                           due Mon 23 Mar 2026
+                           last chance Fri 20 Mar 2026, or dates conflict at 2 Birch Road
+
+For any other step, a sale that has no date limits nothing. That sale's own steps come last, with no
+limits.
+
+In the picture, a step that's too late says "too late" in red, with its last chance. Each other step
+on a dated house gives its days to spare, in red if there are 0, and its last chance if it has one.
 
 ## The listing
 

@@ -5,7 +5,7 @@ import ./market { PartyId, SaleId }
 import ./names { Names }
 import ./palette { Tone }
 import ./plan { Plan }
-import ./slack { Limits, Slack }
+import ./slack { Slack }
 import ./typeset { Column }
 import ./wording
 
@@ -47,7 +47,7 @@ pub fn house(
   var parts: List<Html> = [heading.draw(inside_left, roof_height + 8)]
   var y = roof_height + heading.height() + 16
   for at in 0..wording.steps_shown(plan, chain, sale).size {
-    note = step_note(plan, names, sale, at, slack.limits(sale))
+    note = step_note(plan, names, slack, sale, at)
     parts.push(note.at(inside_left, y))
     y += note.height + 6
   }
@@ -115,7 +115,7 @@ fn ground_floor(plaque: Str, caveat: Text?, tone: Tone) -> Card {
 
 // An unfinished step, with a badge for the number of sales that it holds up. Its limits go below
 // the badge, where a date fits on one line.
-fn step_note(plan: Plan, names: Names, sale: SaleId, at: Int, limits: Limits?) -> Card {
+fn step_note(plan: Plan, names: Names, slack: Slack, sale: SaleId, at: Int) -> Card {
   step = plan.market.sales[sale].steps[at]
   tone: Tone = if plan.is_overdue(step) { :bad } else { :pending }
   var words = Column(inside_width - 48, :start), badge = Column(44, :middle)
@@ -125,7 +125,10 @@ fn step_note(plan: Plan, names: Names, sale: SaleId, at: Int, limits: Limits?) -
   badge.add("{plan.risks.held_up[sale]}", :strong, palette.paper)
 
   var below = Column(inside_width - 14, :start)
-  if limits is some(known) {
+  if slack.lateness.missed_chance(sale, step) is some(day) {
+    below.add("too late", :small_strong, Tone.bad.dark)
+    below.add(wording.last_chance_text(day), :small, palette.ink)
+  } else if slack.limits(sale) is some(known) {
     to_spare = known.days_to_spare(plan, step)
     color = if to_spare == 0 { Tone.bad.dark } else { palette.ink }
     below.add(wording.spare_text(to_spare), :small_strong, color)

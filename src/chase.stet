@@ -1,7 +1,8 @@
-// Writes a plan's unfinished steps as plain text, beginning with those that can slip the least.
-import ./calendar { day_text }
+// Writes a plan's unfinished steps as plain text, beginning with those that are too late, and then
+// those that can slip the least.
+import ./calendar { Day, day_text }
 import ./chains { Chain }
-import ./knock_on { first_conflicts }
+import ./knock_on { first_conflicts, missed_conflicts }
 import ./market { SaleId }
 import ./names { Names }
 import ./plan { Plan }
@@ -9,8 +10,14 @@ import ./report { date_width }
 import ./slack { Slack }
 import ./wording
 
-// One step's lines. It has no days to spare if its sale has no date.
-type Entry { to_spare: Int?, lines: List<Text> }
+// One step's lines, which are listed by `rank`. That's its days to spare, if it has any.
+type Entry { rank: Int, lines: List<Text> }
+
+const too_late_rank = Int.min_value()
+const undated_rank = Int.max_value()
+
+// For each sale, where dates conflict after its steps' last chance, and after one that's missed.
+type KnockOns { coming: Map<SaleId, SaleId>, missed: Map<SaleId, SaleId> }
 
 pub fn text(plan: Plan, names: Names) -> Text {
   slack = Slack(plan)
@@ -28,19 +35,23 @@ pub fn text(plan: Plan, names: Names) -> Text {
 }
 
 fn chain_body(plan: Plan, names: Names, slack: Slack, chain: Chain) -> List<Text> {
-  conflicts = first_conflicts(plan, slack, chain)
+  knock_ons = KnockOns {
+    coming: first_conflicts(plan, slack, chain),
+    missed: missed_conflicts(plan, slack.lateness, chain),
+  }
+
   var entries = List<Entry>()
   for sale in chain.sales {
     if plan.outcome(sale) is :falls_through { continue }
     for at in 0..plan.market.sales[sale].steps.size {
-      entries.push(entry_of(plan, names, slack, conflicts, sale, at))
+      entries.push(entry_of(plan, names, slack, knock_ons, sale, at))
     }
   }
 
   if entries.is_empty() { return ["  No steps to chase"] }
 
   // The sort is stable, so ties keep the report's order.
-  entries.sort_by_int(entry => entry.to_spare else Int.max_value())
+  entries.sort_by_int(entry => entry.rank)
   entries.flat_map(entry => entry.lines)
 }
 
@@ -48,16 +59,21 @@ fn entry_of(
   plan: Plan,
   names: Names,
   slack: Slack,
-  conflicts: Map<SaleId, SaleId>,
+  knock_ons: KnockOns,
   sale: SaleId,
   at: Size,
 ) -> Entry {
   step = plan.market.sales[sale].steps[at]
   title = "{names.addresses[sale]}: {names.steps[sale][at]}"
   due: Text = wording.due_text(plan, step) else "no due date"
+  if slack.lateness.missed_chance(sale, step) is some(day) {
+    missed = last_chance_row(day, names.addresses[knock_ons.missed[sale]])
+    return Entry { rank: too_late_rank, lines: [row("Too late", title), row("", due), missed] }
+  }
+
   limits = slack.limits(sale) else {
     outcome = wording.outcome_text(plan.outcome(sale))
-    return Entry { to_spare: none, lines: [row(outcome, title), row("", due)] }
+    return Entry { rank: undated_rank, lines: [row(outcome, title), row("", due)] }
   }
 
   to_spare = limits.days_to_spare(plan, step)
@@ -67,11 +83,14 @@ fn entry_of(
   ]
 
   if limits.last_chance is some(day) {
-    conflict = names.addresses[conflicts[sale]]
-    lines.push(row("", "{wording.last_chance_text(day)}, or dates conflict at {conflict}"))
+    lines.push(last_chance_row(day, names.addresses[knock_ons.coming[sale]]))
   }
 
-  Entry { to_spare, lines }
+  Entry { rank: to_spare, lines }
+}
+
+fn last_chance_row(day: Day, conflict: Str) -> Text {
+  row("", "{wording.last_chance_text(day)}, or dates conflict at {conflict}")
 }
 
 // A count that overflows its column still has a space after it.

@@ -1,5 +1,5 @@
 // Finds the latest day on which each sale can close. It's the search for the earliest, in reverse.
-import ./calendar { Day, DayOrEarlier, DayOrNone, covers, first_day, last_within, no_day }
+import ./calendar { Day, DayOrEarlier, DayOrNone, covers, first_day, last_day, last_within, no_day }
 import ./dependence { Dependence }
 import ./market { Market, PartyId, Sale, Wait, must_wait }
 import ./schedule { can_move, each_suits, is_workable, suits }
@@ -21,6 +21,19 @@ pub spec fn is_never_early(
       are_within(other, days)
     }
   }
+}
+
+// Whether each sale that has a date in `before` has one in `after`.
+pub spec fn keeps_dates(before: [DayOrNone], after: [DayOrNone]) -> Bool {
+  before.size == after.size and every sale, day in before { day == no_day or after[sale] != no_day }
+}
+
+// The deadlines that only keep each sale from losing its date.
+pub fn calendar_ends(days: [DayOrNone]) -> List<DayOrNone> {
+  claim are_within(days, result)
+  claim every other: List<DayOrNone> { are_within(other, result) == keeps_dates(days, other) }
+
+  days.map(day => if day == no_day { no_day } else { last_day })
 }
 
 // Returns the last day by which each of these parties has had a free day, counting back from

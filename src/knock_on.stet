@@ -1,6 +1,7 @@
 // Follows a delay along a chain, to find where dates would conflict if a last chance were missed.
 import ./calendar { Day, DayOrNone, no_day }
 import ./chains { Chain }
+import ./lateness { Lateness }
 import ./market { Market, PartyId, SaleId, parties_in }
 import ./plan { Plan }
 import ./schedule { first_shared_day }
@@ -18,12 +19,28 @@ type Link {
 // For each sale whose steps have a last chance, the first sale in the listing that would lose its
 // date and say "Dates conflict" if one of them were due a day after that.
 pub fn first_conflicts(plan: Plan, slack: Slack, chain: Chain) -> Map<SaleId, SaleId> {
-  links = links_of(plan, chain)
+  conflicts_by_sale(plan.market, links_of(plan, chain, sale => plan.closing_day(sale)), sale => {
+    if plan.market.sales[sale].steps.is_empty() { none } else { slack.limits(sale)?.last_chance }
+  })
+}
+
+// The same for each sale with a step that's too late, if every other step were finished.
+pub fn missed_conflicts(plan: Plan, lateness: Lateness, chain: Chain) -> Map<SaleId, SaleId> {
+  conflicts_by_sale(plan.market, links_of(plan, chain, sale => lateness.earliest[sale]), sale => {
+    plan.market.sales[sale].steps.filter_map(step => lateness.missed_chance(sale, step)).min()
+  })
+}
+
+// The sales of a ring that have a last chance all have the same one.
+fn conflicts_by_sale(
+  market: Market,
+  links: [Link],
+  last_chance_of: fn(SaleId) -> Day?,
+) -> Map<SaleId, SaleId> {
   var found = Map<SaleId, SaleId>()
   for place, link in links {
-    if link.sales.all(sale => plan.market.sales[sale].steps.is_empty()) { continue }
-    last_chance = slack.limits(link.sales[0])?.last_chance else continue
-    first = conflicts_after(plan.market, links, place, last_chance + 1).min()
+    last_chance = link.sales.filter_map(sale => last_chance_of(sale)).min() else continue
+    first = conflicts_after(market, links, place, last_chance + 1).min()
       else panic("a missed last chance ends in a conflict")
     for sale in link.sales { found[sale] = first }
   }
@@ -32,14 +49,14 @@ pub fn first_conflicts(plan: Plan, slack: Slack, chain: Chain) -> Map<SaleId, Sa
 }
 
 // Each link comes after those that it waits for, as a chain's sales do.
-fn links_of(plan: Plan, chain: Chain) -> List<Link> {
+fn links_of(plan: Plan, chain: Chain, day_of: fn(SaleId) -> DayOrNone) -> List<Link> {
   leaders = Map.of_pairs(chain.rings.flat_map(ring => ring.map(sale => (sale, ring[0]))))
-  dated = chain.sales.filter(sale => plan.outcome(sale) is :dated(_))
+  dated = chain.sales.filter(sale => day_of(sale) != no_day)
   var links = List<Link>(), places = Map<SaleId, Size>()
   for place, sales in dated.chunks_by(sale => leaders.get(sale) else sale) {
     parties = parties_in(plan.market, sales)
     is_agreed = sales.any(sale => plan.market.sales[sale].agreed is not none)
-    links.push(Link { sales: copy sales, parties, day: plan.closing_day(sales[0]), is_agreed })
+    links.push(Link { sales: copy sales, parties, day: day_of(sales[0]), is_agreed })
     for sale in sales { places[sale] = place }
 
     needed = sales.flat_map(sale => plan.risks.dependence.needed_by(plan.market, sale))

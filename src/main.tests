@@ -832,7 +832,7 @@ test "a gap in someone's dates brings a last chance forward" with scenarios {
   )
 }
 
-test "a sale without a date limits nothing, and its steps come last" with scenarios {
+test "a sale without a date limits no step that's in time, and its own come last" with scenarios {
   listed = """
     property: 1 Ash Road
       seller: Bea
@@ -877,8 +877,9 @@ test "a sale without a date limits nothing, and its steps come last" with scenar
       How long each step can slip without delaying its chain, for dates from Mon 2 Mar 2026
 
       Chain 1: 3 sales, 2 without a date
-        0 days to spare      1 Ash Road: Deposit
-                             due Tue 10 Mar 2026, needed by Tue 10 Mar 2026
+        Too late             1 Ash Road: Deposit
+                             due Tue 10 Mar 2026
+                             last chance Fri 6 Mar 2026, or dates conflict at 2 Birch Road
         6 days to spare      1 Ash Road: Mortgage offer
                              due Wed 4 Mar 2026, needed by Tue 10 Mar 2026
         Dates conflict       2 Birch Road: Searches
@@ -1425,6 +1426,29 @@ test "steps that are too late come first, even if their own sales have no date" 
 
       """,
   )
+}
+
+test "a house says which of its steps are too late, even if it has no date" with scenarios {
+  with_tool(() => {
+    write_file("listed", two_late_steps)
+    svg = run_command("draw listed --from 2026-03-02").stdout
+    expect svg.count(">too late<") == 2 and svg.count(" to spare<") == 1
+    expect svg.contains(">last chance Fri 13 Mar 2026<")
+      and svg.contains(">last chance Fri 27 Mar 2026<")
+  })
+}
+
+test "a step is too late if it's due after the last working day of the calendar" with scenarios {
+  with_tool(() => {
+    listed = one_sale.replace("buyer: Bo", "buyer: Bo\ntodo: Survey\ndue: 9999-12-31")
+    write_file("listed", "closed: Friday\n{listed}")
+    expect run_command("chase listed --from 2027-03-01").stdout.ends_with("""
+        Too late             Elm: Survey
+                             due Fri 31 Dec 9999
+                             last chance Thu 30 Dec 9999, or dates conflict at Elm
+
+      """)
+  })
 }
 
 test "a client is told which steps are too late, by their kinds" with scenarios {

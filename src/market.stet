@@ -42,6 +42,10 @@ pub data Market { parties: List<Party>, sales: List<Sale>, closures: Closures = 
     sales.all(sale => sale.sellers.all(party => party < parties.size)),
     sales.all(sale => sale.buyers.all(party => party < parties.size))
 
+pub fn Market.with_steps_finished(self) -> Market {
+  Market { ..self, sales: @sales.map(sale => Sale { ..sale, steps: [] }) }
+}
+
 // `later` can't close before `earlier`, though it may close on the same day.
 pub data Wait { earlier: SaleId, later: SaleId }
 

@@ -141,6 +141,11 @@ pub fn Plan.closing_days(self) -> List<DayOrNone> {
   List.filled_by(@days.size, sale => @closing_day(sale))
 }
 
+// Takes the sales that fall through out of another schedule.
+pub fn Plan.without_fallen(self, days: [DayOrNone]) -> List<DayOrNone> {
+  List.filled_by(days.size, sale => if @fallen.has(sale) { no_day } else { days[sale] })
+}
+
 spec fn Plan.has_closed(self, sale: SaleId, day: Int) -> Bool {
   sale < @days.size and not @fallen.has(sale) and @days[sale] <= day and @days[sale] != no_day
 }

@@ -3,8 +3,9 @@ part proofs/slack
 
 import ./calendar { Closures, Day, DayOrNone, first_day, is_closed, last_day, no_day }
 import ./chains { Chain, share_no_sale }
-import ./deadlines { are_within, latest_days }
+import ./deadlines { are_within, calendar_ends, keeps_dates, latest_days }
 import ./dependence { stands_apart }
+import ./lateness { Lateness }
 import ./market { Market, SaleId, Step, must_wait }
 import ./plan { Plan }
 import ./schedule { each_suits, earliest_days, is_workable, suits }
@@ -15,11 +16,11 @@ pub data Limits { needed_by: Day, last_chance: Day? }
 
 // A step may be due on any day up to its sale's in some schedule that works. So its limits are that
 // sale's days in the latest schedule that ends each chain on time, and in the latest of all.
-pub type Slack { on_time: List<DayOrNone>, latest: List<DayOrNone>, closures: Closures }
-
-// Whether each sale that has a date in `before` has one in `after`.
-spec fn keeps_dates(before: [DayOrNone], after: [DayOrNone]) -> Bool {
-  before.size == after.size and every sale, day in before { day == no_day or after[sale] != no_day }
+pub type Slack {
+  on_time: List<DayOrNone>,
+  latest: List<DayOrNone>,
+  closures: Closures,
+  pub readonly lateness: Lateness,  // A step that's too late is shown by this, and not its limits.
 }
 
 // Whether none of a chain's sales that have dates in `before` is later in `after` than all of them
@@ -61,18 +62,11 @@ pub fn Slack.new(plan: Plan) -> Slack {
     on_time: latest_days(plan.market, plan.start, dependence, days, chain_ends(plan.chains, days)),
     latest: latest_days(plan.market, plan.start, dependence, days, calendar_ends(days)),
     closures: plan.market.closures,
+    lateness: Lateness(plan),
   }
 }
 
-// The deadlines that only keep each sale from losing its date.
-fn calendar_ends(days: [DayOrNone]) -> List<DayOrNone> {
-  claim are_within(days, result)
-  claim every other: List<DayOrNone> { are_within(other, result) == keeps_dates(days, other) }
-
-  days.map(day => if day == no_day { no_day } else { last_day })
-}
-
-// The deadlines that also keep each chain from ending later.
+// The deadlines that keep each sale from losing its date, and each chain from ending later.
 fn chain_ends(chains: [Chain], days: [DayOrNone]) -> List<DayOrNone> {
   proved require share_no_sale(chains),
     every chain in chains, sale in chain.sales { sale < days.size }

@@ -103,3 +103,12 @@ expect_chased 'last chance Fri 18 Jun 2027' "$size"
 sed 's/2027-06-18/2027-05-18/' listing > early
 mv early listing
 expect_count 'Dates conflict' "$size" ''
+
+# Every step is due after the top of the chain has to have moved, so each is too late by itself.
+listing no no 'until 2027-06-30'
+awk '{ print } /^todo/ { print "due: 2027-07-01" }' listing > late
+mv late listing
+expect_chased '  Too late  ' "$size"
+expect_chased "last chance Wed 30 Jun 2027, or dates conflict at Street $size" "$size"
+"$PROGRAM" draw listing --from 2027-03-01 --out out
+[ "$(grep -c '>too late<' out)" = "$size" ] || { echo "draw: a step isn't too late"; exit 1; }
