@@ -161,14 +161,18 @@ Proved, for any listing once it has been read:
   a sale that the party isn't in.
 - **Days between homes** are the nights on which a party has sold all its homes and is waiting for
   one that it will get, with or without a withdrawal.
-- **Needed by and last chance.** Suppose that just one step's due date changes. These two limits
-  protect only the sales that have a date now and haven't fallen through, so **they don't protect an
-  agreed date that's already missed.**
+- **Needed by and last chance,** for a step that isn't too late. Suppose that just its due date
+  changes. These two limits protect only the sales that have a date now and haven't fallen through.
   - If the step is due by its needed-by day, every such sale still has a date and the chain ends no
     later. If it's due after that, a sale loses its date or the chain ends later. Every step of a
     dated sale has a needed-by day, and its days to spare count up to it as described above.
   - If it's due by its last chance, every such sale still has a date. If it's due after that, one
     doesn't. If it has no last chance, any day before the last week of the year 9999 will do.
+- **Too late.** Leave aside the sales that fall through.
+  - Bringing each step that's too late forward to its last chance gives a date to every sale that
+    finishing all the steps would.
+  - Suppose that every other step is finished. A step is too late exactly when it then costs a sale
+    its date. Any day up to the last chance that it shows would cost none, and any later day would.
 - **Chains.** The agent's edition has every sale in exactly one chain, with all that it depends on
   and all that depend on it. A chain's parties are the sellers and buyers of its sales. A client's
   edition keeps the chains where they have a sale, and no others.

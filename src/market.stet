@@ -42,7 +42,21 @@ pub data Market { parties: List<Party>, sales: List<Sale>, closures: Closures = 
     sales.all(sale => sale.sellers.all(party => party < parties.size)),
     sales.all(sale => sale.buyers.all(party => party < parties.size))
 
+// Whether two markets differ in nothing but their sales' steps.
+pub spec fn differ_only_in_steps(a: Market, b: Market) -> Bool {
+  a.parties == b.parties
+    and a.closures == b.closures
+    and a.sales.size == b.sales.size
+    and every id, sale in a.sales {
+      b.sales[id].sellers == sale.sellers
+        and b.sales[id].buyers == sale.buyers
+        and b.sales[id].agreed == sale.agreed
+    }
+}
+
 pub fn Market.with_steps_finished(self) -> Market {
+  claim differ_only_in_steps(self, result), every sale in result.sales { sale.steps.size == 0 }
+
   Market { ..self, sales: @sales.map(sale => Sale { ..sale, steps: [] }) }
 }
 

@@ -143,6 +143,24 @@ pub fn Plan.closing_days(self) -> List<DayOrNone> {
 
 // Takes the sales that fall through out of another schedule.
 pub fn Plan.without_fallen(self, days: [DayOrNone]) -> List<DayOrNone> {
+  proved require days.size == @market.sales.size
+  claim result.size == days.size
+  claim every sale, day in result {
+    day == if @has_fallen(sale) { no_day } else { days[sale] }
+  }
+
+  claim every earlier in 0..days.size, later in 0..days.size {
+    if must_wait(@market, earlier, later) and days[earlier] <= days[later] {
+      result[earlier] <= result[later]
+    }
+  }
+
+  prove every earlier in 0..days.size, later in 0..days.size {
+    if must_wait(@market, earlier, later) and @fallen.has(earlier) { @fallen.has(later) }
+  } by {
+    waiting_is_depending(@market, later, earlier)
+  }
+
   List.filled_by(days.size, sale => if @fallen.has(sale) { no_day } else { days[sale] })
 }
 

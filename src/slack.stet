@@ -54,7 +54,7 @@ spec fn Slack.is_of(self, plan: Plan, days: [DayOrNone]) -> Bool {
 }
 
 pub fn Slack.new(plan: Plan) -> Slack {
-  claim result.is_of(plan, plan.closing_days())
+  claim result.is_of(plan, plan.closing_days()), result.lateness.is_of(plan)
 
   days = plan.closing_days()
   dependence = plan.risks.dependence
