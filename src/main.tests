@@ -1582,6 +1582,27 @@ test "a mistaken agreed line is reported with its number" with scenarios {
   })
 }
 
+test "dates that are added below 'any day' are refused, and not ignored" with scenarios {
+  listed = """
+    property: 1 Ash Road
+      seller: Bea
+      buyer: Al
+    party: Al
+      available: any day
+    party: Bea
+      available: any day
+      available: 2026-04-01 to 2026-04-30
+    """
+
+  with_tool(() => {
+    write_file("listed", listed)
+    expect run_command("report listed --from 2026-03-02") == refusal(
+      1,
+      "line 8: '2026-04-01 to 2026-04-30' is inside 'any day', so take out 'any day' if Bea can't move on all those days, or else take out '2026-04-01 to 2026-04-30'",
+    )
+  })
+}
+
 test "each way to fail has its exit code" with scenarios {
   command = each("report", "chase")
   with_tool(() => {
