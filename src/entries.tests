@@ -51,6 +51,36 @@ test "two open-ended periods are refused just when they could be meant in two wa
   expect (mistake_in(text) == "none") == has_one_meaning
 }
 
+// These are like `open_ended`, and none reaches 1 or 5 March.
+const bounded: List<(Text, List<Int>)> = [
+  ("2027-03-02", [2]),
+  ("2027-03-03", [3]),
+  ("2027-03-04", [4]),
+  ("2027-03-02 to 2027-03-03", [2, 3]),
+  ("2027-03-03 to 2027-03-04", [3, 4]),
+  ("from 2027-03-02 to 2027-03-04", [2, 3, 4]),
+]
+
+// Such a period would be ignored, though whoever wrote it meant something by it.
+test "a party's period is refused just when an open-ended one has all its days, in either order" {
+  periods = open_ended + bounded
+  (outer, outer_days) = periods[each(0..periods.size)]
+  (inner, inner_days) = bounded[each(0..bounded.size)]
+  (first, second) = if each(true, false) { (outer, inner) } else { (inner, outer) }
+  (between, line) = each((", ", 2), ("\navailable: ", 3), ("\nsame day: no\navailable: ", 4))
+
+  mistake = mistake_in("party: Ann\navailable: {first}{between}{second}")
+  if open_ended.has((outer, outer_days)) and inner_days.all(day => outer_days.has(day)) {
+    expect mistake.starts_with("{line}: ")
+    expect mistake.contains("take out '{outer}'") and mistake.contains("take out '{inner}'")
+  } else {
+    expect mistake == "none"
+  }
+
+  expect mistake_in("party: Ann\navailable: {first}\nparty: Bo\navailable: {second}") == "none"
+  expect mistake_in("closed: {first}, {second}") == "none"
+}
+
 test "a file saved on Windows, with comments and stray spaces" {
   entries =
     read("\u{feff}closed: Sunday, 2027-03-26\r\n# a note\r\n\r\nproperty :  Flat  #2: top \r\n")
