@@ -69,6 +69,8 @@
 - A party may be both a seller and a buyer of one home, as when buying out a joint owner. It then
   both sells and buys, so it links its sales.
 - Any kind of line break ends a line, including the soft ones in text pasted from a notes app.
+- An open-ended period that a party has twice is inside itself, and so is a mistake. Only `any day`,
+  `from DATE` and `until DATE` can make another period a mistake in this way, and only one at a time.
 - Weekends are working days unless `closed` lists them.
 - Every seller and buyer needs a `party` entry with `available`, and every party has to be in a
   sale. Nothing is guessed: the first mistake is reported with its line.

@@ -219,7 +219,7 @@ fn Agency.pick(edit self, edit rng: Rng, known: [Int], chance: F64) -> Int {
   name = "{first_names[id % first_names.size]} {surnames[id / first_names.size]}"
   var free = List<Period>()
   for _ in 0..1 + rng.below(3) { add_period(edit free, free_period(edit rng)) }
-  @people.push(Person { name, free })
+  @people.push(Person { name, free: without_inner_periods(free) })
   id
 }
 
@@ -233,6 +233,15 @@ fn add_period(edit periods: List<Period>, added: Period) {
   }
 
   periods.push(joined)
+}
+
+// Nor can it have a period inside an open-ended one. Leaving that out changes nobody's days.
+fn without_inner_periods(periods: [Period]) -> List<Period> {
+  open = periods.filter(period => period.first is none or period.last is none)
+  periods.filter(period => match (period.first, period.last) {
+    (some(first), some(last)) => not open.any(outer => outer.has(first) and outer.has(last))
+    else => true
+  })
 }
 
 fn Period.is_open_and_meets(self, other: Period) -> Bool {

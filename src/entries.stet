@@ -19,9 +19,14 @@ pub data Property {
   agreed: Agreement? = none,
 }
 
+// One item of an 'available:' line, such as "from 2027-04-01".
+pub data Period { text: Text, span: Span }
+
 pub data Household {
   name: Field,
   available: List<Span> = [],
+  open_ended: List<Period> = [],  // Each of `available` is in one of these two, as it was written.
+  bounded: List<Period> = [],
   sell_first: List<Field> = [],
   same_day: Field? = none,
 }
@@ -130,11 +135,38 @@ fn Property.add(edit self, field: Field, previous_key: Str) {
 
 fn Household.add(edit self, field: Field) {
   match field.key {
-    "available" => for item in field.items() { field.add_span(item, edit @available) }
+    "available" => for item in field.items() { @add_period(field, item) }
     "sell first" => @sell_first.push(field)
     "same day" if @same_day is none => @same_day = field
     "same day" => fail field.mistake("{@name.value} already has a 'same day:'")
     else => fail field.unexpected("under a party", "available, sell first and same day")
+  }
+}
+
+// A period that's inside an open-ended one would change nothing, though it was written to.
+fn Household.add_period(edit self, field: Field, item: Str) {
+  added = Period { text: item, span: field.span(item) }
+  for outer in @open_ended { @refuse_if_inside(field, added, outer) }
+
+  if item.words().list() is ["any"] | ["any", "day"] | ["from", _] | ["until", _] {
+    for inner in @open_ended + @bounded { @refuse_if_inside(field, inner, added) }
+    @open_ended.push(added)
+  } else {
+    @bounded.push(added)
+  }
+
+  field.add_span(item, edit @available)
+}
+
+fn Household.refuse_if_inside(self, field: Field, inner: Period, outer: Period) {
+  if inner == outer {
+    fail field.mistake("'{inner.text}' is there twice, so take out one of them")
+  }
+
+  if outer.span.first <= inner.span.first and inner.span.last <= outer.span.last {
+    fail field.mistake(
+      "'{inner.text}' is inside '{outer.text}', so take out '{outer.text}' if {@name.value} can't move on all those days, or else take out '{inner.text}'"
+    )
   }
 }
 

@@ -38,7 +38,7 @@ const open_ended: List<(Text, List<Int>)> = [
 ]
 
 // A person could mean the days that are in either period, or only those that are in both.
-test "two open-ended periods are refused just when they could be meant in two ways" {
+test "open-ended periods are refused just when they have two meanings, or hide a party's other" {
   (first, first_days) = open_ended[each(0..open_ended.size)]
   (second, second_days) = open_ended[each(0..open_ended.size)]
   (heading, key) = each(("party: Ann", "available"), ("title: Spring", "closed"))
@@ -48,7 +48,10 @@ test "two open-ended periods are refused just when they could be meant in two wa
   in_either = Set.of(first_days + second_days)
   has_one_meaning = in_both.is_empty() or in_both.size == in_either.size
   text = "{heading}\n{key}: {first}{between}{second}"
-  expect (mistake_in(text) == "none") == has_one_meaning
+  is_inside = first == second
+    or (between.contains("2026") and [first, second].any(period => not period.starts_with("from")))
+  expect (mistake_in(text) == "none")
+    == (has_one_meaning and not (key == "available" and is_inside))
 }
 
 // These are like `open_ended`, and none reaches 1 or 5 March.
@@ -79,6 +82,24 @@ test "a party's period is refused just when an open-ended one has all its days, 
 
   expect mistake_in("party: Ann\navailable: {first}\nparty: Bo\navailable: {second}") == "none"
   expect mistake_in("closed: {first}, {second}") == "none"
+}
+
+test "one open-ended period inside another is told what to take out" {
+  expect mistake_in("party: Ann\navailable: any day\navailable: Any  day")
+    == "3: 'any day' is there twice, so take out one of them"
+  for periods in ["any, until 2027-03-05", "until 2027-03-05, any"] {
+    expect mistake_in("party: Ann\navailable: {periods}")
+      .starts_with("2: 'until 2027-03-05' is inside 'any', so take out 'any' if Ann ")
+  }
+}
+
+test "a period is allowed if it's only inside a bounded one, or two open-ended ones together" {
+  periods = each(
+    "2027-03-01 to 9999-12-31, 2027-04-01",
+    "until 2027-03-02, from 2027-03-03, 2027-03-02 to 2027-03-03",
+  )
+
+  expect mistake_in("party: Ann\navailable: {periods}") == "none"
 }
 
 test "a file saved on Windows, with comments and stray spaces" {
