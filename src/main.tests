@@ -1505,6 +1505,40 @@ test "an agreed date never has someone buy before selling" with scenarios {
   )
 }
 
+test "a conflict doesn't suggest a day on which someone can't move" with scenarios {
+  listed = """
+    closed: Saturday, Sunday
+    property: 1 Ash Road
+      seller: Bea
+      buyer: Al
+      agreed: 2026-03-20
+      todo: Mortgage offer
+      due: 2026-03-23
+    party: Al
+      available: any day
+    party: Bea
+      available: 2026-03-20, from 2026-04-11
+    """
+
+  expect_printed(
+    listed,
+    "--from 2026-03-02",
+    """
+      Linked home sales
+      Earliest workable dates from Mon 2 Mar 2026, if every step is finished in time
+
+      Chain 1: 1 sale, 1 without a date
+        Dates conflict       1 Ash Road
+                             Bea -> Al
+                             Agreed for Fri 20 Mar 2026
+                             To do: Mortgage offer (due Mon 23 Mar 2026, holds up 1 sale)
+        Conflict at 1 Ash Road.
+          The agreed date is Fri 20 Mar 2026, but no date before Mon 13 Apr 2026 is workable.
+
+      """,
+  )
+}
+
 test "a conflict says what's wrong with an agreed date" with scenarios {
   with_tool(() => {
     for (before, after, start, reason) in [
