@@ -47,9 +47,12 @@ spec fn is_true_of(
       and every party in parties { is_to_blame(market, parties, party, from) }
     :two_dates(first, last) =>
       first < last and is_agreed(market, sales, first) and is_agreed(market, sales, last)
-    :too_soon(agreed, from) => is_agreed(market, sales, agreed)
-      and agreed < from
-      and is_held_until(market, start, days, sales, from)
+    :too_soon(agreed, first) => is_agreed(market, sales, agreed)
+      and would_work(market, start, days, sales, first)
+      and any from in agreed + 1..=first {
+        is_held_until(market, start, days, sales, from)
+          and every day in from..first { not suits_everyone(market, sales, day) }
+      }
     :closed(agreed) => is_agreed(market, sales, agreed) and is_closed(market.closures, agreed)
     :busy(agreed, parties) => is_agreed(market, sales, agreed)
       and parties.size > 0
@@ -66,6 +69,37 @@ spec fn is_agreed(market: Market, sales: [SaleId], day: Int) -> Bool {
   any sale in sales {
     sale < market.sales.size and market.sales[sale].agreed == day
   }
+}
+
+// Whether `day` is open, and every party to these sales can move then.
+spec fn suits_everyone(market: Market, sales: [SaleId], day: Int) -> Bool {
+  not is_closed(market.closures, day) and every party in 0..market.parties.size {
+    if is_involved(market, sales, party) { covers(market.parties[party].available, day) }
+  }
+}
+
+// Whether these sales would have no conflict if they were agreed for `day`.
+spec fn would_work(
+  market: Market,
+  start: Int,
+  days: [DayOrNone],
+  sales: [SaleId],
+  day: Int,
+) -> Bool {
+  day >= start
+    and suits_everyone(market, sales, day)
+    and every sale in sales { is_ready(market, days, sale, day) }
+}
+
+// Whether a sale's steps are due by `day`, and the dated sales that it waits for have closed.
+spec fn is_ready(market: Market, days: [DayOrNone], sale: SaleId, day: Int) -> Bool {
+  sale < market.sales.size
+    and (every step in market.sales[sale].steps {
+      if step.due is some(due) { due <= day }
+    })
+    and every earlier, closes in days {
+      if must_wait(market, earlier, sale) { closes == no_day or closes <= day }
+    }
 }
 
 // Whether `day` is the start, or one of these sales has to wait until then for a step or a sale.

@@ -137,6 +137,19 @@ test "a made-up listing gets the dates that going through the calendar gives" {
   }
 }
 
+test "agreeing the day that a conflict suggests ends that conflict" {
+  made_up = Agency(each(0..seed_count))
+  for conflict in plan_of(made_up).chains.flat_map(chain => chain.conflicts) {
+    :too_soon(_, suggested) = conflict.cause else continue
+    var changed = copy made_up
+    for home in conflict.sales {
+      changed.homes[home].agreed = suggested - made_up.start.day_number()
+    }
+
+    expect not Truth(changed).is_in_conflict(conflict.sales[0])
+  }
+}
+
 fn expect_days_between_homes(plan: Plan, truth: Truth, fallen: [Int]) {
   for person in 0..truth.agency.people.size {
     nights = truth.nights_between_homes(person, fallen)

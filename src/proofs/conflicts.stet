@@ -1,16 +1,5 @@
 part of conflicts
 
-// Whether a sale's steps are due by `day`, and the dated sales that it waits for have closed.
-spec fn is_ready(market: Market, days: [DayOrNone], sale: SaleId, day: Int) -> Bool {
-  sale < market.sales.size
-    and (every step in market.sales[sale].steps {
-      if step.due is some(due) { due <= day }
-    })
-    and every earlier, closes in days {
-      if must_wait(market, earlier, sale) { closes == no_day or closes <= day }
-    }
-}
-
 spec fn waits_for_undated(market: Market, days: [DayOrNone], group: [SaleId]) -> Bool {
   any sale in group, earlier in 0..days.size {
     must_wait(market, earlier, sale) and days[earlier] == no_day and not group.has(earlier)
