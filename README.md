@@ -38,7 +38,8 @@ say "Agreed for Fri 19 Mar 2027" in every edition, even if the sale falls throug
 why. That happens if it's a closed day, if one of the parties can't move then, if the same ring has
 another agreed date, or if it's before `--from` (or today), a step's due date or a sale that has to
 close first. So it also sets a last chance for the sale's steps, and for those of the sales that it
-depends on.
+depends on. If it's too soon, the conflict says "no date before" the first day that's late enough, isn't
+closed and suits every party of the sale or its ring.
 
 ## Which step to chase
 
@@ -152,9 +153,12 @@ Proved, for any listing once it has been read:
   - If no working day suits some parties from a given day on, they're all in its sales, and there
     would be such a day without any one of them.
   - If it blames an agreed date, one of its sales has that date. And, as it says, another has a
-    different one, or the date is before a given day, or it's closed, or just the parties named can't
-    move on it.
-  - The given day is the start, a step's due date or the date of a sale that has to close first.
+    different one, or the date is too soon, or it's closed, or just the parties named can't move on it.
+  - The given day is the start, a step's due date or the date of a sale that has to close first. A
+    date that's too soon is before such a day.
+  - "No date before" gives the first day, from that one on, that isn't closed and suits every party
+    of the conflict's sales. By then their steps are due, and the dated sales that they wait for
+    have closed.
 - **Steps and withdrawals.** A step is counted as holding up its own sale and all that depend on it.
   `--withdraw` stops the party's sales, all that depend on them and no others. Each chain counts just
   the stopped sales that are in it, and the withdrawal breaks the chain exactly when one of those is

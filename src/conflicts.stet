@@ -20,7 +20,7 @@ pub type Cause =
   // them left out, the rest would be.
   | never_free(parties: List<PartyId>, from: Day)
   | two_dates(first: Day, last: Day)           // Two sales of a ring are agreed for these days.
-  | too_soon(agreed: Day, from: Day)           // It can't close before `from`.
+  | too_soon(agreed: Day, first: Day)          // It isn't ready then, but could close on `first`.
   | closed(agreed: Day)                        // No sale can close on that day.
   | busy(agreed: Day, parties: List<PartyId>)  // These are all who can't move on that day.
 
@@ -193,7 +193,7 @@ fn conflict_in(
   }
 
   agreed = group.filter_map(sale => market.sales[sale].agreed)
-  if objection_to(market, agreed, parties, from) is some(cause) {
+  if objection_to(market, agreed, parties, from, day) is some(cause) {
     return Conflict { sales: copy group, cause }
   }
 
@@ -202,11 +202,17 @@ fn conflict_in(
 }
 
 // Why sales that close together, and not before `from`, can't keep their agreed dates. Returns none
-// if they can, or if they have none.
-fn objection_to(market: Market, agreed: [Day], parties: [PartyId], from: Day) -> Cause? {
+// if they can, or if they have none. `first` is the first day from then on that suits the parties.
+fn objection_to(
+  market: Market,
+  agreed: [Day],
+  parties: [PartyId],
+  from: Day,
+  first: Day,
+) -> Cause? {
   (day, last) = (try agreed.min(), try agreed.max())
   if day != last { return :two_dates(day, last) }
-  if day < from { return :too_soon(day, from) }
+  if day < from { return :too_soon(day, first) }
   if market.closures.skip(day) != day { return :closed(day) }
 
   busy = parties.filter(party => first_within(market.parties[party].available, day) != day)

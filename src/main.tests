@@ -1552,7 +1552,7 @@ test "a conflict says what's wrong with an agreed date" with scenarios {
         "2026-03-18",
         "2026-04-11",
         "2026-03-02",
-        "The agreed date is Fri 10 Apr 2026, but no date before Sat 11 Apr 2026 is workable.",
+        "The agreed date is Fri 10 Apr 2026, but no date before Mon 13 Apr 2026 is workable.",
       ),
       (
         "2026-04-10",

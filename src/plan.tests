@@ -77,7 +77,7 @@ test "every sale without a day is traced to a conflict, which blames nobody need
         }
       }
       :two_dates(first, last) => expect first != last and agreed.has(first) and agreed.has(last)
-      :too_soon(day, from) => expect agreed.has(day) and day < from
+      :too_soon(day, first) => expect agreed.has(day) and day < first
       :closed(day) => expect agreed.has(day) and not diary.is_open(day)
       :busy(day, parties) => {
         expect agreed.has(day) and not parties.is_empty()

@@ -253,7 +253,9 @@ fn View.objection(self, home: Int, involved: [Int]) -> List<Text> {
   opening = "The agreed date is {@day(day)}"
   from = @truth.not_before(home)
   if day < from {
-    return ["{opening}, but no date before {@day(from)} is workable."]
+    var first = from
+    while not made_up.can_move(involved, first) { first += 1 }
+    return ["{opening}, but no date before {@day(first)} is workable."]
   }
 
   if not made_up.can_move([], day) { return ["{opening}, which isn't a working day."] }

@@ -103,8 +103,8 @@ pub fn conflict_sentences(plan: Plan, names: Names, conflict: Conflict) -> List<
     :two_dates(first, last) => [
       "They must close together, but one is agreed for {day_text(first)} and another for {day_text(last)}.",
     ]
-    :too_soon(agreed, from) => [
-      "The agreed date is {day_text(agreed)}, but no date before {day_text(from)} is workable.",
+    :too_soon(agreed, first) => [
+      "The agreed date is {day_text(agreed)}, but no date before {day_text(first)} is workable.",
     ]
     :closed(agreed) => ["The agreed date is {day_text(agreed)}, which isn't a working day."]
     :busy(agreed, parties) => with_dates_of(
