@@ -1637,6 +1637,29 @@ test "dates that are added below 'any day' are refused, and not ignored" with sc
   })
 }
 
+test "a step that's marked as done below its 'todo' is refused, and not waited for" with scenarios {
+  listed = """
+    property: 1 Ash Road
+      seller: Bea
+      buyer: Al
+      todo: Survey
+      due: 2026-03-10
+      done: survey
+    party: Al
+      available: any day
+    party: Bea
+      available: any day
+    """
+
+  with_tool(() => {
+    write_file("listed", listed)
+    expect run_command("report listed --from 2026-03-02") == refusal(
+      1,
+      "line 6: 'Survey' is both to do and done, so take out the 'todo:' on line 4 and any 'due:' for it, or if it isn't finished, take out the 'done:' on line 6",
+    )
+  })
+}
+
 test "each way to fail has its exit code" with scenarios {
   command = each("report", "chase")
   with_tool(() => {
