@@ -134,6 +134,39 @@ test "a due date belongs to the step above it" {
     == [Todo { text: "Survey", due: on("2027-03-05") }, Todo { text: "Contract" }]
 }
 
+// The spellings in each list have the same words.
+const steps: List<List<Text>> = [
+  ["Survey", "SURVEY"],
+  ["Survey of roof", "survey \t of\u{a0}ROOF "],
+  ["État des lieux", "e\u{301}tat  des lieux"],
+]
+
+data StepLine { is_done: Bool, step: StepNumber, spelling: Spelling, begins_property: Bool }
+type StepNumber = Int where 0 <= it < steps.size
+type Spelling = Int where 0 <= it < 2
+
+test "a listing is refused just where a property first has a step both to do and done" (
+  drawn: List<StepLine>,
+) {
+  var lines: List<Text> = ["property: A"], seen = Set<(Bool, Int)>()
+  for line in drawn {
+    if line.begins_property and seen.size > 1 {
+      lines.push("property: B{lines.size}")
+      seen.clear()
+    }
+
+    lines.push("{if line.is_done { "done" } else { "todo" }}: {steps[line.step][line.spelling]}")
+    mistake = mistake_in(lines.join("\n"))
+    if seen.has((not line.is_done, line.step)) {
+      expect mistake.starts_with("{lines.size}: ") and mistake.contains("take out the 'todo:'")
+      return
+    }
+
+    expect mistake == "none"
+    seen.add((line.is_done, line.step))
+  }
+}
+
 test "an agreed date may go anywhere under its property, except before a due date" {
   var lines: List<Text> = ["property: A", "seller: Ann", "buyer: Bo", "todo: x", "due: 2027-03-05"]
   at = each(1..=5)
