@@ -33,6 +33,7 @@
 - A withdrawal stops every sale that the party is in, even if it's just one of two buyers.
 - A loop of moves isn't a closed ring if someone in it needn't sell first. So two households that
   swap homes may get different dates, with no conflict, if one has `sell first: no`.
+- A space that's left out isn't spacing, so `done: Mortgageoffer` can go with `todo: Mortgage offer`.
 - A client may see other parties' dates: a conflict gives the available dates of those that it
   names, under their aliases.
 - A purchase may close on the same day as the sale that it depends on, and a sale on the day that

@@ -108,7 +108,7 @@ on a dated house gives its days to spare, in red if there are 0, and its last ch
 |-|-|
 | `title`, `closed` | Optional, at the top. No sale closes on the weekdays and dates in `closed`. |
 | `seller`, `buyer` | One line for each party. Households that combine are two buyers of one home, and those that separate are two sellers. A property may have no buyer yet. |
-| `todo`, `due`, `done` | An unfinished step, the day that it should be finished if that's known, and a finished step. |
+| `todo`, `due`, `done` | An unfinished step, the day that it should be finished if that's known, and a finished step. A property may not have a `todo` and a `done` with the same words, so once a step is finished, change its `todo` to `done` and take out its `due`. |
 | `agreed` | The one date on which the parties have agreed to complete. A property may have one such line, if it has a buyer. It can go anywhere under the property, except between a `todo` and its `due`. |
 | `available` | Any of `DATE`, `DATE to DATE`, `from DATE`, `until DATE` and `any day`, with commas between. The party can move on a day that's in any of them. Open-ended ones (the last three) may not overlap, so write `DATE to DATE` and not `from DATE, until DATE`. The same goes for `closed`. A party may not have a date or period that's wholly inside one of its open-ended ones either, since it would change nothing. |
 | `sell first` | Needed from anyone who sells one home and buys another: `yes`, `no`, or the address of a home that must be sold, on a line for each. |

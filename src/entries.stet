@@ -1,6 +1,7 @@
 // Reads the lines of a listing into entries, which still refer to each other by name.
 import unicode
 import ./calendar { Closures, Day, Span, Weekday, first_day, last_day, read_day }
+import ./names
 
 pub data Mistake { line: Int, message: Text }
 
@@ -17,6 +18,8 @@ pub data Property {
   buyers: List<Field> = [],
   todos: List<Todo> = [],
   agreed: Agreement? = none,
+  // the first 'todo:' or 'done:' with each wording, by its key
+  step_lines: Map<Text, Field> = Map(),
 }
 
 // One item of an 'available:' line, such as "from 2027-04-01".
@@ -125,12 +128,26 @@ fn Property.add(edit self, field: Field, previous_key: Str) {
     "buyer" => @buyers.push(field)
     "agreed" if @agreed is none => @agreed = Agreement { field, day: field.day(field.value) }
     "agreed" => fail field.mistake("{@address.value} already has an 'agreed:'")
-    "todo" => @todos.push(Todo { text: field.value })
+    "todo" => {
+      @note_step(field)
+      @todos.push(Todo { text: field.value })
+    }
     "due" if previous_key == "todo" => @todos[@todos.size - 1].due = field.day(field.value)
     "due" => fail field.mistake("'due:' has to come straight after a 'todo:'")
-    "done" => {}  // It's kept in the file for the agent's own record, and holds nothing up.
+    "done" => @note_step(field)  // It's for the agent's own record, and holds nothing up.
     else => fail field.unexpected("under a property", "seller, buyer, agreed, todo, due and done")
   }
+}
+
+// A 'done:' doesn't cancel a 'todo:', so the sale would still wait for a step that has both.
+fn Property.note_step(edit self, field: Field) {
+  first = @step_lines.get_or_insert(names.key(field.value), field)
+  if first.key == field.key { return }
+
+  (todo, done) = if field.key == "todo" { (field, first) } else { (first, field) }
+  fail field.mistake(
+    "'{todo.value}' is both to do and done, so take out the 'todo:' on line {todo.line} and any 'due:' for it, or if it isn't finished, take out the 'done:' on line {done.line}"
+  )
 }
 
 fn Household.add(edit self, field: Field) {
