@@ -1,11 +1,7 @@
 # Notes
 
 ## Open questions about the spec
-- **What if an agreed date doesn't work?** The ticket doesn't say. Rules 1 to 3 still hold, and so
-  does rule 11, so the sale gets no date and the conflict is shown. The same goes for an agreed date
-  that's a closed day, or is before one of the sale's steps is due.
-- **Has a sale whose agreed date is past completed?** Taken as no, since nothing in a listing says
-  so, and no sale closes before `--from` or today. It's a conflict, and its dependents wait on it.
+None.
 
 ## Rules that must always hold
 1. No purchase is dated before a sale that it depends on.

@@ -41,6 +41,15 @@ close first. So it also sets a last chance for the sale's steps, and for those o
 depends on. If it's too soon, the conflict says "no date before" the first day that's late enough, isn't
 closed and suits every party of the sale or its ring.
 
+## Once a sale completes
+
+Nothing in a listing says that a sale has completed. **An agreed date that's past is a conflict,**
+and the sales that depend on it wait on that. So take these out of the listing:
+- The `property` line and all the lines under it. Any that are left would join the entry above.
+- The whole `party` entry of anyone who's now in no sale.
+- Each seller's `sell first` line for that home. If that leaves the seller no home that must be sold
+  first, write `sell first: no`, in place of any `yes`, and take out its `same day` line.
+
 ## Which step to chase
 
 `chase` lists each chain's unfinished steps, beginning with any that are too late, and then those
@@ -123,6 +132,9 @@ every home gets an alias such as "Home 3", including the client's own, which is 
 The numbers run on from one chain to the next, and someone who appears again keeps their alias. A
 step is shown only by its kind, if its first words are exactly Find a buyer, Mortgage, Valuation,
 Survey, Inspection, Searches, Enquiries, Repairs, Deposit or Contract, and otherwise as "Other step".
+
+**Aliases can change between editions.** They're numbered in the order of the sales' dates, so when a
+date moves, or a sale is added or taken out, "Home 4" or "Party 6" may mean another than it did.
 
 Names have two limits:
 - **The client's own name prints as typed** on its `party` line, so keep notes about other people

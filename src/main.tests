@@ -1579,6 +1579,21 @@ test "a conflict says what's wrong with an agreed date" with scenarios {
   })
 }
 
+test "a completed sale is a conflict until it's taken out as the README says" with scenarios {
+  taken_out = two_agreed
+    .replace("property: 1 Ash Road\n  seller: Bea\n  buyer: Al\n  agreed: 2026-03-13\n", "")
+    .replace("party: Al\n  available: any day\n", "")
+    .replace("sell first: yes\nparty: Cal", "sell first: no\nparty: Cal")
+  with_tool(() => {
+    write_file("listed", two_agreed)
+    expect run_command("report listed --from 2026-03-16").stdout
+      .contains("Chain 1: 3 sales, 3 without a date\n")
+    write_file("listed", taken_out)
+    expect run_command("report listed --from 2026-03-16").stdout
+      .contains("Chain 1: 2 sales, complete by Fri 10 Apr 2026\n")
+  })
+}
+
 test "a date may be agreed at either end of the calendar" with scenarios {
   with_tool(() => {
     for (date, words) in [
