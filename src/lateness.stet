@@ -4,7 +4,7 @@ import ./calendar { Day, DayOrNone, no_day }
 import ./deadlines { are_within, calendar_ends, keeps_dates, latest_days }
 import ./market { Market, SaleId, Step, differ_only_in_steps, must_wait }
 import ./plan { Plan }
-import ./schedule { can_move, each_suits, earliest_days, is_never_late, is_workable, suits }
+import ./schedule { can_move, earliest_days, is_workable }
 
 // The first and last days on which each sale could close if every step were finished. A sale that
 // falls through has neither.
