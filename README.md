@@ -38,8 +38,8 @@ say "Agreed for Fri 19 Mar 2027" in every edition, even if the sale falls throug
 why. That happens if it's a closed day, if one of the parties can't move then, if the same ring has
 another agreed date, or if it's before `--from` (or today), a step's due date or a sale that has to
 close first. So it also sets a last chance for the sale's steps, and for those of the sales that it
-depends on. If it's too soon, the conflict says "no date before" the first day that's late enough, isn't
-closed and suits every party of the sale or its ring.
+depends on. If it's too soon, the conflict says "no date before" the first day that's late enough,
+isn't closed and suits every party of the sale or its ring.
 
 ## Once a sale completes
 
@@ -47,8 +47,8 @@ Nothing in a listing says that a sale has completed. **An agreed date that's pas
 and the sales that depend on it wait on that. So take these out of the listing:
 - The `property` line and all the lines under it. Any that are left would join the entry above.
 - The whole `party` entry of anyone who's now in no sale.
-- Each seller's `sell first` line for that home. If that leaves the seller no home that must be sold
-  first, write `sell first: no`, in place of any `yes`, and take out its `same day` line.
+- Any `sell first` line that names that home. If a seller now has no home that must be sold first,
+  give it just `sell first: no`, and take out its `same day` line.
 
 ## Which step to chase
 
@@ -165,7 +165,8 @@ Proved, for any listing once it has been read:
   - If no working day suits some parties from a given day on, they're all in its sales, and there
     would be such a day without any one of them.
   - If it blames an agreed date, one of its sales has that date. And, as it says, another has a
-    different one, or the date is too soon, or it's closed, or just the parties named can't move on it.
+    different one, or the date is too soon, or it's closed, or just the parties named can't move
+    on it.
   - The given day is the start, a step's due date or the date of a sale that has to close first. A
     date that's too soon is before such a day.
   - "No date before" gives the first day, from that one on, that isn't closed and suits every party
@@ -178,7 +179,9 @@ Proved, for any listing once it has been read:
 - **Days between homes** are the nights on which a party has sold all its homes and is waiting for
   one that it will get, with or without a withdrawal.
 - **Needed by and last chance,** for a step that isn't too late. Suppose that just its due date
-  changes. These two limits protect only the sales that have a date now and haven't fallen through.
+  changes. These two limits protect only the sales that have a date now and haven't fallen through,
+  so **they don't protect an agreed date that's already missed.** Once a step that was too late has
+  been brought forward, the others may have less time.
   - If the step is due by its needed-by day, every such sale still has a date and the chain ends no
     later. If it's due after that, a sale loses its date or the chain ends later. Every step of a
     dated sale has a needed-by day, and its days to spare count up to it as described above.
