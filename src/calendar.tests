@@ -1,4 +1,4 @@
-fn on(text: Str) -> Day { read_day(text) else panic("a test's dates are valid") }
+import ./helpers { on }
 
 expect day_text(on("2027-03-05")) == "Fri 5 Mar 2027"
 expect on("9999-12-31") == last_day

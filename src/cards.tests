@@ -1,7 +1,5 @@
-import ./calendar { read_day }
+import ./helpers { on, spring }
 import ./listing
-
-const spring: Str = embed "../examples/spring.txt"
 
 // The pieces of text on a card, with | between them.
 fn words_on(card: Card) -> Text {
@@ -14,7 +12,7 @@ fn words_on(card: Card) -> Text {
 
 fn spring_plan(start: Str) -> (Plan, Names) {
   listed = listing.read(spring)
-  day = read_day(start) else panic("that's a date")
+  day = on(start)
   (Plan(listed.market, day, today: day), listed.names)
 }
 

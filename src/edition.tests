@@ -1,12 +1,10 @@
-import ./calendar { read_day }
+import ./helpers { on, spring }
 import ./listing
 import ./palette
 
-const spring: Str = embed "../examples/spring.txt"
-
 fn spring_for(reader: PartyId, form: Form) -> Text {
   listed = listing.read(spring)
-  start = read_day("2027-03-01") else panic("that's a date")
+  start = on("2027-03-01")
   make(listed.market, listed.names, Request { form, start, today: start, client: reader })
 }
 

@@ -1,12 +1,6 @@
 import random
 import ./agency { Agency, seed_count }
-
-fn on(text: Str) -> Day { read_day(text) else panic("a test's dates are valid") }
-
-fn mistake_in(text: Str) -> Text {
-  _ = read(text) catch e { return "{e.line}: {e.message}" }
-  "none"
-}
+import ./helpers { mistake_in, on }
 
 test "each way to give dates" {
   entries = read("""
@@ -50,7 +44,7 @@ test "open-ended periods are refused just when they have two meanings, or hide a
   text = "{heading}\n{key}: {first}{between}{second}"
   is_inside = first == second
     or (between.contains("2026") and [first, second].any(period => not period.starts_with("from")))
-  expect (mistake_in(text) == "none")
+  expect (mistake_in(read, text) == "none")
     == (has_one_meaning and not (key == "available" and is_inside))
 }
 
@@ -72,7 +66,7 @@ test "a party's period is refused just when an open-ended one has all its days, 
   (first, second) = if each(true, false) { (outer, inner) } else { (inner, outer) }
   (between, line) = each((", ", 2), ("\navailable: ", 3), ("\nsame day: no\navailable: ", 4))
 
-  mistake = mistake_in("party: Ann\navailable: {first}{between}{second}")
+  mistake = mistake_in(read, "party: Ann\navailable: {first}{between}{second}")
   if open_ended.has((outer, outer_days)) and inner_days.all(day => outer_days.has(day)) {
     expect mistake.starts_with("{line}: ")
     expect mistake.contains("take out '{outer}'") and mistake.contains("take out '{inner}'")
@@ -80,15 +74,16 @@ test "a party's period is refused just when an open-ended one has all its days, 
     expect mistake == "none"
   }
 
-  expect mistake_in("party: Ann\navailable: {first}\nparty: Bo\navailable: {second}") == "none"
-  expect mistake_in("closed: {first}, {second}") == "none"
+  expect mistake_in(read, "party: Ann\navailable: {first}\nparty: Bo\navailable: {second}")
+    == "none"
+  expect mistake_in(read, "closed: {first}, {second}") == "none"
 }
 
 test "one open-ended period inside another is told what to take out" {
-  expect mistake_in("party: Ann\navailable: any day\navailable: Any  day")
+  expect mistake_in(read, "party: Ann\navailable: any day\navailable: Any  day")
     == "3: 'any day' is there twice, so take out one of them"
   for periods in ["any, until 2027-03-05", "until 2027-03-05, any"] {
-    expect mistake_in("party: Ann\navailable: {periods}")
+    expect mistake_in(read, "party: Ann\navailable: {periods}")
       .starts_with("2: 'until 2027-03-05' is inside 'any', so take out 'any' if Ann ")
   }
 }
@@ -99,7 +94,7 @@ test "a period is allowed if it's only inside a bounded one, or two open-ended o
     "until 2027-03-02, from 2027-03-03, 2027-03-02 to 2027-03-03",
   )
 
-  expect mistake_in("party: Ann\navailable: {periods}") == "none"
+  expect mistake_in(read, "party: Ann\navailable: {periods}") == "none"
 }
 
 test "a file saved on Windows, with comments and stray spaces" {
@@ -156,7 +151,7 @@ test "a listing is refused just where a property first has a step both to do and
     }
 
     lines.push("{if line.is_done { "done" } else { "todo" }}: {steps[line.step][line.spelling]}")
-    mistake = mistake_in(lines.join("\n"))
+    mistake = mistake_in(read, lines.join("\n"))
     if seen.has((not line.is_done, line.step)) {
       expect mistake.starts_with("{lines.size}: ") and mistake.contains("take out the 'todo:'")
       return
@@ -173,40 +168,43 @@ test "an agreed date may go anywhere under its property, except before a due dat
   lines.insert(at, "Agreed:  2027-03-19")
   text = lines.join("\n") + "\nproperty: B"
   if at == 4 {
-    expect mistake_in(text) == "6: 'due:' has to come straight after a 'todo:'"
+    expect mistake_in(read, text) == "6: 'due:' has to come straight after a 'todo:'"
   } else {
     expect read(text).properties.map(property => property.agreed?.day) == [on("2027-03-19"), none]
   }
 }
 
 test "a property has one agreed date, and nothing else has any" {
-  expect mistake_in("property: A\nagreed: 2027-03-05\nbuyer: Bo\nagreed: 2027-03-05")
+  expect mistake_in(read, "property: A\nagreed: 2027-03-05\nbuyer: Bo\nagreed: 2027-03-05")
     == "4: A already has an 'agreed:'"
-  expect mistake_in("agreed: 2027-03-05").starts_with("1: 'agreed:' can't go at the top")
-  expect mistake_in("party: Ann\nagreed: 2027-03-05").starts_with("2: 'agreed:' can't go under a")
+  expect mistake_in(read, "agreed: 2027-03-05").starts_with("1: 'agreed:' can't go at the top")
+  expect mistake_in(read, "party: Ann\nagreed: 2027-03-05")
+    .starts_with("2: 'agreed:' can't go under a")
 }
 
 test "anything but a single date is refused in the same words as a due date" {
   value =
     each("soon", "2027-02-30", "2027-03-05, 2027-03-06", "2027-03-05 to 2027-03-06", "any day")
-  expect mistake_in("property: A\ntodo: x\n{each("due", "agreed")}: {value}")
+  expect mistake_in(read, "property: A\ntodo: x\n{each("due", "agreed")}: {value}")
     == "3: '{value}' isn't a date such as 2027-03-05"
 }
 
 test "a mistake is reported with its line" {
-  expect mistake_in("\nAnn") == "2: expected a line such as 'seller: Ann Shah'"
-  expect mistake_in("party:") == "1: there's nothing after 'party:'"
-  expect mistake_in("title: a\ntitle: b") == "2: there's already a title"
-  expect mistake_in("seller: Ann").starts_with("1: 'seller:' can't go at the top")
-  expect mistake_in("party: Ann\nbuyer: Bo").starts_with("2: 'buyer:' can't go under a party")
-  expect mistake_in("property: A\nprice: 1").starts_with("2: 'price:' can't go under a property")
-  expect mistake_in("property: A\ntodo: x\ndone: y\ndue: 2027-03-05")
+  expect mistake_in(read, "\nAnn") == "2: expected a line such as 'seller: Ann Shah'"
+  expect mistake_in(read, "party:") == "1: there's nothing after 'party:'"
+  expect mistake_in(read, "title: a\ntitle: b") == "2: there's already a title"
+  expect mistake_in(read, "seller: Ann").starts_with("1: 'seller:' can't go at the top")
+  expect mistake_in(read, "party: Ann\nbuyer: Bo").starts_with("2: 'buyer:' can't go under a party")
+  expect mistake_in(read, "property: A\nprice: 1")
+    .starts_with("2: 'price:' can't go under a property")
+  expect mistake_in(read, "property: A\ntodo: x\ndone: y\ndue: 2027-03-05")
     == "4: 'due:' has to come straight after a 'todo:'"
-  expect mistake_in("party: Ann\nsame day: no\nsame day: yes") == "3: Ann already has a 'same day:'"
-  expect mistake_in("closed: 2027-02-30") == "1: '2027-02-30' isn't a date such as 2027-03-05"
-  expect mistake_in("closed: 2027-03-02 to 2027-03-01")
+  expect mistake_in(read, "party: Ann\nsame day: no\nsame day: yes")
+    == "3: Ann already has a 'same day:'"
+  expect mistake_in(read, "closed: 2027-02-30") == "1: '2027-02-30' isn't a date such as 2027-03-05"
+  expect mistake_in(read, "closed: 2027-03-02 to 2027-03-01")
     == "1: '2027-03-02 to 2027-03-01' ends before it begins"
-  expect mistake_in("closed: 2027-03-02,").starts_with("1: '' isn't DATE")
-  expect mistake_in("closed: {Weekday.all.map(day => day.name).join(",")}")
+  expect mistake_in(read, "closed: 2027-03-02,").starts_with("1: '' isn't DATE")
+  expect mistake_in(read, "closed: {Weekday.all.map(day => day.name).join(",")}")
     == "1: every weekday is closed"
 }

@@ -1,4 +1,5 @@
 import ./agency { Agency, seed_count }
+import ./helpers { plan_of }
 import ./listing
 import ./samples { Diary, Mover, market_of, moving }
 import ./truth { Truth }
@@ -6,8 +7,7 @@ import ./truth { Truth }
 test "the sale that's named is the first that would be in conflict a day later" {
   made_up = Agency(each(0..seed_count))
   truth = Truth(made_up)
-  start = made_up.start.day_number()
-  plan = Plan(listing.read(made_up.listing()).market, start, today: start)
+  plan = plan_of(made_up)
   slack = Slack(plan)
   for chain in plan.chains {
     named = first_conflicts(plan, slack, chain)

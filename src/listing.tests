@@ -1,3 +1,4 @@
+import ./helpers { mistake_in }
 import ./market { Wait }
 
 // Ann sells Elm to Bo, and buys Oak from Cy. `about_ann` begins on line 13.
@@ -17,11 +18,6 @@ fn with_ann(about_ann: Str) -> Text {
     available: any day
     {about_ann}
     """
-}
-
-fn mistake_in(text: Str) -> Text {
-  _ = read(text) catch e { return "{e.line}: {e.message}" }
-  "none"
 }
 
 fn waits_in(text: Str) -> List<Wait> { read(text).market.waits() }
@@ -65,7 +61,7 @@ test "a property with no buyer has one step to find one" {
 
 test "an agreed date needs a buyer, who may be listed after it" {
   flat = with_ann("sell first: no\nproperty: Flat\nagreed: 1970-01-08\nseller: Ann")
-  expect mistake_in(flat) == "15: Flat needs a buyer before a date can be agreed"
+  expect mistake_in(read, flat) == "15: Flat needs a buyer before a date can be agreed"
   expect read("{flat}\nbuyer: Bo").market.sales.map(sale => sale.agreed) == [none, none, 7]
 }
 
@@ -90,10 +86,12 @@ test "a listing that doesn't hang together is refused" {
       "14: Di needs an 'available:', with dates or 'any day'",
     ),
   ] {
-    expect mistake_in(with_ann(about_ann)) == expected
+    expect mistake_in(read, with_ann(about_ann)) == expected
   }
 
-  expect mistake_in("") == "1: no property is listed"
-  expect mistake_in(with_ann("sell first: no").replace("party: Bo", "party: Bo\nsell first: yes"))
-    == "8: Bo isn't the seller of anything"
+  expect mistake_in(read, "") == "1: no property is listed"
+  expect mistake_in(
+    read,
+    with_ann("sell first: no").replace("party: Bo", "party: Bo\nsell first: yes"),
+  ) == "8: Bo isn't the seller of anything"
 }

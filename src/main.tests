@@ -3,12 +3,12 @@ import random { Rng }
 import server/scenarios { CommandResult, move_clock, read_file, run_command, write_file }
 import ./agency { Agency, days_listed, indexes, seed_count }
 import ./chase { expect_chase }
+import ./helpers { spring }
 import ./picture { expect_picture }
 import ./report { expect_report }
 import ./truth { Truth }
 import ./view { View }
 
-const spring: Str = embed "../examples/spring.txt"
 const spring_report: Str = embed "../test/spring.out"
 
 const one_sale = """

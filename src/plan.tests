@@ -1,6 +1,6 @@
 import ./agency { Agency, seed_count }
 import ./conflicts { Conflict }
-import ./listing
+import ./helpers { plan_of }
 import ./samples { Diary, Mover, Movers, day_count, depends, hangs_on, homes, market_of }
 import ./truth { Truth }
 
@@ -118,11 +118,6 @@ test "a withdrawal fells what hangs on the party's sales, and changes nothing el
         == (if falls { Outcome.falls_through } else { before.outcome(home) })
     }
   }
-}
-
-fn plan_of(made_up: Agency) -> Plan {
-  today = made_up.date(made_up.today).day_number()
-  Plan(listing.read(made_up.listing()).market, made_up.start.day_number(), today)
 }
 
 test "a made-up listing gets the dates that going through the calendar gives" {

@@ -1,5 +1,6 @@
 import ./agency { Agency, seed_count }
-import ./calendar { day_text, read_day }
+import ./calendar { day_text }
+import ./helpers { on, plan_of }
 import ./listing
 import ./truth { Truth }
 
@@ -8,7 +9,7 @@ test "a step's limits are those that trying each due date finds" {
   made_up = Agency(seed)
   truth = Truth(made_up)
   start = made_up.start.day_number()
-  var plan = Plan(listing.read(made_up.listing()).market, start, Day(start + made_up.today))
+  var plan = plan_of(made_up)
   var fallen = List<Int>()
   if seed % 3 == 0 {
     withdrawn = seed / 3 % made_up.people.size
@@ -35,7 +36,7 @@ test "a step's limits are those that trying each due date finds" {
 fn last_chance_with(closed: Str, available: Str) -> Text? {
   listed =
     listing.read("closed: {closed}\nproperty: Elm\nseller: Ann\nparty: Ann\navailable: {available}")
-  start = read_day("2027-03-01") else panic("that's a date")
+  start = on("2027-03-01")
   limits = Slack(Plan(listed.market, start, today: start)).limits(0) else panic("Elm has a date")
   limits.last_chance.map(day => day_text(day))
 }
