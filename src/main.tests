@@ -6,32 +6,11 @@ import ./chase { expect_chase }
 import ./helpers { spring }
 import ./picture { expect_picture }
 import ./report { expect_report }
+import ./scenes/tool {
+  expect_printed, march, one_sale, refusal, set_today, spring_report, with_tool,
+}
 import ./truth { Truth }
 import ./view { View }
-
-const spring_report: Str = embed "../test/spring.out"
-
-const one_sale = """
-  property: Elm
-  seller: Ann
-  buyer: Bo
-  party: Ann
-  available: any day
-  party: Bo
-  available: any day
-  """
-
-fn with_tool(scene: fn()) {
-  scenarios.run(main, autostart: false, files: [("spring", spring), ("one", one_sale)], scene)
-}
-
-fn set_today(date: time.Date) { move_clock(date.start_of_day() + 12h - Clock.now()) }
-
-fn march(day: Int) -> time.Date { time.Date.of(2027, 3, day) else panic("that's a date") }
-
-fn refusal(exit_code: u8, message: Str) -> CommandResult {
-  CommandResult { exit_code, stderr: "homechain: {message}\n" }
-}
 
 test "the example's report is printed or saved" with scenarios {
   with_tool(() => {
@@ -240,15 +219,6 @@ test "a no-break space is a space" with scenarios {
   })
 }
 
-// Checks the whole of a report that's made on 1 March 2027.
-fn expect_printed(listed: Str, options: Str, expected: Str) {
-  with_tool(() => {
-    set_today(march(1))
-    write_file("listed", listed)
-    expect run_command("report listed {options}") == CommandResult { stdout: expected }
-  })
-}
-
 test "a client isn't shown her buyer's name, however her address spells it" with scenarios {
   (spelled, buyer) = each(("AYŞE YILMAZ", "Ayşe Yılmaz"), ("Pat O’Brien", "Pat O'Brien"))
   listed = """
@@ -263,7 +233,7 @@ test "a client isn't shown her buyer's name, however her address spells it" with
 
   expect_printed(
     listed,
-    "--from 2026-03-02 --client Ann",
+    "report --from 2026-03-02 --client Ann",
     """
       Your chain, Ann
       Earliest workable dates from Mon 2 Mar 2026, if every step is finished in time
@@ -289,7 +259,7 @@ test "a client isn't shown an address that has a note after a #" with scenarios 
 
   expect_printed(
     listed,
-    "--from 2027-03-01 --client 'Ann Shah'",
+    "report --from 2027-03-01 --client 'Ann Shah'",
     """
       Your chain, Ann Shah
       Earliest workable dates from Mon 1 Mar 2027, if every step is finished in time
@@ -344,7 +314,7 @@ test "a client isn't shown an address that holds another's whole name or address
 
   expect_printed(
     listed,
-    "--from 2027-03-01 --client 'Ann Shah'",
+    "report --from 2027-03-01 --client 'Ann Shah'",
     """
       Your chain, Ann Shah
       Earliest workable dates from Mon 1 Mar 2027, if every step is finished in time
@@ -405,7 +375,7 @@ test "a client isn't shown an address that holds another's name or address up to
 
   expect_printed(
     listed,
-    "--from 2026-03-02 --client Ann",
+    "report --from 2026-03-02 --client Ann",
     """
       Your chain, Ann
       Earliest workable dates from Mon 2 Mar 2026, if every step is finished in time
@@ -479,7 +449,7 @@ test "a date that hangs on an unsold home, or an overdue or undated step, says '
 
   expect_printed(
     listed,
-    "--from 2026-03-02",
+    "report --from 2026-03-02",
     """
       Linked home sales
       Earliest workable dates from Mon 2 Mar 2026, if every step is finished in time
@@ -547,7 +517,7 @@ const two_plots = """
 test "a builder's buyers are in separate chains, each with its own counts" with scenarios {
   expect_printed(
     two_plots,
-    "--from 2027-03-01",
+    "report --from 2027-03-01",
     """
       Linked home sales
       Earliest workable dates from Mon 1 Mar 2027, if every step is finished in time
@@ -578,7 +548,7 @@ test "a builder's buyers are in separate chains, each with its own counts" with 
 test "a builder's buyer isn't shown a stranger's sales or date" with scenarios {
   expect_printed(
     two_plots,
-    "--from 2027-03-01 --client Ann",
+    "report --from 2027-03-01 --client Ann",
     """
       Your chain, Ann
       Earliest workable dates from Mon 1 Mar 2027, if every step is finished in time
@@ -599,7 +569,7 @@ test "a builder's withdrawal is counted in each of its chains" with scenarios {
   listed = two_plots.replace("buyer: Bo\n", "buyer: Bo\n  todo: Enquiries\n")
   expect_printed(
     listed,
-    "--from 2027-03-01 --withdraw Fieldgate",
+    "report --from 2027-03-01 --withdraw Fieldgate",
     """
       Linked home sales
       Earliest workable dates from Mon 1 Mar 2027, if every step is finished in time
@@ -651,7 +621,7 @@ test "a builder's edition has all its chains, and aliases run on through them" w
 
   expect_printed(
     listed,
-    "--from 2027-03-01 --client Fieldgate",
+    "report --from 2027-03-01 --client Fieldgate",
     """
       Your chain, Fieldgate
       Earliest workable dates from Mon 1 Mar 2027, if every step is finished in time
@@ -687,7 +657,7 @@ test "a name that was pasted with direction marks is found, and prints without t
 
   expect_printed(
     listed,
-    "--from 2027-03-01 --client '\u{202a}Ann Shah\u{202c}'",
+    "report --from 2027-03-01 --client '\u{202a}Ann Shah\u{202c}'",
     """
       Your chain, Ann Shah
       Earliest workable dates from Mon 1 Mar 2027, if every step is finished in time
@@ -698,15 +668,6 @@ test "a name that was pasted with direction marks is found, and prints without t
 
       """,
   )
-}
-
-// Checks the whole of what `chase` prints on 1 March 2027.
-fn expect_chased(listed: Str, options: Str, expected: Str) {
-  with_tool(() => {
-    set_today(march(1))
-    write_file("listed", listed)
-    expect run_command("chase listed {options}") == CommandResult { stdout: expected }
-  })
 }
 
 test "the step with the fewest days to spare comes first" with scenarios {
@@ -753,9 +714,9 @@ test "the step with the fewest days to spare comes first" with scenarios {
       available: any day
     """
 
-  expect_chased(
+  expect_printed(
     listed,
-    "--from 2026-03-02",
+    "chase --from 2026-03-02",
     """
       Hill Street office
       How long each step can slip without delaying its chain, for dates from Mon 2 Mar 2026
@@ -810,9 +771,9 @@ test "a gap in someone's dates brings a last chance forward" with scenarios {
       available: until 2026-04-19
     """
 
-  expect_chased(
+  expect_printed(
     listed,
-    "--from 2026-03-02",
+    "chase --from 2026-03-02",
     """
       Linked home sales
       How long each step can slip without delaying its chain, for dates from Mon 2 Mar 2026
@@ -869,9 +830,9 @@ test "a sale without a date limits no step that's in time, and its own come last
       available: any day
     """
 
-  expect_chased(
+  expect_printed(
     listed,
-    "--from 2026-03-02",
+    "chase --from 2026-03-02",
     """
       Linked home sales
       How long each step can slip without delaying its chain, for dates from Mon 2 Mar 2026
@@ -936,9 +897,9 @@ const joint_purchase = """
   """
 
 test "the steps of a ring share their limits" with scenarios {
-  expect_chased(
+  expect_printed(
     joint_purchase,
-    "--from 2026-03-02",
+    "chase --from 2026-03-02",
     """
       Linked home sales
       How long each step can slip without delaying its chain, for dates from Mon 2 Mar 2026
@@ -961,9 +922,9 @@ test "the steps of a ring share their limits" with scenarios {
 }
 
 test "a client's steps to chase have aliases and kinds" with scenarios {
-  expect_chased(
+  expect_printed(
     joint_purchase,
-    "--from 2026-03-02 --client Priya",
+    "chase --from 2026-03-02 --client Priya",
     """
       Your chain, Priya
       How long each step can slip without delaying its chain, for dates from Mon 2 Mar 2026
@@ -1024,9 +985,9 @@ const closed_on_fridays = """
   """
 
 test "each of a builder's chains has its own end" with scenarios {
-  expect_chased(
+  expect_printed(
     closed_on_fridays,
-    "--from 2026-03-02",
+    "chase --from 2026-03-02",
     """
       Linked home sales
       How long each step can slip without delaying its chain, for dates from Mon 2 Mar 2026
@@ -1054,9 +1015,9 @@ test "each of a builder's chains has its own end" with scenarios {
 }
 
 test "the survivors of a withdrawal have their steps listed" with scenarios {
-  expect_chased(
+  expect_printed(
     closed_on_fridays,
-    "--from 2026-03-02 --withdraw Fieldgate",
+    "chase --from 2026-03-02 --withdraw Fieldgate",
     """
       Linked home sales
       How long each step can slip without delaying its chain, for dates from Mon 2 Mar 2026
@@ -1118,7 +1079,7 @@ const one_agreed = """
 test "a sale gets its agreed date in place of the earliest" with scenarios {
   expect_printed(
     one_agreed,
-    "--from 2026-03-02",
+    "report --from 2026-03-02",
     """
       Linked home sales
       Earliest workable dates from Mon 2 Mar 2026, if every step is finished in time
@@ -1165,7 +1126,7 @@ test "the sales around an agreed one still close as early as they can" with scen
 
   expect_printed(
     listed,
-    "--from 2026-03-02",
+    "report --from 2026-03-02",
     """
       Linked home sales
       Earliest workable dates from Mon 2 Mar 2026, if every step is finished in time
@@ -1219,7 +1180,7 @@ const two_agreed = """
 test "a client is shown the agreed dates in their chain" with scenarios {
   expect_printed(
     two_agreed,
-    "--from 2026-03-02 --client Bea",
+    "report --from 2026-03-02 --client Bea",
     """
       Your chain, Bea
       Earliest workable dates from Mon 2 Mar 2026, if every step is finished in time
@@ -1245,7 +1206,7 @@ test "a client is shown the agreed dates in their chain" with scenarios {
 test "a sale that falls through still shows its agreed date" with scenarios {
   expect_printed(
     two_agreed,
-    "--from 2026-03-02 --withdraw Cal",
+    "report --from 2026-03-02 --withdraw Cal",
     """
       Linked home sales
       Earliest workable dates from Mon 2 Mar 2026, if every step is finished in time
@@ -1296,9 +1257,9 @@ test "an agreed date that ends a chain gives its steps days to spare" with scena
       available: any day
     """
 
-  expect_chased(
+  expect_printed(
     listed,
-    "--from 2026-03-02",
+    "chase --from 2026-03-02",
     """
       Linked home sales
       How long each step can slip without delaying its chain, for dates from Mon 2 Mar 2026
@@ -1338,9 +1299,9 @@ const late_offer = """
   """
 
 test "a step that has already cost a sale its agreed date is too late" with scenarios {
-  expect_chased(
+  expect_printed(
     late_offer,
-    "--from 2026-03-02",
+    "chase --from 2026-03-02",
     """
       Linked home sales
       How long each step can slip without delaying its chain, for dates from Mon 2 Mar 2026
@@ -1355,9 +1316,9 @@ test "a step that has already cost a sale its agreed date is too late" with scen
 }
 
 test "a step isn't too late for a sale that falls through" with scenarios {
-  expect_chased(
+  expect_printed(
     late_offer,
-    "--from 2026-03-02 --withdraw Cal",
+    "chase --from 2026-03-02 --withdraw Cal",
     """
       Linked home sales
       How long each step can slip without delaying its chain, for dates from Mon 2 Mar 2026
@@ -1403,9 +1364,9 @@ const two_late_steps = """
   """
 
 test "steps that are too late come first, even if their own sales have no date" with scenarios {
-  expect_chased(
+  expect_printed(
     two_late_steps,
-    "--from 2026-03-02",
+    "chase --from 2026-03-02",
     """
       Linked home sales
       How long each step can slip without delaying its chain, for dates from Mon 2 Mar 2026
@@ -1452,9 +1413,9 @@ test "a step is too late if it's due after the last working day of the calendar"
 }
 
 test "a client is told which steps are too late, by their kinds" with scenarios {
-  expect_chased(
+  expect_printed(
     two_late_steps,
-    "--from 2026-03-02 --client Bea",
+    "chase --from 2026-03-02 --client Bea",
     """
       Your chain, Bea
       How long each step can slip without delaying its chain, for dates from Mon 2 Mar 2026
@@ -1480,7 +1441,7 @@ test "a client is told which steps are too late, by their kinds" with scenarios 
 test "an agreed date never has someone buy before selling" with scenarios {
   expect_printed(
     two_agreed.replace("2026-03-13", "2026-04-13"),
-    "--from 2026-03-02",
+    "report --from 2026-03-02",
     """
       Linked home sales
       Earliest workable dates from Mon 2 Mar 2026, if every step is finished in time
@@ -1522,7 +1483,7 @@ test "a conflict doesn't suggest a day on which someone can't move" with scenari
 
   expect_printed(
     listed,
-    "--from 2026-03-02",
+    "report --from 2026-03-02",
     """
       Linked home sales
       Earliest workable dates from Mon 2 Mar 2026, if every step is finished in time
