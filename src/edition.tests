@@ -63,7 +63,7 @@ test "a client sees their own chain, with its dates and the kind of each step" {
     """
 }
 
-test "a joint owner isn't shown the address, which is the other owner's too" {
+test "a home that a client sells with a joint owner is marked as their sale" {
   expect spring_for(4, :text).contains("Home 3 (your sale)\n")
 }
 

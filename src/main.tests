@@ -185,7 +185,7 @@ test "a name can't send commands to the terminal" with scenarios {
   })
 }
 
-test "a line that follows a soft line break isn't shown as part of the client's address"
+test "a line that follows a soft line break is read as its own, and not as part of an address"
     with scenarios {
   with_tool(() => {
     listed = one_sale.replace("Elm\nseller: Ann\nbuyer: Bo", "Elm\u{2028}buyer: Bo\nseller: Ann")

@@ -12,7 +12,7 @@ test "--client takes a party's name in any case, and never falls back to the ful
   })
 }
 
-test "a client isn't shown her buyer's name, however her address spells it" with scenarios {
+test "a client's sale and her buyer get aliases, however either is spelled" with scenarios {
   (spelled, buyer) = each(("AYŞE YILMAZ", "Ayşe Yılmaz"), ("Pat O’Brien", "Pat O'Brien"))
   listed = """
     property: 12 Elm Road (sold to {spelled})
@@ -39,7 +39,7 @@ test "a client isn't shown her buyer's name, however her address spells it" with
   )
 }
 
-test "a client isn't shown an address that has a note after a #" with scenarios {
+test "a client's sale gets an alias in place of its whole line, with any note" with scenarios {
   listed = """
     property: 12 Elm Road # chase Bo
       seller: Ann Shah
@@ -65,7 +65,8 @@ test "a client isn't shown an address that has a note after a #" with scenarios 
   )
 }
 
-test "a client isn't shown an address that holds another's whole name or address" with scenarios {
+test "a client's sales and purchase are numbered by date, and another chain is left out"
+    with scenarios {
   listed = """
     property: Flat 2, 3 Oak Lane
       seller: Ann Shah
@@ -129,8 +130,7 @@ test "a client isn't shown an address that holds another's whole name or address
   )
 }
 
-test "a client isn't shown an address that holds another's name or address up to its #"
-    with scenarios {
+test "someone who buys several of a client's homes has one alias" with scenarios {
   listed = """
     property: Flat 2, 3 Oak Lane
       seller: Ann
