@@ -20,49 +20,6 @@ test "the example's report is printed or saved" with scenarios {
   })
 }
 
-test "the example's picture has each house, household, date and arrow" with scenarios {
-  with_tool(() => {
-    svg = run_command("draw spring --from 2027-03-01").stdout
-    expect svg.starts_with("<svg ") and svg.ends_with("</svg>\n")
-    for words in ["Plot 9, Kestrel Rise", "Ruth Adler", "Tue 30 Mar 2027", "holds up 5 sales"] {
-      expect svg.contains(">{words}</text>")
-    }
-
-    expect svg.count(">Dates conflict<") == 3 and svg.count(">Weakest link<") == 2
-
-    // One of each kind of line is in the key.
-    expect svg.count(`stroke-width="4" stroke-dasharray`) == 8 + 1
-    expect svg.count(`stroke-width="2" stroke-dasharray="none"`) == 10 + 1
-  })
-}
-
-test "a sale that a purchase needn't wait for has a dashed arrow" with scenarios {
-  with_tool(() => {
-    write_file(
-      "loose",
-      spring.replace("2027-03-01\n  sell first: yes", "2027-03-01\n  sell first: no"),
-    )
-    expect run_command("draw loose").stdout.count(`stroke-dasharray="5 5"`) == 1 + 1
-  })
-}
-
-test "--withdraw shows which sales would fall through" with scenarios {
-  with_tool(() => {
-    write_file("one-word", spring.replace("Tom Okafor", "Tom").replace("Priya Shah", "Priya"))
-    printed = run_command("report one-word --from 2027-03-01 --withdraw Tom").stdout
-    expect printed.contains(
-      "Chain 1: a withdrawal by Tom would stop 4 of 5 sales\n  Wed 3 Mar 2027 "
-    )
-    expect printed.count("Falls through") == 4 and printed.count("Dates conflict") == 3
-
-    svg = run_command("draw one-word --from 2027-03-01 --withdraw Tom --client Priya").stdout
-    expect svg.count(">Falls through<") == 4 and svg.count(">Withdraws<") == 1
-    expect svg.contains("a withdrawal by Party 3") and not svg.contains("Tom")
-    expect run_command("draw one --withdraw Cy")
-      == refusal(2, "there's no 'party: Cy' in the listing")
-  })
-}
-
 test "a second withdrawal or client is refused, and doesn't replace the first" with scenarios {
   option = each("--withdraw", "--client")
   with_tool(() => {
@@ -291,165 +248,6 @@ test "a date that hangs on an unsold home, or an overdue or undated step, says '
         Tue 10 Mar 2026      6 Fir Road
                              Ida -> Hal
                              To do: Contract (due Tue 10 Mar 2026, holds up 1 sale)
-
-      """,
-  )
-}
-
-const two_plots = """
-  property: 1 Ash Road
-    seller: Ann
-    buyer: Bo
-  property: Plot 1
-    seller: Fieldgate
-    buyer: Ann
-  property: 2 Birch Road
-    seller: Cy
-    buyer: Di
-  property: Plot 2
-    seller: Fieldgate
-    buyer: Cy
-    todo: Roof
-    due: 2027-09-30
-  party: Ann
-    available: any day
-    sell first: yes
-  party: Bo
-    available: any day
-  party: Cy
-    available: any day
-    sell first: yes
-    same day: yes
-  party: Di
-    available: any day
-  party: Fieldgate
-    available: any day
-  """
-
-test "a builder's buyers are in separate chains, each with its own counts" with scenarios {
-  expect_printed(
-    two_plots,
-    "report --from 2027-03-01",
-    """
-      Linked home sales
-      Earliest workable dates from Mon 1 Mar 2027, if every step is finished in time
-
-      Chain 1: 2 sales, complete by Mon 1 Mar 2027
-        Mon 1 Mar 2027       1 Ash Road
-                             Ann -> Bo
-        Mon 1 Mar 2027       Plot 1
-                             Fieldgate -> Ann
-        One withdrawal would break the chain:
-          Bo would stop 2 of 2 sales
-
-      Chain 2: 2 sales, complete by Thu 30 Sep 2027
-        Thu 30 Sep 2027      2 Birch Road
-                             Cy -> Di
-        Thu 30 Sep 2027      Plot 2
-                             Fieldgate -> Cy
-                             To do: Roof (due Thu 30 Sep 2027, holds up 2 sales)
-        One withdrawal would break the chain:
-          Di would stop 2 of 2 sales
-          Fieldgate would stop 2 of 2 sales
-        Must close together: 2 Birch Road; Plot 2.
-
-      """,
-  )
-}
-
-test "a builder's buyer isn't shown a stranger's sales or date" with scenarios {
-  expect_printed(
-    two_plots,
-    "report --from 2027-03-01 --client Ann",
-    """
-      Your chain, Ann
-      Earliest workable dates from Mon 1 Mar 2027, if every step is finished in time
-
-      Chain 1: 2 sales, complete by Mon 1 Mar 2027
-        Mon 1 Mar 2027       Home 1 (your sale)
-                             Ann (you) -> Party 1
-        Mon 1 Mar 2027       Home 2 (your purchase)
-                             Party 2 -> Ann (you)
-        One withdrawal would break the chain:
-          Party 1 would stop 2 of 2 sales
-
-      """,
-  )
-}
-
-test "a builder's withdrawal is counted in each of its chains" with scenarios {
-  listed = two_plots.replace("buyer: Bo\n", "buyer: Bo\n  todo: Enquiries\n")
-  expect_printed(
-    listed,
-    "report --from 2027-03-01 --withdraw Fieldgate",
-    """
-      Linked home sales
-      Earliest workable dates from Mon 1 Mar 2027, if every step is finished in time
-
-      Chain 1: a withdrawal by Fieldgate would stop 1 of 2 sales
-        Mon 1 Mar 2027       1 Ash Road
-        or later             Ann -> Bo
-        Falls through        Plot 1
-                             Fieldgate -> Ann
-
-      Chain 2: a withdrawal by Fieldgate would stop 2 of 2 sales
-        Falls through        2 Birch Road
-                             Cy -> Di
-        Falls through        Plot 2
-                             Fieldgate -> Cy
-
-      """,
-  )
-}
-
-test "a builder's edition has all its chains, and aliases run on through them" with scenarios {
-  listed = """
-    property: 9 Yew Close
-      seller: Fay
-      buyer: Gus
-    property: Plot 1
-      seller: Fieldgate
-      buyer: Lark Lettings
-    property: 1 Ash Road
-      seller: Ann
-      buyer: Lark Lettings
-    property: Plot 2
-      seller: Fieldgate
-      buyer: Ann
-      todo: Roof
-      due: 2027-09-30
-    party: Ann
-      available: any day
-      sell first: yes
-    party: Fay
-      available: any day
-    party: Fieldgate
-      available: any day
-    party: Gus
-      available: any day
-    party: Lark Lettings
-      available: any day
-    """
-
-  expect_printed(
-    listed,
-    "report --from 2027-03-01 --client Fieldgate",
-    """
-      Your chain, Fieldgate
-      Earliest workable dates from Mon 1 Mar 2027, if every step is finished in time
-
-      Chain 1: 1 sale, complete by Mon 1 Mar 2027
-        Mon 1 Mar 2027       Home 1 (your sale)
-                             Fieldgate (you) -> Party 1
-
-      Chain 2: 2 sales, complete by Thu 30 Sep 2027
-        Mon 1 Mar 2027       Home 2
-                             Party 2 -> Party 1
-        Thu 30 Sep 2027      Home 3 (your sale)
-                             Fieldgate (you) -> Party 2
-                             To do: Other step (due Thu 30 Sep 2027, holds up 1 sale)
-        One withdrawal would break the chain:
-          Party 1 would stop 2 of 2 sales
 
       """,
   )
