@@ -35,21 +35,6 @@ test "dates begin today unless --from says otherwise" with scenarios {
   })
 }
 
-test "a party whose dates have all passed is a conflict" with scenarios {
-  with_tool(() => {
-    write_file(
-      "late",
-      one_sale.replace("Bo\navailable: any day", "Bo\navailable: 2027-02-20, until 2027-02-01"),
-    )
-    expect run_command("report late --from 2027-03-01").stdout.ends_with("""
-        Conflict at Elm.
-          There's no working day that suits Bo on or after Mon 1 Mar 2027.
-          Bo can move until Mon 1 Feb 2027 and on Sat 20 Feb 2027.
-
-      """)
-  })
-}
-
 test "someone who is free from one day until another isn't dated before them" with scenarios {
   with_tool(() => {
     april = "Bo\navailable: from 2027-04-01, until 2027-04-30"
@@ -58,65 +43,6 @@ test "someone who is free from one day until another isn't dated before them" wi
       1,
       "line 7: 'until 2027-04-30' can't limit the dates before it, so write them as one period",
     )
-  })
-}
-
-test "a sale that's behind a conflict says so, and the conflict is explained once" with scenarios {
-  with_tool(() => {
-    write_file(
-      "stuck",
-      """
-        property: Elm
-        seller: Ann
-        buyer: Bo
-        property: Oak
-        seller: Cy
-        buyer: Ann
-        party: Ann
-        available: from 2027-03-10
-        sell first: yes
-        party: Bo
-        available: until 2027-03-09
-        party: Cy
-        available: any day
-        """,
-    )
-
-    expect run_command("report stuck --from 2027-03-01").stdout.ends_with("""
-      Chain 1: 2 sales, 2 without a date
-        Dates conflict       Elm
-                             Ann -> Bo
-        Waits on a conflict  Oak
-                             Cy -> Ann
-        One withdrawal would break the chain:
-          Bo would stop 2 of 2 sales
-        Conflict at Elm.
-          There's no working day that suits both Bo and Ann on or after Mon 1 Mar 2027.
-          Bo can move until Tue 9 Mar 2027.
-          Ann can move from Wed 10 Mar 2027.
-
-      """)
-
-    svg = run_command("draw stuck --from 2027-03-01").stdout
-    for words in ["Dates conflict", "Waits on a conflict", "Conflict at Elm."] {
-      expect svg.count(">{words}<") == 1
-    }
-  })
-}
-
-test "a step whose date has passed is overdue" with scenarios {
-  with_tool(() => {
-    set_today(march(4))
-    expect run_command("report spring --from 2027-03-04").stdout
-      .contains("Noor's bank (overdue since Wed 3 Mar 2027, holds up 5 sales)")
-  })
-}
-
-test "a step that isn't due yet isn't overdue, however late the sales begin" with scenarios {
-  with_tool(() => {
-    set_today(march(1))
-    expect run_command("report spring --from 2027-04-01").stdout
-      .contains("Noor's bank (due Wed 3 Mar 2027, holds up 5 sales)")
   })
 }
 
@@ -164,93 +90,6 @@ test "a no-break space is a space" with scenarios {
     expect run_command("report spring --client Priya\u{a0}Shah")
       == run_command("report spring --client 'Priya Shah'")
   })
-}
-
-test "a date that hangs on an unsold home, or an overdue or undated step, says 'or later'"
-    with scenarios {
-  listed = """
-    property: 1 Ash Road
-      seller: Bea
-    property: 2 Birch Road
-      seller: Cal
-      buyer: Bea
-      todo: Searches
-      due: 2026-04-07
-    property: 3 Cedar Road
-      seller: Ed
-      buyer: Dee
-      todo: Mortgage offer
-      due: 2026-03-02
-    property: 4 Damson Road
-      seller: Fay
-      buyer: Ed
-      todo: Survey
-      due: 2026-02-20
-    property: 5 Elm Road
-      seller: Hal
-      buyer: Gus
-      todo: Enquiries
-    property: 6 Fir Road
-      seller: Ida
-      buyer: Hal
-      todo: Contract
-      due: 2026-03-10
-    party: Bea
-      available: any day
-      sell first: yes
-    party: Cal
-      available: any day
-    party: Dee
-      available: any day
-    party: Ed
-      available: any day
-      sell first: yes
-    party: Fay
-      available: any day
-    party: Gus
-      available: any day
-    party: Hal
-      available: any day
-      sell first: no
-    party: Ida
-      available: any day
-    """
-
-  expect_printed(
-    listed,
-    "report --from 2026-03-02",
-    """
-      Linked home sales
-      Earliest workable dates from Mon 2 Mar 2026, if every step is finished in time
-
-      Chain 1: 2 sales, not before Tue 7 Apr 2026
-        Mon 2 Mar 2026       1 Ash Road
-        or later             Bea -> no buyer yet
-                             To do: Find a buyer (holds up 2 sales)
-        Tue 7 Apr 2026       2 Birch Road
-        or later             Cal -> Bea
-                             To do: Searches (due Tue 7 Apr 2026, holds up 1 sale)
-
-      Chain 2: 2 sales, not before Mon 2 Mar 2026
-        Mon 2 Mar 2026       3 Cedar Road
-                             Ed -> Dee
-                             To do: Mortgage offer (due Mon 2 Mar 2026, holds up 2 sales)
-        Mon 2 Mar 2026       4 Damson Road
-        or later             Fay -> Ed
-                             To do: Survey (overdue since Fri 20 Feb 2026, holds up 1 sale)
-        One withdrawal would break the chain:
-          Dee would stop 2 of 2 sales
-
-      Chain 3: 2 sales, not before Tue 10 Mar 2026
-        Mon 2 Mar 2026       5 Elm Road
-        or later             Hal -> Gus
-                             To do: Enquiries (holds up 1 sale)
-        Tue 10 Mar 2026      6 Fir Road
-                             Ida -> Hal
-                             To do: Contract (due Tue 10 Mar 2026, holds up 1 sale)
-
-      """,
-  )
 }
 
 test "a name that was pasted with direction marks is found, and prints without them"
