@@ -125,16 +125,20 @@ fn step_note(plan: Plan, names: Names, slack: Slack, sale: SaleId, at: Int) -> C
   badge.add("{plan.risks.held_up[sale]}", :strong, palette.paper)
 
   var below = Column(inside_width - 14, :start)
-  if slack.lateness.missed_chance(sale, step) is some(day) {
-    below.add("too late", :small_strong, Tone.bad.dark)
-    below.add(wording.last_chance_text(day), :small, palette.ink)
-  } else if slack.limits(sale) is some(known) {
-    to_spare = known.days_to_spare(plan, step)
-    color = if to_spare == 0 { Tone.bad.dark } else { palette.ink }
-    below.add(wording.spare_text(to_spare), :small_strong, color)
-    if known.last_chance is some(day) {
+  match slack.timing(sale, step) {
+    :too_late(day) => {
+      below.add("too late", :small_strong, Tone.bad.dark)
       below.add(wording.last_chance_text(day), :small, palette.ink)
     }
+    :in_time(limits) => {
+      to_spare = limits.days_to_spare(plan, step)
+      color = if to_spare == 0 { Tone.bad.dark } else { palette.ink }
+      below.add(wording.spare_text(to_spare), :small_strong, color)
+      if limits.last_chance is some(day) {
+        below.add(wording.last_chance_text(day), :small, palette.ink)
+      }
+    }
+    :undated => {}
   }
 
   top_height = words.height() + 10

@@ -10,11 +10,10 @@ import ./report { date_width }
 import ./slack { Slack }
 import ./wording
 
-// One step's lines, which are listed by `rank`. That's its days to spare, if it has any.
-type Entry { rank: Int, lines: List<Text> }
+// The lines for a chain's steps, in the three parts that they're listed in.
+type Agenda { too_late: List<Text> = [], in_time: List<Entry> = [], undated: List<Text> = [] }
 
-const too_late_rank = Int.min_value()
-const undated_rank = Int.max_value()
+type Entry { days_to_spare: Int, lines: List<Text> }
 
 // For each sale, where dates conflict after its steps' last chance, and after one that's missed.
 type KnockOns { coming: Map<SaleId, SaleId>, missed: Map<SaleId, SaleId> }
@@ -40,53 +39,55 @@ fn chain_body(plan: Plan, names: Names, slack: Slack, chain: Chain) -> List<Text
     missed: missed_conflicts(plan, slack.lateness, chain),
   }
 
-  var entries = List<Entry>()
+  var agenda = Agenda {}
   for sale in chain.sales {
     if plan.outcome(sale) is :falls_through { continue }
     for at in 0..plan.market.sales[sale].steps.size {
-      entries.push(entry_of(plan, names, slack, knock_ons, sale, at))
+      agenda.add(plan, names, slack, knock_ons, sale, at)
     }
   }
 
-  if entries.is_empty() { return ["  No steps to chase"] }
-
   // The sort is stable, so ties keep the report's order.
-  entries.sort_by_int(entry => entry.rank)
-  entries.flat_map(entry => entry.lines)
+  agenda.in_time.sort_by_int(entry => entry.days_to_spare)
+  lines = agenda.too_late + agenda.in_time.flat_map(entry => entry.lines) + agenda.undated
+  if lines.is_empty() { ["  No steps to chase"] } else { lines }
 }
 
-fn entry_of(
+fn Agenda.add(
+  edit self,
   plan: Plan,
   names: Names,
   slack: Slack,
   knock_ons: KnockOns,
   sale: SaleId,
   at: Size,
-) -> Entry {
+) {
   step = plan.market.sales[sale].steps[at]
   title = "{names.addresses[sale]}: {names.steps[sale][at]}"
   due: Text = wording.due_text(plan, step) else "no due date"
-  if slack.lateness.missed_chance(sale, step) is some(day) {
-    missed = last_chance_row(day, names.addresses[knock_ons.missed[sale]])
-    return Entry { rank: too_late_rank, lines: [row("Too late", title), row("", due), missed] }
+  match slack.timing(sale, step) {
+    :too_late(day) => {
+      missed = last_chance_row(day, names.addresses[knock_ons.missed[sale]])
+      @too_late.append([row("Too late", title), row("", due), missed])
+    }
+    :in_time(limits) => {
+      days_to_spare = limits.days_to_spare(plan, step)
+      var lines: List<Text> = [
+        row(wording.spare_text(days_to_spare), title),
+        row("", "{due}, needed by {day_text(limits.needed_by)}"),
+      ]
+
+      if limits.last_chance is some(day) {
+        lines.push(last_chance_row(day, names.addresses[knock_ons.coming[sale]]))
+      }
+
+      @in_time.push(Entry { days_to_spare, lines })
+    }
+    :undated => {
+      outcome = wording.outcome_text(plan.outcome(sale))
+      @undated.append([row(outcome, title), row("", due)])
+    }
   }
-
-  limits = slack.limits(sale) else {
-    outcome = wording.outcome_text(plan.outcome(sale))
-    return Entry { rank: undated_rank, lines: [row(outcome, title), row("", due)] }
-  }
-
-  to_spare = limits.days_to_spare(plan, step)
-  var lines: List<Text> = [
-    row(wording.spare_text(to_spare), title),
-    row("", "{due}, needed by {day_text(limits.needed_by)}"),
-  ]
-
-  if limits.last_chance is some(day) {
-    lines.push(last_chance_row(day, names.addresses[knock_ons.coming[sale]]))
-  }
-
-  Entry { rank: to_spare, lines }
 }
 
 fn last_chance_row(day: Day, conflict: Str) -> Text {

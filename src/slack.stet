@@ -14,13 +14,20 @@ import ./schedule { each_suits, earliest_days, is_workable, suits }
 // with `needed_by` its chain doesn't end later either.
 pub data Limits { needed_by: Day, last_chance: Day? }
 
+// How one step stands. One that's too late has just the last chance that it missed, since its
+// sale's limits would give it days to spare.
+pub type Timing =
+  | too_late(last_chance: Day)
+  | in_time(Limits)
+  | undated  // Its sale has no date or falls through, so it has no limits.
+
 // A step may be due on any day up to its sale's in some schedule that works. So its limits are that
 // sale's days in the latest schedule that ends each chain on time, and in the latest of all.
 pub type Slack {
   on_time: List<DayOrNone>,
   latest: List<DayOrNone>,
   closures: Closures,
-  pub readonly lateness: Lateness,  // A step that's too late is shown by this, and not its limits.
+  pub readonly lateness: Lateness,
 }
 
 // Whether none of a chain's sales that have dates in `before` is later in `after` than all of them
@@ -115,6 +122,17 @@ fn end_together(edit ends: List<DayOrNone>, sales: [SaleId], days: [DayOrNone]) 
   dated = sales.filter(sale => days[sale] != no_day)
   last = dated.map(sale => days[sale]).max() else return
   for sale in dated { ends[sale] = last }
+}
+
+pub fn Slack.timing(self, sale: SaleId, step: Step) -> Timing {
+  claim match result {
+    :too_late(day) => @lateness.missed_chance(sale, step) == day
+    :in_time(limits) => @lateness.missed_chance(sale, step) is none and @limits(sale) == limits
+    :undated => @lateness.missed_chance(sale, step) is none and @limits(sale) is none
+  }
+
+  if @lateness.missed_chance(sale, step) is some(day) { return :too_late(day) }
+  if @limits(sale) is some(limits) { :in_time(limits) } else { :undated }
 }
 
 // Returns none for a sale that has no date or falls through.
