@@ -2,7 +2,7 @@
 // those that can slip the least.
 import ./calendar { Day, day_text }
 import ./chains { Chain }
-import ./knock_on { first_conflicts, missed_conflicts }
+import ./knock_on { KnockOns, first_conflicts }
 import ./market { SaleId }
 import ./names { Names }
 import ./plan { Plan }
@@ -14,9 +14,6 @@ import ./wording
 type Agenda { too_late: List<Text> = [], in_time: List<Entry> = [], undated: List<Text> = [] }
 
 type Entry { days_to_spare: Int, lines: List<Text> }
-
-// For each sale, where dates conflict after its steps' last chance, and after one that's missed.
-type KnockOns { coming: Map<SaleId, SaleId>, missed: Map<SaleId, SaleId> }
 
 pub fn text(plan: Plan, names: Names) -> Text {
   slack = Slack(plan)
@@ -34,11 +31,7 @@ pub fn text(plan: Plan, names: Names) -> Text {
 }
 
 fn chain_body(plan: Plan, names: Names, slack: Slack, chain: Chain) -> List<Text> {
-  knock_ons = KnockOns {
-    coming: first_conflicts(plan, slack, chain),
-    missed: missed_conflicts(plan, slack.lateness, chain),
-  }
-
+  knock_ons = first_conflicts(plan, slack, chain)
   var agenda = Agenda {}
   for sale in chain.sales {
     if plan.outcome(sale) is :falls_through { continue }
@@ -67,7 +60,7 @@ fn Agenda.add(
   due: Text = wording.due_text(plan, step) else "no due date"
   match slack.timing(sale, step) {
     :too_late(day) => {
-      missed = last_chance_row(day, names.addresses[knock_ons.missed[sale]])
+      missed = last_chance_row(day, names.addresses[knock_ons[(sale, at)]])
       @too_late.append([row("Too late", title), row("", due), missed])
     }
     :in_time(limits) => {
@@ -78,7 +71,7 @@ fn Agenda.add(
       ]
 
       if limits.last_chance is some(day) {
-        lines.push(last_chance_row(day, names.addresses[knock_ons.coming[sale]]))
+        lines.push(last_chance_row(day, names.addresses[knock_ons[(sale, at)]]))
       }
 
       @in_time.push(Entry { days_to_spare, lines })

@@ -1,11 +1,10 @@
 // Follows a delay along a chain, to find where dates would conflict if a last chance were missed.
 import ./calendar { Day, DayOrNone, no_day }
 import ./chains { Chain }
-import ./lateness { Lateness }
 import ./market { Market, PartyId, SaleId, parties_in }
 import ./plan { Plan }
 import ./schedule { first_shared_day }
-import ./slack { Slack }
+import ./slack { Slack, Timing }
 
 // One dated sale, or a ring of them. `next` has the places of the links that wait for it.
 type Link {
@@ -16,36 +15,51 @@ type Link {
   next: List<Size> = [],
 }
 
-// For each sale whose steps have a last chance, the first sale in the listing that would lose its
-// date and say "Dates conflict" if one of them were due a day after that.
-pub fn first_conflicts(plan: Plan, slack: Slack, chain: Chain) -> Map<SaleId, SaleId> {
-  conflicts_by_sale(plan.market, links_of(plan, chain, sale => plan.closing_day(sale)), sale => {
-    if plan.market.sales[sale].steps.is_empty() { none } else { slack.limits(sale)?.last_chance }
-  })
-}
+// A sale, and a position in its steps.
+type StepId = (SaleId, Size)
 
-// The same for each sale with a step that's too late, if every other step were finished.
-pub fn missed_conflicts(plan: Plan, lateness: Lateness, chain: Chain) -> Map<SaleId, SaleId> {
-  conflicts_by_sale(plan.market, links_of(plan, chain, sale => lateness.earliest[sale]), sale => {
-    plan.market.sales[sale].steps.filter_map(step => lateness.missed_chance(sale, step)).min()
-  })
-}
+pub type KnockOns = Map<StepId, SaleId>
 
-// The sales of a ring that have a last chance all have the same one.
-fn conflicts_by_sale(
-  market: Market,
-  links: [Link],
-  last_chance_of: fn(SaleId) -> Day?,
-) -> Map<SaleId, SaleId> {
-  var found = Map<SaleId, SaleId>()
-  for place, link in links {
-    last_chance = link.sales.filter_map(sale => last_chance_of(sale)).min() else continue
-    first = conflicts_after(market, links, place, last_chance + 1).min()
-      else panic("a missed last chance ends in a conflict")
-    for sale in link.sales { found[sale] = first }
-  }
+// For each step that has a last chance, the first sale in the listing that would lose its date and
+// say "Dates conflict" if the step were due a day after that.
+pub fn first_conflicts(plan: Plan, slack: Slack, chain: Chain) -> KnockOns {
+  var found: KnockOns = Map()
+  as_planned = links_of(plan, chain, sale => plan.closing_day(sale))
+  follow_delays(edit found, plan.market, slack, as_planned, timing => {
+    if timing is :in_time(limits) { limits.last_chance } else { none }
+  })
+
+  // The last chance of a step that's too late supposes that every other step is finished.
+  if_finished = links_of(plan, chain, sale => slack.day_if_finished(sale))
+  follow_delays(edit found, plan.market, slack, if_finished, timing => {
+    if timing is :too_late(day) { day } else { none }
+  })
 
   found
+}
+
+// Adds the steps for which `last_chance_of` has a day. Those of one sale or ring all have the same
+// day, so their delay is followed just once.
+fn follow_delays(
+  edit found: KnockOns,
+  market: Market,
+  slack: Slack,
+  links: [Link],
+  last_chance_of: fn(Timing) -> Day?,
+) {
+  for place, link in links {
+    var first: SaleId? = none
+    for sale in link.sales {
+      for at, step in market.sales[sale].steps {
+        last_chance = last_chance_of(slack.timing(sale, step)) else continue
+        if first is none {
+          first = conflicts_after(market, links, place, last_chance + 1).min()
+        }
+
+        found[(sale, at)] = first else panic("a missed last chance ends in a conflict")
+      }
+    }
+  }
 }
 
 // Each link comes after those that it waits for, as a chain's sales do.
@@ -70,6 +84,10 @@ fn links_of(plan: Plan, chain: Chain, day_of: fn(SaleId) -> DayOrNone) -> List<L
 
 // Returns the sales that would be in conflict if the link at `late` couldn't close before `from`.
 // As in a report, one that waits on a conflict may have its own too, from the dates that are left.
+//
+// This repeats the rules of `earliest_days`, so a change to those belongs here too. That function
+// would date the whole market again for each sale with a last chance, where this makes one pass
+// over the rest of a chain. It also wouldn't tell a sale in conflict from one that waits on it.
 fn conflicts_after(market: Market, links: [Link], late: Size, from: DayOrNone) -> List<SaleId> {
   var not_before = links.map(link => link.day), is_waiting = links.map(_ => false)
   not_before[late] = from

@@ -13,8 +13,9 @@ test "the sale that's named is the first that would be in conflict a day later" 
     named = first_conflicts(plan, slack, chain)
     for home in chain.sales {
       for step in 0..plan.market.sales[home].steps.size {
-        expect named.get(home).map(sale => Int(sale))
-          == truth.limits_of(home, step, [])?.last_chance?.conflict_at
+        last_chance =
+          truth.missed_chance_of(home, step, []) else truth.limits_of(home, step, [])?.last_chance
+        expect named.get((home, step)).map(sale => Int(sale)) == last_chance?.conflict_at
       }
     }
   }
@@ -37,7 +38,7 @@ fn named_with(bo_until: Str, birch_buyer_until: Str) -> Text {
     """)
 
   plan = Plan(listed.market, 0, today: 0)
-  listed.names.addresses[first_conflicts(plan, Slack(plan), plan.chains[0])[3]]
+  listed.names.addresses[first_conflicts(plan, Slack(plan), plan.chains[0])[(3, 0)]]
 }
 
 test "a sale behind a conflict is named only if it would have a conflict of its own" {
@@ -53,6 +54,11 @@ test "a delay ends in a conflict at the sale whose agreed date it misses" {
   plan = Plan(market_of(movers, Diary { agreed: [(1, 1), (2, 2)] }), 0, today: 0)
   slack = Slack(plan)
   named = first_conflicts(plan, slack, plan.chains[0])
-  expect plan.chains[0].sales.map(sale => (slack.limits(sale)?.last_chance, named[sale]))
-    == [(1, 1), (1, 1), (2, 2), (3, 3)]
+  found = plan.chains[0].sales.map(sale => {
+    :in_time(limits) =
+      slack.timing(sale, plan.market.sales[sale].steps[0]) else panic("no step is late")
+    (limits.last_chance, named[(sale, 0)])
+  })
+
+  expect found == [(1, 1), (1, 1), (2, 2), (3, 3)]
 }

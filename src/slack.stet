@@ -27,7 +27,7 @@ pub type Slack {
   on_time: List<DayOrNone>,
   latest: List<DayOrNone>,
   closures: Closures,
-  pub readonly lateness: Lateness,
+  lateness: Lateness,
 }
 
 // Whether none of a chain's sales that have dates in `before` is later in `after` than all of them
@@ -135,8 +135,12 @@ pub fn Slack.timing(self, sale: SaleId, step: Step) -> Timing {
   if @limits(sale) is some(limits) { :in_time(limits) } else { :undated }
 }
 
-// Returns none for a sale that has no date or falls through.
-pub fn Slack.limits(self, sale: SaleId) -> Limits? {
+// The day that a sale would have if every step were finished.
+pub fn Slack.day_if_finished(self, sale: SaleId) -> DayOrNone { @lateness.earliest[sale] }
+
+// Returns none for a sale that has no date or falls through. Other modules have to ask `timing`,
+// since these don't apply to a step that's too late.
+fn Slack.limits(self, sale: SaleId) -> Limits? {
   needed_by = try Day.of(@on_time[sale])
   latest = try Day.of(@latest[sale])
   Limits {
