@@ -97,6 +97,16 @@ test "a period is allowed if it's only inside a bounded one, or two open-ended o
   expect mistake_in(read, "party: Ann\navailable: {periods}") == "none"
 }
 
+test "a period that's written out to the end of the calendar can't be limited by another" {
+  expect mistake_in(read, "party: Bea\navailable: 2026-03-09 to 9999-12-31, from 2026-04-01")
+    == "2: 'from 2026-04-01' can't limit the dates before it, so write them as one period"
+}
+
+test "of the periods that are inside a new one, an open-ended one is named first" {
+  expect mistake_in(read, "party: Ann\navailable: 2027-03-01, from 2027-04-01, any day")
+    .starts_with("2: 'from 2027-04-01' is inside 'any day'")
+}
+
 test "a file saved on Windows, with comments and stray spaces" {
   entries =
     read("\u{feff}closed: Sunday, 2027-03-26\r\n# a note\r\n\r\nproperty :  Flat  #2: top \r\n")
