@@ -18,7 +18,7 @@ pub type Weekday = monday | tuesday | wednesday | thursday | friday | saturday |
 // A run of days, including both ends.
 pub data Span { first: Day, last: Day } where first <= last
 
-pub fn Span.is_open_ended(self) -> Bool { @first == first_day or @last == last_day }
+pub fn Span.reaches_calendar_end(self) -> Bool { @first == first_day or @last == last_day }
 
 pub fn Span.overlaps(self, other: Span) -> Bool { @first <= other.last and other.first <= @last }
 

@@ -1,6 +1,6 @@
 // Reads the lines of a listing into entries, which still refer to each other by name.
 import unicode
-import ./calendar { Closures, Day, Span, Weekday, first_day, last_day, read_day }
+import ./calendar { Day, Span, Weekday, first_day, last_day, read_day }
 import ./names
 
 pub data Mistake { line: Int, message: Text }
@@ -22,21 +22,23 @@ pub data Property {
   step_lines: Map<Text, Field> = Map(),
 }
 
-// One item of an 'available:' line, such as "from 2027-04-01".
-pub data Period { text: Text, span: Span }
+// One item of an 'available:' or 'closed:' line, such as "from 2027-04-01".
+//
+// It's open-ended if it's written as "any day", "from DATE" or "until DATE". So "2027-04-01 to
+// 9999-12-31" isn't, though its span is the same, and reaches an end of the calendar.
+pub data Period { text: Text, span: Span, is_open_ended: Bool }
 
 pub data Household {
   name: Field,
-  available: List<Span> = [],
-  open_ended: List<Period> = [],  // Each of `available` is in one of these two, as it was written.
-  bounded: List<Period> = [],
+  available: List<Period> = [],  // The open-ended ones come first.
   sell_first: List<Field> = [],
   same_day: Field? = none,
 }
 
 pub data Entries {
   title: Text? = none,
-  closures: Closures = Closures {},
+  closed_weekdays: List<Weekday> = [],
+  closed_periods: List<Period> = [],
   properties: List<Property> = [],
   households: List<Household> = [],
 }
@@ -111,15 +113,17 @@ fn Entries.add(edit self, field: Field) {
     "title" => fail field.mistake("there's already a title")
     "closed" => for item in field.items() {
       if Weekday.from_name(item) is some(weekday) {
-        @closures.weekdays.push_unique(weekday)
+        @closed_weekdays.push_unique(weekday)
       } else {
-        field.add_span(item, edit @closures.spans)
+        period = field.period(item)
+        field.refuse_if_limiting(period, @closed_periods)
+        @closed_periods.push(period)
       }
     }
     else => fail field.unexpected("at the top", "title, closed, property and party")
   }
 
-  if @closures.weekdays.size == Weekday.all.size { fail field.mistake("every weekday is closed") }
+  if @closed_weekdays.size == Weekday.all.size { fail field.mistake("every weekday is closed") }
 }
 
 fn Property.add(edit self, field: Field, previous_key: Str) {
@@ -152,7 +156,7 @@ fn Property.note_step(edit self, field: Field) {
 
 fn Household.add(edit self, field: Field) {
   match field.key {
-    "available" => for item in field.items() { @add_period(field, item) }
+    "available" => for item in field.items() { @add_period(field, field.period(item)) }
     "sell first" => @sell_first.push(field)
     "same day" if @same_day is none => @same_day = field
     "same day" => fail field.mistake("{@name.value} already has a 'same day:'")
@@ -160,19 +164,17 @@ fn Household.add(edit self, field: Field) {
   }
 }
 
-// A period that's inside an open-ended one would change nothing, though it was written to.
-fn Household.add_period(edit self, field: Field, item: Str) {
-  added = Period { text: item, span: field.span(item) }
-  for outer in @open_ended { @refuse_if_inside(field, added, outer) }
-
-  if item.words().list() is ["any"] | ["any", "day"] | ["from", _] | ["until", _] {
-    for inner in @open_ended + @bounded { @refuse_if_inside(field, inner, added) }
-    @open_ended.push(added)
-  } else {
-    @bounded.push(added)
+// A period that's inside an open-ended one would change nothing, though it was written to. Those
+// are kept at the front, so that each of a long list of dates isn't compared with all the rest.
+fn Household.add_period(edit self, field: Field, take added: Period) {
+  open_count = @available.find_where(period => not period.is_open_ended) else @available.size
+  for outer in @available[..open_count] { @refuse_if_inside(field, added, outer) }
+  if added.is_open_ended {
+    for inner in @available { @refuse_if_inside(field, inner, added) }
   }
 
-  field.add_span(item, edit @available)
+  field.refuse_if_limiting(added, @available)
+  if added.is_open_ended { @available.insert(open_count, added) } else { @available.push(added) }
 }
 
 fn Household.refuse_if_inside(self, field: Field, inner: Period, outer: Period) {
@@ -193,27 +195,27 @@ fn Field.day(self, text: Str) -> Day {
   read_day(text) else fail @mistake("'{text}' isn't a date such as 2027-03-05")
 }
 
-// Periods add up, but whoever writes "from 1 April, until 30 April" doesn't mean every day.
-fn Field.add_span(self, item: Str, edit spans: List<Span>) {
-  span = @span(item)
-  if span.is_open_ended()
-      and spans.any(other => other.is_open_ended() and other.overlaps(span) and other != span) {
-    fail @mistake("'{item}' can't limit the dates before it, so write them as one period")
+// Periods add up, but whoever writes "from 1 April, until 30 April" doesn't mean every day. This
+// goes by where they end, so it covers a period that's written out to 9999-12-31 too.
+fn Field.refuse_if_limiting(self, added: Period, earlier: [Period]) {
+  span = added.span
+  if span.reaches_calendar_end() and earlier.any(other => {
+    other.span.reaches_calendar_end() and other.span.overlaps(span) and other.span != span
+  }) {
+    fail @mistake("'{added.text}' can't limit the dates before it, so write them as one period")
   }
-
-  spans.push(span)
 }
 
-fn Field.span(self, item: Str) -> Span {
-  (first, last) = match item.words().list() {
-    ["any"] | ["any", "day"] => (first_day, last_day)
-    [day] => (@day(day), @day(day))
-    ["from", day] => (@day(day), last_day)
-    ["until", day] => (first_day, @day(day))
-    [start, "to", end] | ["from", start, "to", end] => (@day(start), @day(end))
+fn Field.period(self, item: Str) -> Period {
+  (first, last, is_open_ended) = match item.words().list() {
+    ["any"] | ["any", "day"] => (first_day, last_day, true)
+    [day] => (@day(day), @day(day), false)
+    ["from", day] => (@day(day), last_day, true)
+    ["until", day] => (first_day, @day(day), true)
+    [start, "to", end] | ["from", start, "to", end] => (@day(start), @day(end), false)
     else => fail @mistake("'{item}' isn't DATE, DATE to DATE, from DATE, until DATE or any day")
   }
 
   if first > last { fail @mistake("'{item}' ends before it begins") }
-  Span { first, last }
+  Period { text: item, span: Span { first, last }, is_open_ended }
 }

@@ -11,13 +11,14 @@ test "each way to give dates" {
       available: any day
     """)
 
-  expect entries.households[0].available.map(span => (span.first, span.last)) == [
-    (on("2027-03-01"), on("2027-03-01")),
-    (on("2027-03-08"), on("2027-03-12")),
+  expect entries.households[0].available.map(period => (period.span.first, period.span.last)) == [
     (on("2027-05-01"), last_day),
     (first_day, on("2027-01-31")),
+    (on("2027-03-01"), on("2027-03-01")),
+    (on("2027-03-08"), on("2027-03-12")),
   ]
-  expect entries.households[1].available == [Span { first: first_day, last: last_day }]
+  expect entries.households[1].available.map(period => period.span)
+    == [Span { first: first_day, last: last_day }]
 }
 
 // Each has the days from 1 to 5 March that it takes in.
@@ -110,7 +111,7 @@ test "of the periods that are inside a new one, an open-ended one is named first
 test "a file saved on Windows, with comments and stray spaces" {
   entries =
     read("\u{feff}closed: Sunday, 2027-03-26\r\n# a note\r\n\r\nproperty :  Flat  #2: top \r\n")
-  expect entries.closures.weekdays == [:sunday] and entries.closures.spans.size == 1
+  expect entries.closed_weekdays == [:sunday] and entries.closed_periods.size == 1
   expect entries.properties[0].address.value == "Flat #2: top"
 }
 

@@ -1,4 +1,5 @@
 // Turns an agent's file into a Market and its Names, and refuses one that doesn't hang together.
+import ./calendar { Closures }
 import ./entries { Field, Household, Property, Todo }
 import ./market { Market, Party, PartyId, Sale, SaleId, Step, StepKind }
 import ./names { Names, key }
@@ -22,8 +23,13 @@ pub fn read(text: Str) -> Listing {
     parties.push(party_of(listed.households[id], role, sale_ids))
   }
 
+  closures = Closures {
+    weekdays: listed.closed_weekdays,
+    spans: listed.closed_periods.map(period => period.span),
+  }
+
   Listing {
-    market: Market { parties, sales, closures: listed.closures },
+    market: Market { parties, sales, closures },
     names: Names {
       title: listed.title else "Linked home sales",
       parties: listed.households.map(household => household.name.value),
@@ -124,7 +130,7 @@ fn party_of(household: Household, role: market.Role, sale_ids: Map<Text, SaleId>
     }
   }
 
-  Party { available: household.available, must_sell, same_day }
+  Party { available: household.available.map(period => period.span), must_sell, same_day }
 }
 
 fn must_sell_of(
