@@ -246,7 +246,7 @@ fn last_closing(market: Market, days: [DayOrNone], risks: Risks, sale: SaleId, f
     or any earlier in 0..days.size { must_wait(market, earlier, sale) and days[earlier] == result }
 
   var last = from
-  for earlier in risks.dependence.needed_by(market, sale) {
+  for earlier in risks.dependence.prerequisites_of(market, sale) {
     if Day.of(days[earlier]) is some(day) { last = max(last, day) }
   }
 

@@ -85,7 +85,7 @@ pub fn graph_of(market: Market, edges: [(Int, Int)]) -> Graph {
 }
 
 // The sales that this one waits for directly.
-pub fn Dependence.needed_by(self, market: Market, sale: SaleId) -> List<SaleId> {
+pub fn Dependence.prerequisites_of(self, market: Market, sale: SaleId) -> List<SaleId> {
   proved require @is_of(market)
   claim every earlier: SaleId { result.has(earlier) == must_wait(market, earlier, sale) }
 

@@ -9,7 +9,7 @@ import ./plan { Plan }
 import ./report
 import ./withdrawals { is_lost_with }
 
-pub type Form = svg | text | chase
+pub type Form = svg | report | chase
 
 pub data Request {
   form: Form,
@@ -52,7 +52,7 @@ fn plan_for(market: Market, request: Request) -> Plan {
 fn write(dated: Plan, shown: Names, form: Form) -> Text {
   match form {
     :svg => picture.svg(dated, shown)
-    :text => report.text(dated, shown)
+    :report => report.text(dated, shown)
     :chase => chase.text(dated, shown)
   }
 }

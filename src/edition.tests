@@ -31,7 +31,7 @@ test "no client sees a word of another party's name, or of any address" {
 }
 
 test "a client sees their own chain, with its dates and the kind of each step" {
-  expect spring_for(2, :text) == """
+  expect spring_for(2, :report) == """
     Your chain, Priya Shah
     Earliest workable dates from Mon 1 Mar 2027, if every step is finished in time
 
@@ -64,7 +64,7 @@ test "a client sees their own chain, with its dates and the kind of each step" {
 }
 
 test "a home that a client sells with a joint owner is marked as their sale" {
-  expect spring_for(4, :text).contains("Home 3 (your sale)\n")
+  expect spring_for(4, :report).contains("Home 3 (your sale)\n")
 }
 
 // Ann sells two homes alone and one with Di, and buys one. Fay's sale is in another chain.
@@ -88,7 +88,7 @@ fn anns_report(address: Str) -> Text {
     {parties.map(name => "party: {name}\navailable: any day\nsell first: no\n").join("")}
     """)
 
-  make(listed.market, listed.names, Request { form: :text, start: 0, today: 0, client: 0 })
+  make(listed.market, listed.names, Request { form: :report, start: 0, today: 0, client: 0 })
 }
 
 test "a client's own home gets its alias, whatever its address holds" {
@@ -98,7 +98,7 @@ test "a client's own home gets its alias, whatever its address holds" {
 }
 
 test "a conflict is explained to a client without names" {
-  expect spring_for(8, :text).contains("suits both Party 1 and The Costas (you) on or after")
+  expect spring_for(8, :report).contains("suits both Party 1 and The Costas (you) on or after")
 }
 
 test "a client can find themselves in the picture" {

@@ -54,7 +54,7 @@ pub fn connected_sales(market: Market, roles: [Role]) -> List<List<SaleId>> {
     }
 
     invariant every sales in found, done in sales { seen.has(done) }
-    invariant is_closed(links, seen)
+    invariant no_link_leaves(links, seen)
 
     if seen.has(sale) { continue }
     sales = linked_with(market, links, sale)
@@ -80,7 +80,7 @@ spec fn goes_both_ways(links: Graph) -> Bool {
 }
 
 // Whether no link leads out of these sales.
-spec fn is_closed(links: Graph, sales: Set<SaleId>) -> Bool {
+spec fn no_link_leaves(links: Graph, sales: Set<SaleId>) -> Bool {
   every from in 0..links.node_count, to in 0..links.node_count {
     if sales.has(from) and links.has_edge(from, u32(to)) { sales.has(to) }
   }
@@ -109,7 +109,7 @@ fn linked_with(market: Market, links: Graph, sale: SaleId) -> List<SaleId> {
   }
 
   claim every seen: Set<SaleId> {
-    if goes_both_ways(links) and is_closed(links, seen) and not seen.has(sale) {
+    if goes_both_ways(links) and no_link_leaves(links, seen) and not seen.has(sale) {
       every member in result { not seen.has(member) }
     }
   }
@@ -123,7 +123,7 @@ fn linked_with(market: Market, links: Graph, sale: SaleId) -> List<SaleId> {
   }
 
   prove every seen: Set<SaleId> {
-    if goes_both_ways(links) and is_closed(links, seen) and not seen.has(sale) {
+    if goes_both_ways(links) and no_link_leaves(links, seen) and not seen.has(sale) {
       every i in 0..found.size { not seen.has(found[i]) }
     }
   } by {
@@ -167,7 +167,7 @@ fn group_of(market: Market, risks: Risks, sale: SaleId) -> List<SaleId> {
   claim result.has(sale), is_group(market, result)
 
   // Most sales are in no ring, which shows without a search.
-  needed = risks.dependence.needed_by(market, sale)
+  needed = risks.dependence.prerequisites_of(market, sale)
   if needed.all(other => other == sale or risks.held_up[other] != risks.held_up[sale]) {
     proof is_in_no_ring(market, sale)
     return [sale]

@@ -81,7 +81,7 @@ fn find_party(listed: listing.Listing, name: Text?) -> PartyId? {
 fn run(options: Options) {
   (form, file) = match options.command {
     :draw(named) => (Form.svg, named)
-    :report(named) => (Form.text, named)
+    :report(named) => (Form.report, named)
     :chase(named) => (Form.chase, named)
   }
 

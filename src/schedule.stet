@@ -100,7 +100,7 @@ pub fn ready_day(sale: Sale, start: Day) -> Day {
 }
 
 // Returns the first day, from `from` on, that suits a sale.
-fn first_day(market: Market, sale: Sale, start: Day, from: DayOrNone) -> DayOrNone {
+fn first_suitable_day(market: Market, sale: Sale, start: Day, from: DayOrNone) -> DayOrNone {
   claim result >= from
   claim result == no_day or suits(market, sale, start, result)
   claim every day in from..result { not suits(market, sale, start, day) }
@@ -120,7 +120,7 @@ pub fn earliest_days(market: Market, start: Day) -> List<DayOrNone> {
   claim terminates
 
   waits = market.waits()
-  var days = market.sales.map(sale => first_day(market, sale, start, start))
+  var days = market.sales.map(sale => first_suitable_day(market, sale, start, start))
   loop {
     // A day only ever moves later, and never past where a workable schedule would have it.
     invariant is_never_late(market, start, days)
@@ -147,7 +147,8 @@ fn put_back(market: Market, start: Day, waits: [Wait], edit days: List<DayOrNone
       <= (old days).sum(day => no_day - day)
 
     if days[wait.later] < days[wait.earlier] {
-      days[wait.later] = first_day(market, market.sales[wait.later], start, days[wait.earlier])
+      days[wait.later] =
+        first_suitable_day(market, market.sales[wait.later], start, days[wait.earlier])
       has_changed = true
     }
   }

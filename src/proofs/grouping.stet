@@ -75,7 +75,7 @@ pub proof fn group_shares_a_day(market: Market, start: Day, days: [DayOrNone], g
 // A search that begins outside the sales that were seen never enters them, as no link leads out.
 proof fn finds_none_seen(links: Graph, seen: Set<SaleId>, sale: SaleId, found: [u32], count: Int) {
   require goes_both_ways(links),
-    is_closed(links, seen),
+    no_link_leaves(links, seen),
     not seen.has(sale),
     0 <= count <= found.size
   require every i in 0..found.size {
