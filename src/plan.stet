@@ -207,16 +207,28 @@ pub fn Plan.days_between_homes(self, party: PartyId) -> Int? {
   if sold < bought < no_day { bought - sold } else { none }
 }
 
-// What's shown keeps the first rule after any withdrawals too: a purchase has a date only if each
-// sale that it depends on has one, which isn't later.
-pub proof fn nobody_is_shown_buying_before_selling(plan: Plan, purchase: SaleId, sale: SaleId) {
-  require must_wait(plan.market, sale, purchase)
+// Nobody has to pay for a home before the sale that pays for it, whoever has withdrawn. A purchase
+// has a date only if each sale that its buyers must make first has one, which isn't later. For a
+// buyer who can't be between homes, the two have the same date or neither has any.
+pub proof fn nobody_buys_before_selling(
+  plan: Plan,
+  buyer: PartyId,
+  purchase: SaleId,
+  sale: SaleId,
+) {
+  require purchase < plan.market.sales.size, plan.market.sales[purchase].buyers.has(buyer)
+  require plan.market.parties[buyer].must_sell.has(sale)
 
   claim if plan.outcome(purchase) is :dated(bought) {
     plan.outcome(sale) is :dated(sold) and sold <= bought
   }
 
+  claim if plan.market.parties[buyer].same_day and plan.outcome(sale) is :dated(sold) {
+    plan.outcome(purchase) == :dated(sold)
+  }
+
   waiting_is_depending(plan.market, purchase, sale)
+  if plan.market.parties[buyer].same_day { waiting_is_depending(plan.market, sale, purchase) }
 }
 
 // Nobody books for the wrong day: a sale with an agreed date is shown with that date or with none.
@@ -226,8 +238,8 @@ pub proof fn agreed_dates_are_kept(plan: Plan, sale: SaleId, agreed: Day) {
   claim if plan.outcome(sale) is :dated(day) { day == agreed }
 }
 
-// The second rule, as it's shown. A sale that stands and is in a closed ring is in one of its
-// chain's listed rings, whose sales all have the same date or all have none.
+// The sales of a closed ring all have the same date or all have none. Unless they've fallen
+// through, their chain lists them as a ring.
 pub proof fn rings_are_shown(plan: Plan, chain: Chain, sale: SaleId, other: SaleId) {
   require plan.chains.has(chain), chain.sales.has(sale), not plan.has_fallen(sale)
   require other != sale, other < plan.market.sales.size, are_tied(plan.market, sale, other)

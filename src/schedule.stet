@@ -1,6 +1,6 @@
 // Finds the earliest day on which each sale can close.
 import ./calendar { Day, DayOrNone, covers, first_within, is_closed, no_day }
-import ./market { Market, PartyId, Sale, SaleId, Wait, must_wait, needs }
+import ./market { Market, PartyId, Sale, Wait, must_wait }
 
 // Whether sales can close on `day`, and all of these parties can move then.
 pub spec fn can_move(market: Market, parties: [PartyId], day: Int) -> Bool {
@@ -154,47 +154,4 @@ fn put_back(market: Market, start: Day, waits: [Wait], edit days: List<DayOrNone
   }
 
   has_changed
-}
-
-// Whether each sale in `path` waits for the one before it.
-pub spec fn is_path(market: Market, path: [SaleId]) -> Bool {
-  every at in 1..path.size { must_wait(market, path[at - 1], path[at]) }
-}
-
-// The harm that a schedule must never do: someone has to pay for a home, and the sale that was to
-// pay for it comes later or never.
-pub proof fn nobody_buys_before_selling(
-  market: Market,
-  start: Day,
-  days: [DayOrNone],
-  buyer: PartyId,
-  purchase: SaleId,
-  sale: SaleId,
-) {
-  require is_workable(market, start, days)
-  require purchase < market.sales.size, market.sales[purchase].buyers.has(buyer)
-  require market.parties[buyer].must_sell.has(sale)
-
-  claim days[sale] <= days[purchase]
-  claim if market.parties[buyer].same_day { days[sale] == days[purchase] }
-}
-
-// The sales of a closed ring all have the same day, or all have none.
-pub proof fn rings_share_a_day(market: Market, start: Day, days: [DayOrNone], ring: [SaleId]) {
-  require is_workable(market, start, days)
-  require ring.size > 0, is_path(market, ring), ring[0] == ring[ring.size - 1]
-  require every sale in ring { sale < market.sales.size }
-
-  claim every sale in ring { days[sale] == days[ring[0]] }
-
-  days_rise_along(market, start, days, ring)
-}
-
-proof fn days_rise_along(market: Market, start: Day, days: [DayOrNone], path: [SaleId]) {
-  require is_workable(market, start, days), is_path(market, path)
-  require every sale in path { sale < market.sales.size }
-
-  claim every sale in path { days[path[0]] <= days[sale] <= days[path[path.size - 1]] }
-
-  if path.size > 1 { days_rise_along(market, start, days, path[..path.size - 1]) }
 }

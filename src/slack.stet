@@ -6,7 +6,7 @@ import ./chains { Chain, share_no_sale }
 import ./deadlines { are_within, calendar_ends, keeps_dates, latest_days }
 import ./dependence { stands_apart }
 import ./lateness { Lateness }
-import ./market { Market, SaleId, Step, must_wait }
+import ./market { Market, SaleId, Step, differ_only_in_steps, must_wait }
 import ./plan { Plan }
 import ./schedule { each_suits, earliest_days, is_workable, suits }
 
@@ -166,20 +166,14 @@ pub fn Limits.days_to_spare(self, plan: Plan, step: Step) -> Int {
 
 // Whether `changed` is `market` but for one step's due date.
 spec fn has_new_due(market: Market, changed: Market, sale: SaleId, at: Size, due: Int) -> Bool {
-  changed.parties == market.parties
-    and changed.closures == market.closures
-    and changed.sales.size == market.sales.size
+  differ_only_in_steps(market, changed)
     and sale < market.sales.size
     and at < market.sales[sale].steps.size
     and every id, before in market.sales {
       after = changed.sales[id]
-      after.sellers == before.sellers
-        and after.buyers == before.buyers
-        and after.agreed == before.agreed
-        and after.steps.size == before.steps.size
-        and every place, step in after.steps {
-          step.due == if id == sale and place == at { due } else { before.steps[place].due }
-        }
+      after.steps.size == before.steps.size and every place, step in after.steps {
+        step.due == if id == sale and place == at { due } else { before.steps[place].due }
+      }
     }
 }
 
