@@ -6,8 +6,8 @@ import ./knock_on { KnockOns, first_conflicts }
 import ./market { SaleId }
 import ./names { Names }
 import ./plan { Plan }
-import ./report { date_width }
 import ./slack { Slack }
+import ./text_page { printable, row }
 import ./wording
 
 // The lines for a chain's steps, in the three parts that they're listed in.
@@ -17,17 +17,9 @@ type Entry { days_to_spare: Int, lines: List<Text> }
 
 pub fn text(plan: Plan, names: Names) -> Text {
   slack = Slack(plan)
-  var lines: List<Text> = [
-    names.title,
-    "How long each step can slip without delaying its chain, for dates from {day_text(plan.start)}",
-  ]
-
-  for index, chain in plan.chains {
-    lines.extend(["", report.chain_heading(plan, names, chain, index + 1)])
-    lines.append(chain_body(plan, names, slack, chain))
-  }
-
-  report.printable(lines)
+  start = day_text(plan.start)
+  subtitle = "How long each step can slip without delaying its chain, for dates from {start}"
+  printable(text_page.lines(plan, names, subtitle, chain => chain_body(plan, names, slack, chain)))
 }
 
 fn chain_body(plan: Plan, names: Names, slack: Slack, chain: Chain) -> List<Text> {
@@ -86,6 +78,3 @@ fn Agenda.add(
 fn last_chance_row(day: Day, conflict: Str) -> Text {
   row("", "{wording.last_chance_text(day)}, or dates conflict at {conflict}")
 }
-
-// A count that overflows its column still has a space after it.
-fn row(left: Str, right: Str) -> Text { "  {left.pad_end(date_width - 1)} {right}" }

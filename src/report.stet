@@ -1,21 +1,13 @@
 // Writes a plan as plain text.
-import printf
 import ./chains { Chain }
 import ./conflicts { Conflict }
 import ./market { SaleId }
 import ./names { Names }
 import ./plan { Plan }
+import ./text_page { printable, row }
 import ./wording
 
 pub fn text(plan: Plan, names: Names) -> Text { printable(all_lines(plan, names)) }
-
-pub fn printable(lines: [Text]) -> Text {
-  lines.map(line => "{printf.replace_control_chars(line)}\n").join("")
-}
-
-pub fn chain_heading(plan: Plan, names: Names, chain: Chain, number: Int) -> Text {
-  "Chain {number}: {wording.chain_text(plan, names, chain)}"
-}
 
 fn all_lines(plan: Plan, names: Names) -> List<Text> {
   claim every chain in plan.chains, sale in chain.sales { result.has(date_line(plan, names, sale)) }
@@ -26,13 +18,7 @@ fn all_lines(plan: Plan, names: Names) -> List<Text> {
     result.has(line)
   }
 
-  var lines: List<Text> = [names.title, wording.start_text(plan)]
-  for index, chain in plan.chains {
-    lines.extend(["", chain_heading(plan, names, chain, index + 1)])
-    lines.append(chain_body(plan, names, chain))
-  }
-
-  lines
+  text_page.lines(plan, names, wording.start_text(plan), chain => chain_body(plan, names, chain))
 }
 
 fn chain_body(plan: Plan, names: Names, chain: Chain) -> List<Text> {
@@ -59,17 +45,14 @@ fn conflict_lines(plan: Plan, names: Names, conflict: Conflict) -> List<Text> {
   })
 }
 
-pub const date_width = 21
-
 fn date_line(plan: Plan, names: Names, sale: SaleId) -> Text {
-  "  {wording.outcome_text(plan.outcome(sale)).pad_end(date_width)}{names.addresses[sale]}"
+  row(wording.outcome_text(plan.outcome(sale)), names.addresses[sale])
 }
 
 fn sale_lines(plan: Plan, names: Names, chain: Chain, id: SaleId) -> List<Text> {
   claim result.has(date_line(plan, names, id))
 
   sale = plan.market.sales[id]
-  indent = " ".repeat(2 + date_width)
   sellers = wording.parties_text(names, sale.sellers)
   buyers: Text = if sale.buyers.is_empty() {
     "no buyer yet"
@@ -78,16 +61,12 @@ fn sale_lines(plan: Plan, names: Names, chain: Chain, id: SaleId) -> List<Text> 
   }
 
   caveat: Text = wording.caveat_text(plan, id) else ""
-  var lines: List<Text> = [
-    date_line(plan, names, id),
-    "  {caveat.pad_end(date_width)}{sellers} -> {buyers}",
-  ]
-
-  if wording.agreed_text(plan, id) is some(agreed) { lines.push("{indent}{agreed}") }
+  var lines: List<Text> = [date_line(plan, names, id), row(caveat, "{sellers} -> {buyers}")]
+  if wording.agreed_text(plan, id) is some(agreed) { lines.push(row("", agreed)) }
 
   for at, step in wording.steps_shown(plan, chain, id) {
     due: Text = wording.due_text(plan, step).map(text => "{text}, ") else ""
-    lines.push("{indent}To do: {names.steps[id][at]} ({due}{wording.held_up_text(plan, id)})")
+    lines.push(row("", "To do: {names.steps[id][at]} ({due}{wording.held_up_text(plan, id)})"))
   }
 
   lines
