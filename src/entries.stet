@@ -1,6 +1,6 @@
 // Reads the lines of a listing into entries, which still refer to each other by name.
 import unicode
-import ./calendar { Day, Span, Weekday, first_day, last_day, read_day }
+import ./calendar { Closures, Day, Span, Weekday, first_day, last_day, read_day }
 import ./names
 
 pub data Mistake { line: Int, message: Text }
@@ -37,8 +37,7 @@ pub data Household {
 
 pub data Entries {
   title: Text? = none,
-  closed_weekdays: List<Weekday> = [],
-  closed_periods: List<Period> = [],
+  closures: Closures = Closures {},
   properties: List<Property> = [],
   households: List<Household> = [],
 }
@@ -111,19 +110,19 @@ fn Entries.add(edit self, field: Field) {
   match field.key {
     "title" if @title is none => @title = field.value
     "title" => fail field.mistake("there's already a title")
-    "closed" => for item in field.items() {
+    "closed" => for item in take field.items() {
       if Weekday.from_name(item) is some(weekday) {
-        @closed_weekdays.push_unique(weekday)
+        @closures.weekdays.push_unique(weekday)
       } else {
         period = field.period(item)
-        field.refuse_if_limiting(period, @closed_periods)
-        @closed_periods.push(period)
+        field.refuse_if_limiting(period, @closures.spans, span => span)
+        @closures.spans.push(period.span)
       }
     }
     else => fail field.unexpected("at the top", "title, closed, property and party")
   }
 
-  if @closed_weekdays.size == Weekday.all.size { fail field.mistake("every weekday is closed") }
+  if @closures.weekdays.size == Weekday.all.size { fail field.mistake("every weekday is closed") }
 }
 
 fn Property.add(edit self, field: Field, previous_key: Str) {
@@ -156,7 +155,7 @@ fn Property.note_step(edit self, field: Field) {
 
 fn Household.add(edit self, field: Field) {
   match field.key {
-    "available" => for item in field.items() { @add_period(field, field.period(item)) }
+    "available" => for item in take field.items() { @add_period(field, field.period(item)) }
     "sell first" => @sell_first.push(field)
     "same day" if @same_day is none => @same_day = field
     "same day" => fail field.mistake("{@name.value} already has a 'same day:'")
@@ -173,7 +172,7 @@ fn Household.add_period(edit self, field: Field, take added: Period) {
     for inner in @available { @refuse_if_inside(field, inner, added) }
   }
 
-  field.refuse_if_limiting(added, @available)
+  field.refuse_if_limiting(added, @available, period => period.span)
   if added.is_open_ended { @available.insert(open_count, added) } else { @available.push(added) }
 }
 
@@ -197,16 +196,17 @@ fn Field.day(self, text: Str) -> Day {
 
 // Periods add up, but whoever writes "from 1 April, until 30 April" doesn't mean every day. This
 // goes by where they end, so it covers a period that's written out to 9999-12-31 too.
-fn Field.refuse_if_limiting(self, added: Period, earlier: [Period]) {
-  span = added.span
-  if span.reaches_calendar_end() and earlier.any(other => {
-    other.span.reaches_calendar_end() and other.span.overlaps(span) and other.span != span
-  }) {
-    fail @mistake("'{added.text}' can't limit the dates before it, so write them as one period")
+fn Field.refuse_if_limiting<T>(self, added: Period, earlier: [T], span_of: fn(T) -> Span) {
+  if not added.span.reaches_calendar_end() { return }
+  for each in earlier {
+    other = span_of(each)
+    if other.reaches_calendar_end() and other.overlaps(added.span) and other != added.span {
+      fail @mistake("'{added.text}' can't limit the dates before it, so write them as one period")
+    }
   }
 }
 
-fn Field.period(self, item: Str) -> Period {
+fn Field.period(self, take item: Text) -> Period {
   (first, last, is_open_ended) = match item.words().list() {
     ["any"] | ["any", "day"] => (first_day, last_day, true)
     [day] => (@day(day), @day(day), false)

@@ -111,7 +111,7 @@ test "of the periods that are inside a new one, an open-ended one is named first
 test "a file saved on Windows, with comments and stray spaces" {
   entries =
     read("\u{feff}closed: Sunday, 2027-03-26\r\n# a note\r\n\r\nproperty :  Flat  #2: top \r\n")
-  expect entries.closed_weekdays == [:sunday] and entries.closed_periods.size == 1
+  expect entries.closures.weekdays == [:sunday] and entries.closures.spans.size == 1
   expect entries.properties[0].address.value == "Flat #2: top"
 }
 

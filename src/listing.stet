@@ -1,5 +1,4 @@
 // Turns an agent's file into a Market and its Names, and refuses one that doesn't hang together.
-import ./calendar { Closures }
 import ./entries { Field, Household, Property, Todo }
 import ./market { Market, Party, PartyId, Sale, SaleId, Step, StepKind }
 import ./names { Names, key }
@@ -23,13 +22,8 @@ pub fn read(text: Str) -> Listing {
     parties.push(party_of(listed.households[id], role, sale_ids))
   }
 
-  closures = Closures {
-    weekdays: listed.closed_weekdays,
-    spans: listed.closed_periods.map(period => period.span),
-  }
-
   Listing {
-    market: Market { parties, sales, closures },
+    market: Market { parties, sales, closures: listed.closures },
     names: Names {
       title: listed.title else "Linked home sales",
       parties: listed.households.map(household => household.name.value),
