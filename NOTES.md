@@ -20,8 +20,6 @@
 ## Other rules
 
 ### Reading
-- Every seller and buyer needs a `party` entry with `available`, and every party has to be in a
-  sale. Nothing is guessed: the first mistake is reported with its line.
 - A party may be both a seller and a buyer of one home, as when buying out a joint owner. It then
   both sells and buys, so it links its sales.
 - A property with no buyer gets a "Find a buyer" step.
